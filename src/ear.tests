@@ -49,3 +49,22 @@ pub fn says_farewell(line: Str) -> Bool {
   lower = line.lower_ascii()
   lower.contains("farewell") or lower.contains("goodbye") or lower.contains("adieu")
 }
+
+// Fails the test unless these lines are a whole song in terza rima.
+pub fn expect_whole_song(song: [Text]) {
+  heard = song.map(line => sound(line))
+  for at, line in song {
+    if at >= 2 and at % 3 != 1 { expect heard[at] == heard[at - 2] }
+    if at % 3 == 1 and at + 2 < song.size and at > 1 { expect heard[at] != heard[at - 1] }
+
+    var answers = 0
+    for other in max(at - 2, 0)..min(at + 3, song.size) {
+      if other == at or heard[other] != heard[at] { continue }
+      expect end_word(song[other]) != end_word(line)
+      answers += 1
+    }
+
+    expect answers > 0
+    expect says_farewell(line) == (at == song.size - 1)
+  }
+}
