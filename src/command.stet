@@ -1,0 +1,74 @@
+// Reads what the player types.
+import ./coin { Coin, Handful }
+
+pub type Command =
+  | feed(Handful)
+  | listen(Span)
+  | help
+  | unclear(Text)  // holds a hint for the player
+
+pub type Span = stanza | lines(Size) | everything
+
+// This keeps a slip of the finger from buying a billion lines. Any number of handfuls can go in.
+const most_in_a_handful = 99
+
+pub fn parse(line: Str) -> Command {
+  words = split_words(line)
+  match words.map(word => word[..]) {
+    [] | ["listen"] | ["wait"] | ["more"] | ["go", "on"] => :listen(:stanza)
+    ["listen", "all"] | ["all"] => :listen(:everything)
+    ["listen", count] | ["listen", count, "line" | "lines"] => parse_listen(count)
+    ["help"] => :help
+    else => parse_coins(words) else :unclear("The meter doesn't follow. Try \"help\".")
+  }
+}
+
+const marks = ascii_set(".,;:!?\"()")
+
+// The line's words in lower case, without the punctuation around them.
+fn split_words(line: Str) -> List<Text> {
+  lower = line.lower_ascii().replace("’", "'").replace(",", " ")
+  lower.words().map(word => copy word.trim_chars(marks)).filter(word => not word.is_empty())
+}
+
+const number_names: List<Text> = [
+  "zero", "one", "two", "three", "four", "five", "six", "seven", "eight", "nine", "ten",
+]
+
+fn parse_count(word: Str) -> Size? {
+  if number_names.find_where(name => name == word) is some(count) { return count }
+  Size.of(try word.to_int())
+}
+
+fn parse_listen(word: Str) -> Command {
+  if parse_count(word) is some(count) and count > 0 { return :listen(:lines(count)) }
+  :unclear("Listen to how many lines? Try \"listen 2\" or \"listen all\".")
+}
+
+const words_around_coins = "a add an and another feed for have here here's in insert is it meter more pay please put take the you"
+
+// Reads a line such as "insert 2 quarters and a dime". Returns none if it's about something else.
+fn parse_coins(words: [Text]) -> Command? {
+  var coins = List<Coin>(), count: Int? = none
+  for word in words {
+    if Coin.from_name(word.trim_suffix("s")) is some(named) {
+      many = count.take() else 1
+      if many < 1 or many > most_in_a_handful - coins.size {
+        return :unclear("A hand holds from 1 to {most_in_a_handful} coins at a time.")
+      }
+
+      coins.grow_by(many, named)
+    } else if count is none and (parse_count(word) else word.to_int()) is some(number) {
+      count = number
+    } else if word is "coin" | "coins" | "penny" | "pennies" | "cents" {
+      return which_coin()
+    } else if not words_around_coins.words().has(word) {
+      return none
+    }
+  }
+
+  if count is not none { return which_coin() }
+  :feed(try Handful.of(coins))
+}
+
+fn which_coin() -> Command { :unclear("Name a coin that fits the slot. {coin.tariff()}") }

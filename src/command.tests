@@ -1,0 +1,33 @@
+test "coins can be named in plain words" {
+  expect parse("quarter") == :feed([:quarter])
+  expect parse("  Here's another DIME! ") == :feed([:dime])
+  expect parse("insert 2 quarters and a nickel") == :feed([:quarter, :quarter, :nickel])
+  expect parse("dollar,two dimes") == :feed([:dollar, :dime, :dime])
+  expect parse("99 nickels") == :feed(List.filled(99, Coin.nickel))
+}
+
+test "no money goes in unless it's clear how much" {
+  line = each(
+    "penny",
+    "25",
+    "0 dimes",
+    "-1 dimes",
+    "100 dimes",
+    "99 dimes and a nickel",
+    "dime 3",
+    "a coin",
+  )
+  expect parse(line) is :unclear(_)
+  expect parse("not another dime") is not :feed(_)
+  expect parse("99999999999999999999 dimes") is not :feed(_)
+}
+
+test "listening" {
+  expect parse("") == :listen(:stanza)
+  expect parse("listen 1") == :listen(:lines(1))
+  expect parse("listen five lines") == :listen(:lines(5))
+  expect parse("listen all") == :listen(:everything)
+  expect parse(each("listen 0", "listen -3")) is :unclear(_)
+}
+
+test "any line can be read" (line: Text) { _ = parse(line) }
