@@ -68,3 +68,8 @@ pub fn expect_whole_song(song: [Text]) {
     expect says_farewell(line) == (at == song.size - 1)
   }
 }
+
+// The verse in what the program printed.
+pub fn verse_in(printed: Str) -> List<Text> {
+  printed.lines().filter_map(row => row.strip_prefix("    ").map(words => copy words))
+}

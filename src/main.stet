@@ -1,7 +1,35 @@
 // A lovestruck parking meter that sings terza rima to your car.
-import ./scheme
+import cli
+import io
+import ./command
+import ./meter { Meter }
+import ./reply
+
+// A parking meter serenades your car. Type "help" once you've parked.
+data Options {
+  seed: u64?,  // with the same seed and the same input, it sings the same song
+}
+
+Options is cli.Cli { seed as "--seed N" }
+
+fn print_all(rows: [Text]) {
+  for row in rows { Console.print(row) }
+}
+
+fn play(options: Options) {
+  print_all(reply.plaque())
+  var meter = Meter.new(options.seed else Random.bytes(8).load_le64(0))
+  var input = io.stdin()
+  while input.read_line() is some(line) {
+    print_all(meter.respond(command.parse(line.utf8_lossy())).rows())
+  }
+
+  // Nobody has said that they're leaving, so what's been paid for is still owed.
+  if not meter.song.is_over() { print_all(meter.respond(:listen(:everything)).rows()) }
+}
 
 fn main() -> u8 {
-  Console.print("This meter needs {scheme.notice} lines' notice to finish a song.")
+  options = cli.read<Options>("serenade") catch e { return cli.report(e) }
+  play(options) catch e { return io.report(1, "serenade: {e}") }
   0
 }

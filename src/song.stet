@@ -18,6 +18,9 @@ pub type Song {
   claim @scheme.lines_left == @credit
   claim @course.size() == @scheme.lines_left
 
+// Stands in for the song until the first coin goes in.
+pub fn Song.silence() -> Song { Song { scheme: Scheme.new(0), course: Course {}, credit: 0 } }
+
 pub fn Song.new(lines: Purchase) -> Song {
   claim result.credit == lines and result.scheme.rhymes.is_empty()
 

@@ -2,4 +2,5 @@
 # Plays the built program, $PROGRAM, in an empty folder.
 set -eu
 
-"$PROGRAM" | grep -q "2 lines' notice"
+printf 'quarter\n' | "$PROGRAM" > out
+[ "$(grep -c '^    ' out)" = 10 ]

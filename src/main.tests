@@ -1,0 +1,52 @@
+// These tests run the real main on a simulated machine, and judge what it prints.
+import server/scenarios { becomes_true, run_command, start_command }
+import ./ear
+
+fn on_a_machine(scene: fn()) { scenarios.run(main, autostart: false, scene) }
+
+// Plays one visit, and returns what was printed.
+fn visit(typed: [Str]) -> Text {
+  result = run_command("--seed 1", input: typed.map(line => "{line}\n").join(""))
+  expect (result.exit_code, result.stderr) == (0, "")
+  result.stdout
+}
+
+test "each coin buys its lines, which are sung even if the input ends" with scenarios {
+  (coin, lines) = each(("nickel", 2), ("dime", 4), ("quarter", 10), ("dollar", 40))
+  on_a_machine(() => {
+    verse = ear.verse_in(visit([coin]))
+    expect verse.size == lines
+    ear.expect_whole_song(verse)
+  })
+}
+
+test "nothing is sung for nothing" with scenarios {
+  on_a_machine(() => {
+    expect ear.verse_in(visit(["", "listen all", "penny", "help"])) == []
+  })
+}
+
+test "a coin lengthens the song, or buys an encore if it's over" with scenarios {
+  on_a_machine(() => {
+    verse = ear.verse_in(visit(["dime", "dime", "listen all", "nickel"]))
+    expect verse.size == 10
+    ear.expect_whole_song(verse[..8])
+    ear.expect_whole_song(verse[8..])
+  })
+}
+
+test "the meter waits for the player between stanzas" with scenarios {
+  on_a_machine(() => {
+    process = start_command("")
+    process.type_text("quarter\n")
+    expect becomes_true(1s, () => process.stdout().contains("[7 lines left"))
+    expect ear.verse_in(process.stdout()).size == 3
+
+    process.type_text("listen 1\n\n")
+    expect becomes_true(1s, () => process.stdout().contains("[4 lines left"))
+    expect ear.verse_in(process.stdout()).size == 6
+
+    process.close_input()
+    expect process.wait_for_exit(1s) == 0
+  })
+}
