@@ -1,9 +1,13 @@
 // Reads what the player types.
 import ./coin { Coin, Handful }
+import ./scheme
 
 pub type Command =
   | feed(Handful)
   | listen(Span)
+  | leave(Size)  // after this many more lines
+  | stay
+  | drive_off  // at once, without notice
   | help
   | unclear(Text)  // holds a hint for the player
 
@@ -18,8 +22,12 @@ pub fn parse(line: Str) -> Command {
     [] | ["listen"] | ["wait"] | ["more"] | ["go", "on"] => :listen(:stanza)
     ["listen", "all"] | ["all"] => :listen(:everything)
     ["listen", count] | ["listen", count, "line" | "lines"] => parse_listen(count)
+    ["drive", "off" | "away"] => :drive_off
+    ["stay"] | ["i'll", "stay"] | ["i'm", "staying"] => :stay
     ["help"] => :help
-    else => parse_coins(words) else :unclear("The meter doesn't follow. Try \"help\".")
+    else => parse_departure(words)
+      else parse_coins(words)
+      else :unclear("The meter doesn't follow. Try \"help\".")
   }
 }
 
@@ -43,6 +51,25 @@ fn parse_count(word: Str) -> Size? {
 fn parse_listen(word: Str) -> Command {
   if parse_count(word) is some(count) and count > 0 { return :listen(:lines(count)) }
   :unclear("Listen to how many lines? Try \"listen 2\" or \"listen all\".")
+}
+
+const words_before_leaving = "am be better got gotta have i i'd i'll i'm must need sorry to will"
+
+// Reads a line such as "I must go in 5 lines". Returns none if it's about something else.
+fn parse_departure(words: [Text]) -> Command? {
+  verb = try words.find_where(word => not words_before_leaving.words().has(word))
+  if words[verb] is not "leave" | "leaving" | "go" | "going" | "bye" | "goodbye" | "farewell"
+      | "quit" | "exit" {
+    return none
+  }
+
+  match words[verb + 1..]
+      .map(word => word[..])
+      .filter(word => word is not "in" | "after" | "line" | "lines") {
+    [] | ["now" | "soon" | "early"] => :leave(scheme.notice)
+    [count] => :leave(try parse_count(count))
+    else => none
+  }
 }
 
 const words_around_coins = "a add an and another feed for have here here's in insert is it meter more pay please put take the you"

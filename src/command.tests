@@ -30,4 +30,11 @@ test "listening" {
   expect parse(each("listen 0", "listen -3")) is :unclear(_)
 }
 
+test "a departure gives the meter's notice unless it names another" {
+  expect parse(each("leave", "I must go.", "Sorry, I'm leaving now", "bye!", "quit")) == :leave(2)
+  expect parse(each("leave 5", "I’ll be leaving in five lines")) == :leave(5)
+  expect parse("drive off") == :drive_off
+  expect parse(each("I'm not leaving", "never leave me", "go away", "leave -1")) is not :leave(_)
+}
+
 test "any line can be read" (line: Text) { _ = parse(line) }

@@ -22,9 +22,10 @@ fn play(options: Options) {
   var input = io.stdin()
   while input.read_line() is some(line) {
     print_all(meter.respond(command.parse(line.utf8_lossy())).rows())
+    if meter.has_left { return }
   }
 
-  // Nobody has said that they're leaving, so what's been paid for is still owed.
+  // The end of the input isn't a departure, so the rest of the song is still owed.
   if not meter.song.is_over() { print_all(meter.respond(:listen(:everything)).rows()) }
 }
 

@@ -35,6 +35,35 @@ test "a coin lengthens the song, or buys an encore if it's over" with scenarios 
   })
 }
 
+test "with notice, the song is whole wherever the driver leaves it" with scenarios {
+  heard = each(1..=6)
+  notice = each(2..=5)
+  on_a_machine(() => {
+    verse = ear.verse_in(visit(["dollar", "listen {heard}", "leave {notice}"]))
+    expect verse.size == 3 + heard + notice
+    ear.expect_whole_song(verse)
+  })
+}
+
+test "too little notice is refused, and driving off needs none" with scenarios {
+  on_a_machine(() => {
+    printed = visit(["quarter", "leave 1", "drive off", "quarter"])
+    expect printed.contains("The meter needs 2 lines to finish.")
+    expect printed.ends_with(
+      "You drive off in mid-song, having heard 3 of the 10 lines you paid for.\n"
+    )
+  })
+}
+
+test "notice can be taken back, and never buys extra lines" with scenarios {
+  on_a_machine(() => {
+    expect ear.verse_in(visit(["dollar", "leave 5", "stay"])).size == 40
+    expect ear.verse_in(visit(["dollar", "leave 5", "nickel"])).size == 42
+    expect ear.verse_in(visit(["quarter", "leave 50"])).size == 10
+    expect ear.verse_in(visit(["dime", "leave"])).size == 4
+  })
+}
+
 test "the meter waits for the player between stanzas" with scenarios {
   on_a_machine(() => {
     process = start_command("")

@@ -3,6 +3,7 @@ import ./coin { Handful }
 import ./command { Command, Span }
 import ./muse { Muse }
 import ./reply { Reply }
+import ./scheme
 import ./song { Song }
 import ./songbook { Line }
 
@@ -10,38 +11,81 @@ pub type Meter {
   pub readonly song: Song,  // the latest, since a coin after expiry starts another
   pub readonly cents: Size = 0,
   pub readonly sung: Size = 0,
+  pub readonly has_left: Bool = false,
   muse: Muse,
 }
   // Every five cents has bought two lines, which have been sung or are still owed.
   claim (@sung + @song.credit) * 5 == @cents * 2
+  // A song that was shortened is the visit's last, so no encore can write off what it still owed.
+  claim if @song.is_over() and @song.is_leaving { @has_left }
 
 pub fn Meter.new(seed: u64) -> Meter {
-  claim result.cents == 0 and result.sung == 0
+  claim result.cents == 0 and result.sung == 0 and not result.has_left
 
   Meter { song: Song.silence(), muse: Muse.new(seed) }
 }
 
 pub fn Meter.respond(edit self, command: Command) -> Reply {
+  require not @has_left
   claim @sung == old @sung + result.verses.size
   claim @cents
     == old @cents + if command is :feed(coins) { coins.sum(each => each.cents) } else { 0 }
   claim if command == :listen(:everything) { @song.is_over() }
 
+  // Only the player can say that they're leaving, and the meter's stated notice is always enough.
+  claim if @song.is_leaving { old @song.is_leaving or command is :leave(_) }
+  claim if command is :leave(lines) and lines >= scheme.notice {
+    result.verses.size + @song.lines_left() == min(lines, old @song.credit)
+      and (@has_left or @song.is_leaving)
+  }
+
+  // Unless the driver goes without notice, a song that has begun is finished, and says farewell.
+  claim if @has_left and command != :drive_off { @song.is_over() }
+  claim if @song.is_over() and (not old @song.is_over() or command is :feed(_)) {
+    result.verses.last() is some(last) and last.topic == :goodbye
+  }
+
   match command {
     :feed(coins) => @feed(coins)
     :listen(span) => @listen(span)
+    :leave(lines) => @leave_after(lines)
+    :stay => @stay()
+    :drive_off => @drive_off()
     :help => Reply { before: reply.help() }
     :unclear(hint) => Reply { before: [hint] }
   }
 }
 
 fn Meter.feed(edit self, coins: Handful) -> Reply {
+  require not @has_left
+
   cents = coins.sum(each => each.cents)
   lines = coins.sum(each => each.lines)
   if @song.is_over() { @song = Song.new(lines) } else { @song.extend(lines) }
   @cents += cents
   clink = "Clink! {coin.dollars(cents)} buys {lines} lines. It plans {@song.course.summary()}."
   Reply { ..@listen(:stanza), before: [clink] }
+}
+
+fn Meter.leave_after(edit self, lines: Size) -> Reply {
+  if @song.is_over() { return @drive_off() }
+  if not @song.is_enough_notice(lines) { return Reply { before: [reply.too_little_notice] } }
+
+  @song.leave_after(lines)
+  noticed = "You give notice. It plans {@song.course.summary()}."
+  Reply { ..@listen(if lines <= scheme.notice { :everything } else { :stanza }), before: [noticed] }
+}
+
+fn Meter.stay(edit self) -> Reply {
+  if @song.is_over() or not @song.is_leaving { return Reply { after: [@status()] } }
+
+  @song.stay()
+  Reply { ..@listen(:stanza), before: ["You'll stay. It plans {@song.course.summary()}."] }
+}
+
+fn Meter.drive_off(edit self) -> Reply {
+  @has_left = true
+  Reply { after: [@status()] }
 }
 
 fn Meter.listen(edit self, span: Span) -> Reply {
@@ -54,12 +98,14 @@ fn Meter.listen(edit self, span: Span) -> Reply {
   first_line = @song.scheme.rhymes.size
   verses = sing(edit @song, edit @muse, count)
   @sung += count
+  if @song.is_over() and @song.is_leaving { @has_left = true }
   Reply { first_line, verses, after: [@status()] }
 }
 
 fn sing(edit song: Song, edit muse: Muse, count: Size) -> List<Line> {
   require count <= song.lines_left()
-  claim result.size == count
+  claim result.size == count and song.is_leaving == old song.is_leaving
+  claim if result.last() is some(last) and song.is_over() { last.topic == :goodbye }
   claim song.credit == old song.credit - count
     and song.lines_left() == old song.lines_left() - count
 
@@ -69,10 +115,19 @@ fn sing(edit song: Song, edit muse: Muse, count: Size) -> List<Line> {
 }
 
 fn Meter.status(self) -> Text {
+  if @has_left {
+    manner = if @song.is_over() { "You drive away" } else { "You drive off in mid-song" }
+    return "{manner}, having heard {@sung} of the {@sung + @song.credit} lines you paid for."
+  }
+
   if @cents == 0 {
     return "[EXPIRED] The meter is mute until it's fed. Try \"quarter\"."
   }
 
-  if @song.is_over() { return "[EXPIRED] Another coin buys an encore." }
-  "[{@song.lines_left().with_noun("line", "lines")} left: {@song.course.summary()}]"
+  if @song.is_over() {
+    return "[EXPIRED] Another coin buys an encore, or you can \"leave\"."
+  }
+
+  until = if @song.is_leaving { "until you leave" } else { "left" }
+  "[{@song.lines_left().with_noun("line", "lines")} {until}: {@song.course.summary()}]"
 }

@@ -23,13 +23,23 @@ pub fn Reply.rows(self) -> List<Text> {
 }
 
 pub fn plaque() -> List<Text> {
-  ["SERENADE UNTIL TIME EXPIRES", coin.tariff(), "No refunds. For instructions, type \"help\"."]
+  [
+    "SERENADE UNTIL TIME EXPIRES",
+    coin.tariff(),
+    "Leaving early? Give {scheme.notice} lines' notice. No refunds. For instructions, type \"help\".",
+  ]
 }
+
+pub const too_little_notice: Text =
+  "The meter needs {scheme.notice} lines to finish. Type \"leave\" to grant them, or \"drive off\"."
 
 pub fn help() -> List<Text> {
   [
     "quarter, 2 dimes, ...   feed the meter a nickel, a dime, a quarter or a dollar",
     "(Enter)                 hear the next stanza",
     "listen 5, listen all    hear that many lines",
+    "leave, leave in 7       give notice: {scheme.notice} lines, or as many more as you like",
+    "stay                    take your notice back, as another coin also does",
+    "drive off               go at once, whatever is left unsung",
   ]
 }

@@ -1,6 +1,6 @@
 // One song, from its first coin to its farewell. It keeps the rhyme scheme and the course in step
 // with the lines that have been paid for.
-import ./course { Course, Wishes }
+import ./course { Course, Movement, Wishes }
 import ./muse { Muse }
 import ./scheme { Scheme }
 import ./songbook { Line, Topic }
@@ -13,9 +13,11 @@ pub type Purchase = Size where it >= 2
 pub type Song {
   pub readonly scheme: Scheme,
   pub readonly course: Course,
-  pub readonly credit: Size,  // lines that are paid for and haven't been sung
+  pub readonly credit: Size,              // lines that are paid for and haven't been sung
+  pub readonly is_leaving: Bool = false,  // the driver has said when they'll go
 }
-  claim @scheme.lines_left == @credit
+  claim @scheme.lines_left <= @credit
+  claim if not @is_leaving { @scheme.lines_left == @credit }
   claim @course.size() == @scheme.lines_left
 
 // Stands in for the song until the first coin goes in.
@@ -32,21 +34,58 @@ pub fn Song.lines_left(self) -> Size { @scheme.lines_left }
 
 pub fn Song.is_over(self) -> Bool { @lines_left() == 0 }
 
-// More time reassures the meter, so it goes back to praise even from jealousy or farewell.
+// A driver who pays for more is taken to be staying for it.
 pub fn Song.extend(edit self, lines: Purchase) {
   require not @is_over()
-  claim @credit == old @credit + lines and @scheme.rhymes == old @scheme.rhymes
+  claim @credit == old @credit + lines and @scheme.rhymes == old @scheme.rhymes and not @is_leaving
 
   @credit += lines
-  @scheme.resize(@credit)
-  @course =
-    course.plan(@credit, Wishes { greeting: @course.greeting, earliest: :greeting, mood: :hopeful })
+  @is_leaving = false
+  revise(edit @scheme, edit @course, @credit)
+}
+
+pub fn Song.stay(edit self) {
+  require not @is_over()
+  claim @credit == old @credit and @scheme.rhymes == old @scheme.rhymes and not @is_leaving
+
+  @is_leaving = false
+  revise(edit @scheme, edit @course, @credit)
+}
+
+// Says whether the song can be brought to a proper end within this many lines.
+pub fn Song.is_enough_notice(self, lines: Size) -> Bool {
+  lines >= scheme.notice or lines >= @lines_left()
+}
+
+pub fn Song.leave_after(edit self, lines: Size) {
+  require not @is_over() and @is_enough_notice(lines)
+  claim @lines_left() == min(lines, @credit) and not @is_over() and @is_leaving
+  claim @credit == old @credit and @scheme.rhymes == old @scheme.rhymes
+
+  @is_leaving = true
+  revise(edit @scheme, edit @course, min(lines, @credit))
+}
+
+// More time reassures the meter, so it goes back to praise even from jealousy or farewell. With
+// less, it hurries on from where it is.
+fn revise(edit rhymes: Scheme, edit plan: Course, lines: Size) {
+  if lines == rhymes.lines_left { return }
+  earliest: Movement = if lines > rhymes.lines_left {
+    :greeting
+  } else if lines > scheme.notice {
+    plan.current()
+  } else {
+    :farewell
+  }
+
+  rhymes.resize(lines)
+  plan = course.plan(lines, Wishes { greeting: plan.greeting, earliest, mood: :hopeful })
 }
 
 pub fn Song.sing(edit self, edit muse: Muse) -> Line {
   require not @is_over()
   claim @credit == old @credit - 1 and @lines_left() == old @lines_left() - 1
-  claim @scheme.rhymes == old @scheme.rhymes + [result.rhyme]
+  claim @scheme.rhymes == old @scheme.rhymes + [result.rhyme] and @is_leaving == old @is_leaving
 
   // The last line says farewell, and no other does.
   claim (result.topic == :goodbye) == @is_over()
