@@ -1,0 +1,48 @@
+fn found(description: Str) -> Text { features_in(description).map(named => named.name).join(" ") }
+
+test "features are found in plain speech" {
+  expect found("A rusty old RED Volvo 240 with fuzzy dice.") == "rust age red dice"
+  expect found("blue, dented, roof-rack, stick shift") == "blue dent rack manual"
+  expect found("It’s a hatchback. It's very small and it has a sun roof")
+    == "hatchback small sunroof"
+  expect found("red and white, and red") == "red white"
+  expect found("") == "" and found("a car, I suppose") == ""
+}
+
+test "every cue names its own feature" {
+  for named in Feature.all {
+    for cue in named.cues.words() { expect features_in(cue.replace("_", " ")) == [named] }
+  }
+}
+
+test "what's denied, wished for or gone isn't there" {
+  expect found(
+    each(
+      "a red car with no rust",
+      "red, without a sunroof, a spoiler or a radio",
+      "a red car that doesn't have dents and scratches",
+      "red and not rusty",
+      "red, rust-free",
+      "red, free of rust and dents",
+      "It isn’t blue but red",
+      "It used to be blue. It's red",
+      "red, no longer shiny",
+      "red. I wish it had a sunroof and a spoiler",
+      "red, the radio and the dice were stolen",
+      "red; sunroof: no",
+      "red, sunroof: no, radio: no",
+      "Rust? Never. Red!",
+      "a red car parked next to a blue van",
+      "red with fake leather",
+    )
+  ) == "red"
+}
+
+test "a word about a part isn't about the car" {
+  expect found("a blue van with red leather seats") == "blue van leather"
+  expect found("new tires, electric windows, a small dent and a loud radio") == "dent radio"
+  expect found("a sedan with a pink flamingo. The seats are green") == "sedan"
+  expect found("rust-colored, two years old, with mud flaps") == ""
+}
+
+test "any description can be read" (description: Text) { _ = features_in(description) }
