@@ -1,13 +1,19 @@
 // Reads what the player types.
 import ./coin { Coin, Handful }
+import ./description
+import ./feature { Feature }
+import ./remark { Tone }
 import ./scheme
 
 pub type Command =
+  | describe(List<Feature>)
   | feed(Handful)
   | listen(Span)
   | leave(Size)  // after this many more lines
+  | say(Tone)
   | stay
   | drive_off  // at once, without notice
+  | list_features
   | help
   | unclear(Text)  // holds a hint for the player
 
@@ -18,16 +24,20 @@ const most_in_a_handful = 99
 
 pub fn parse(line: Str) -> Command {
   words = split_words(line)
+  is_question = line.trim().ends_with("?")
   match words.map(word => word[..]) {
     [] | ["listen"] | ["wait"] | ["more"] | ["go", "on"] => :listen(:stanza)
     ["listen", "all"] | ["all"] => :listen(:everything)
     ["listen", count] | ["listen", count, "line" | "lines"] => parse_listen(count)
     ["drive", "off" | "away"] => :drive_off
     ["stay"] | ["i'll", "stay"] | ["i'm", "staying"] => :stay
+    ["describe"] => :unclear("Describe it how? Try \"describe a blue van with a dent\".")
+    ["describe", ..] => :describe(description.features_in(line.words().list()[1..].join(" ")))
+    ["features"] => :list_features
+    ["say", ..] => :say(remark.tone_of(words[1..], is_question))
     ["help"] => :help
-    else => parse_departure(words)
-      else parse_coins(words)
-      else :unclear("The meter doesn't follow. Try \"help\".")
+    else =>
+      parse_departure(words) else parse_coins(words) else :say(remark.tone_of(words, is_question))
   }
 }
 

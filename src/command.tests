@@ -37,4 +37,14 @@ test "a departure gives the meter's notice unless it names another" {
   expect parse(each("I'm not leaving", "never leave me", "go away", "leave -1")) is not :leave(_)
 }
 
+test "anything else is said to the meter" {
+  expect parse(each("I love you!", "not bad", "Don't stop", "I like you more than any garage"))
+    == :say(:kind)
+  expect parse(each("Shut up.", "I don't love you", "nice try, idiot")) == :say(:cruel)
+  expect parse(each("I love my garage", "I met another meter")) == :say(:faithless)
+  expect parse("Sorry, darling") == :say(:sorry)
+  expect parse("Do you love me?") == :say(:curious)
+  expect parse(each("it looks like rain", "say quarter", "say goodbye")) == :say(:plain)
+}
+
 test "any line can be read" (line: Text) { _ = parse(line) }

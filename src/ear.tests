@@ -1,18 +1,48 @@
 // Judges lines by their words alone, as a listener would, with no help from the program.
 
 const rhyming_dictionary: List<Text> = [
-  "night alight bite fight flight height light recite right sight spite tight",
-  "day away ballet bay bouquet display pay say spray stay stray way",
-  "you adieu avenue do few flew queue revenue screw through view",
-  "air affair anywhere beware care dare fair prayer rare spare square stare there",
-  "street beat compete complete concrete deceit discreet feet meet receipt sweet",
-  "mine decline divine fine line pine sign spine swine valentine",
-  "rain brain chain champagne drain explain lane plain remain stain train vain",
-  "glow go hello know low owe row show slow snow tow",
-  "heart art cart depart part smart start tart",
-  "sigh apply by die dry eye goodbye lie nigh passerby shy sky supply",
-  "cold behold bold hold mold rolled sold told untolled",
-  "near appear clear dear disappear ear engineer gear here leer peer steer tear year",
+  """
+    night alight bite bright delight fight flight height light plight polite recite right sight
+    spite tight white
+    """,
+  """
+    day away ballet bay bouquet dismay display gray hooray pay play say spray stay stray sway way
+    yesterday
+    """,
+  """
+    you adieu anew askew avenue blue do few flew moo new queue revenue screw through true two view
+    """,
+  """
+    air affair anywhere bear beware care dare despair fair pair prayer rare spare square stare
+    there wear
+    """,
+  """
+    street beat compete complete concrete deceit defeat discreet feet meet receipt retreat sweet
+    """,
+  """
+    mine decline divine fine line pine shine shrine sign spine swine valentine wine
+    """,
+  """
+    rain brain chain champagne drain explain lane pain plain refrain remain stain terrain train
+    vain
+    """,
+  """
+    glow aglow below blow go hello know low overflow owe row show slow snow so throw tow woe
+    """,
+  """
+    heart apart art cart dart depart part smart start tart
+    """,
+  """
+    sigh apply by cry die dry eye fly goodbye high lie nigh passerby shy sky supply why
+    """,
+  """
+    cold behold bold consoled extolled fold gold hold mold old rolled sold told unfold untold
+    untolled
+    """,
+  """
+    near appear beer chandelier cheer clear dear disappear drear ear engineer gear hear here leer
+    peer rear steer tear year
+    """,
 ]
 
 const sounds: Map<Text, Text> = index_sounds()

@@ -2,6 +2,7 @@
 import cli
 import io
 import ./command
+import ./description
 import ./meter { Meter }
 import ./reply
 
@@ -20,6 +21,10 @@ fn play(options: Options) {
   print_all(reply.plaque())
   var meter = Meter.new(options.seed else Random.bytes(8).load_le64(0))
   var input = io.stdin()
+  Console.print(reply.ask_description)
+  described = input.read_line() else return
+  print_all(meter.respond(:describe(description.features_in(described.utf8_lossy()))).rows())
+
   while input.read_line() is some(line) {
     print_all(meter.respond(command.parse(line.utf8_lossy())).rows())
     if meter.has_left { return }

@@ -5,8 +5,8 @@ import ./ear
 fn on_a_machine(scene: fn()) { scenarios.run(main, autostart: false, scene) }
 
 // Plays one visit, and returns what was printed.
-fn visit(typed: [Str]) -> Text {
-  result = run_command("--seed 1", input: typed.map(line => "{line}\n").join(""))
+fn visit(typed: [Str], car: Str = "a red van") -> Text {
+  result = run_command("--seed 1", input: "{car}\n" + typed.map(line => "{line}\n").join(""))
   expect (result.exit_code, result.stderr) == (0, "")
   result.stdout
 }
@@ -67,7 +67,7 @@ test "notice can be taken back, and never buys extra lines" with scenarios {
 test "the meter waits for the player between stanzas" with scenarios {
   on_a_machine(() => {
     process = start_command("")
-    process.type_text("quarter\n")
+    process.type_text("a van\nquarter\n")
     expect becomes_true(1s, () => process.stdout().contains("[7 lines left"))
     expect ear.verse_in(process.stdout()).size == 3
 
@@ -78,4 +78,33 @@ test "the meter waits for the player between stanzas" with scenarios {
     process.close_input()
     expect process.wait_for_exit(1s) == 0
   })
+}
+
+test "praise follows the description, even if that's corrected in mid-song" with scenarios {
+  on_a_machine(() => {
+    typed = ["2 dollars", "listen 20", "describe green, with a sunroof"]
+    verse = ear.verse_in(visit(typed, car: "rusty, with no sunroof"))
+    (early, late) = (verse[..23].join(" "), verse[23..].join(" "))
+    expect early.contains(" rust") and not early.contains("roof") and not early.contains("green")
+    expect late.contains("roof") and late.contains("green") and not late.contains(" rust")
+  })
+}
+
+test "the meter answers in its next line, and changes course" with scenarios {
+  on_a_machine(() => {
+    printed = visit(["2 quarters", "shut up", "I love you"])
+    expect printed.contains("[17 lines left: praise 8, jealousy 6, farewell 3]")
+    expect printed.contains("flinches. It plans praise 3, jealousy 11, farewell 3.")
+    expect printed.contains("blushes. It plans praise 10, jealousy 2, farewell 2.")
+
+    verse = ear.verse_in(printed)
+    expect ["wound", "Such words", "only tin"].any(words => verse[3].contains(words))
+    expect ["tender", "flatter", "again"].any(words => verse[6].contains(words))
+    expect verse.size == 20
+    ear.expect_whole_song(verse)
+  })
+}
+
+test "an answer never takes the farewell's place" with scenarios {
+  on_a_machine(() => ear.expect_whole_song(ear.verse_in(visit(["dime", "I hate you"]))))
 }

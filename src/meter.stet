@@ -1,13 +1,16 @@
 // One visit to the meter. It takes the player's commands, and answers each with verse and notes.
 import ./coin { Handful }
 import ./command { Command, Span }
+import ./feature { Feature }
 import ./muse { Muse }
+import ./remark { Tone }
 import ./reply { Reply }
 import ./scheme
 import ./song { Song }
 import ./songbook { Line }
 
 pub type Meter {
+  pub readonly features: List<Feature> = [],
   pub readonly song: Song,  // the latest, since a coin after expiry starts another
   pub readonly cents: Size = 0,
   pub readonly sung: Size = 0,
@@ -32,6 +35,13 @@ pub fn Meter.respond(edit self, command: Command) -> Reply {
     == old @cents + if command is :feed(coins) { coins.sum(each => each.cents) } else { 0 }
   claim if command == :listen(:everything) { @song.is_over() }
 
+  // It praises only what it has found in the player's latest description of the car.
+  claim every verse in result.verses {
+    if verse.praises is some(praised) { @features.has(praised) }
+  }
+
+  claim @features == if command is :describe(features) { features } else { old @features }
+
   // Only the player can say that they're leaving, and the meter's stated notice is always enough.
   claim if @song.is_leaving { old @song.is_leaving or command is :leave(_) }
   claim if command is :leave(lines) and lines >= scheme.notice {
@@ -46,14 +56,22 @@ pub fn Meter.respond(edit self, command: Command) -> Reply {
   }
 
   match command {
+    :describe(features) => @describe(features)
     :feed(coins) => @feed(coins)
     :listen(span) => @listen(span)
     :leave(lines) => @leave_after(lines)
+    :say(tone) => @hear(tone)
     :stay => @stay()
     :drive_off => @drive_off()
+    :list_features => Reply { before: reply.known_features() }
     :help => Reply { before: reply.help() }
     :unclear(hint) => Reply { before: [hint] }
   }
+}
+
+fn Meter.describe(edit self, features: [Feature]) -> Reply {
+  @features = features
+  Reply { before: [reply.features_seen(features)], after: [@status()] }
 }
 
 fn Meter.feed(edit self, coins: Handful) -> Reply {
@@ -61,10 +79,28 @@ fn Meter.feed(edit self, coins: Handful) -> Reply {
 
   cents = coins.sum(each => each.cents)
   lines = coins.sum(each => each.lines)
-  if @song.is_over() { @song = Song.new(lines) } else { @song.extend(lines) }
+  if @song.is_over() {
+    @song = Song.new(lines)
+    if @sung > 0 { @song.remark_on(:encore) }
+  } else {
+    @song.extend(lines)
+    @song.remark_on(:more_time)
+  }
+
   @cents += cents
   clink = "Clink! {coin.dollars(cents)} buys {lines} lines. It plans {@song.course.summary()}."
   Reply { ..@listen(:stanza), before: [clink] }
+}
+
+fn Meter.hear(edit self, tone: Tone) -> Reply {
+  if @song.is_over() {
+    return Reply { before: [reply.unable_to_answer], after: [@status()] }
+  }
+
+  if tone.mood is some(mood) { @song.take_to_heart(mood) }
+  @song.remark_on(tone.occasion)
+  heard = "{tone.reaction} It plans {@song.course.summary()}."
+  Reply { ..@listen(:stanza), before: [heard] }
 }
 
 fn Meter.leave_after(edit self, lines: Size) -> Reply {
@@ -72,6 +108,7 @@ fn Meter.leave_after(edit self, lines: Size) -> Reply {
   if not @song.is_enough_notice(lines) { return Reply { before: [reply.too_little_notice] } }
 
   @song.leave_after(lines)
+  @song.remark_on(:leaving)
   noticed = "You give notice. It plans {@song.course.summary()}."
   Reply { ..@listen(if lines <= scheme.notice { :everything } else { :stanza }), before: [noticed] }
 }
@@ -80,6 +117,7 @@ fn Meter.stay(edit self) -> Reply {
   if @song.is_over() or not @song.is_leaving { return Reply { after: [@status()] } }
 
   @song.stay()
+  @song.remark_on(:staying)
   Reply { ..@listen(:stanza), before: ["You'll stay. It plans {@song.course.summary()}."] }
 }
 
@@ -96,21 +134,25 @@ fn Meter.listen(edit self, span: Span) -> Reply {
   }
 
   first_line = @song.scheme.rhymes.size
-  verses = sing(edit @song, edit @muse, count)
+  verses = sing(edit @song, edit @muse, @features, count)
   @sung += count
   if @song.is_over() and @song.is_leaving { @has_left = true }
   Reply { first_line, verses, after: [@status()] }
 }
 
-fn sing(edit song: Song, edit muse: Muse, count: Size) -> List<Line> {
+fn sing(edit song: Song, edit muse: Muse, features: [Feature], count: Size) -> List<Line> {
   require count <= song.lines_left()
   claim result.size == count and song.is_leaving == old song.is_leaving
+  claim every verse in result {
+    if verse.praises is some(praised) { features.has(praised) }
+  }
+
   claim if result.last() is some(last) and song.is_over() { last.topic == :goodbye }
   claim song.credit == old song.credit - count
     and song.lines_left() == old song.lines_left() - count
 
   var verses = List<Line>()
-  for _ in 0..count { verses.push(song.sing(edit muse)) }
+  for _ in 0..count { verses.push(song.sing(edit muse, features)) }
   verses
 }
 

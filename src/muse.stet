@@ -1,5 +1,7 @@
 // Chooses rhymes and lines from the songbook, and repeats itself as little as it can.
 import random
+import ./aside { Aside }
+import ./feature { Feature }
 import ./scheme { Rhyme }
 import ./songbook { Line, Topic }
 
@@ -11,30 +13,62 @@ const rhymes_rested = 4
 
 pub type Muse {
   rng: random.Rng,
-  times_sung: Map<Text, Int> = Map(),          // by a line's words
+  times_sung: Map<Text, Int> = Map(),  // by a line's pattern or words, or an aside's opening
+  times_praised: Map<Feature?, Int> = Map(),
   last_words: Map<Rhyme, List<Text>> = Map(),  // the latest is last
   heard: List<Rhyme> = [],                     // each rhyme once, and the latest is last
 }
 
 pub fn Muse.new(seed: u64) -> Muse { Muse { rng: random.new(seed) } }
 
-// Picks a rhyme that hasn't been heard lately.
-pub fn Muse.open_rhyme(edit self) -> Rhyme {
+// Picks a rhyme that hasn't been heard, or not lately. It looks ahead for one in which it has an
+// unsung line about one of the features that are soon to be praised.
+pub fn Muse.open_rhyme(edit self, soon_praised: [Feature]) -> Rhyme {
   resting = @heard.last_items(rhymes_rested)
   var choices = Rhyme.all.filter(rhyme => not resting.has(rhyme))
   @rng.shuffle(edit choices)
-  choices.min_by(rhyme => @heard.find(rhyme) else -1) else panic("most rhymes are free")
+  unsung = songbook.lines.filter(
+    line => line.is_tailored() and line.suits(soon_praised) and @times_used(line) == 0
+  )
+  choices.min_by(rhyme => {
+    has_unsung = unsung.any(line => line.rhyme == rhyme)
+    (@heard.has(rhyme), not has_unsung, @heard.find(rhyme) else 0)
+  }) else panic("most rhymes are free")
 }
 
-pub fn Muse.compose(edit self, topic: Topic, rhyme: Rhyme) -> Line {
+pub fn Muse.compose(edit self, topic: Topic, rhyme: Rhyme, features: [Feature]) -> Line {
   claim result.topic == topic and result.rhyme == rhyme
+  claim if result.praises is some(praised) { features.has(praised) }
 
-  var choices = songbook.lines.filter(line => line.topic == topic and line.rhyme == rhyme)
+  var choices = songbook.lines.filter(
+    line => line.topic == topic and line.rhyme == rhyme and line.suits(features)
+  )
   @rng.shuffle(edit choices)
-  chosen = choices.min_by(line => (@echo(line), @times_sung.get(line.words) else 0))
-    else panic("the songbook has every topic in every rhyme")
+  chosen = choices.min_by(
+    line => (@echo(line), @times_used(line), not line.is_tailored(), @dwelling(line))
+  ) else panic("the songbook has every topic in every rhyme")
   @note(chosen)
   chosen
+}
+
+pub fn Muse.exclaim(edit self, aside: Aside, rhyme: Rhyme) -> Line {
+  claim result.topic != :goodbye and result.rhyme == rhyme and result.praises is none
+
+  var openings = copy aside.openings
+  @rng.shuffle(edit openings)
+  opening =
+    openings.min_by(words => @times_sung.get(words) else 0) else panic("an aside has an opening")
+  @times_sung.increment(opening)
+  cry = @compose(if aside.is_glad { :joy } else { :woe }, rhyme, [])
+  Line { ..cry, words: "{opening} {cry.words}" }
+}
+
+fn Muse.times_used(self, line: Line) -> Int { @times_sung.get(line.pattern else line.words) else 0 }
+
+// How much has been made of the line's feature. Praise of the car in general takes its turn with
+// the features, but after them.
+fn Muse.dwelling(self, line: Line) -> (Int, Bool) {
+  (@times_praised.get(line.praises) else 0, line.praises is none)
 }
 
 // How recently the line's last word carried its rhyme. It's 0 if that's been forgotten.
@@ -45,7 +79,8 @@ fn Muse.echo(self, line: Line) -> Int {
 }
 
 fn Muse.note(edit self, line: Line) {
-  @times_sung.increment(line.words)
+  @times_sung.increment(line.pattern else line.words)
+  if line.topic == :praise { @times_praised.increment(line.praises) }
   @heard.retain(rhyme => rhyme != line.rhyme)
   @heard.push(line.rhyme)
 

@@ -1,5 +1,6 @@
 // What the player reads: the meter's verse, which is indented, and the narrator's notes around it.
 import ./coin
+import ./feature { Feature }
 import ./scheme
 import ./songbook { Line }
 
@@ -38,8 +39,30 @@ pub fn help() -> List<Text> {
     "quarter, 2 dimes, ...   feed the meter a nickel, a dime, a quarter or a dollar",
     "(Enter)                 hear the next stanza",
     "listen 5, listen all    hear that many lines",
+    "you're so sweet         answer back in any words, after \"say\" if they're a command",
     "leave, leave in 7       give notice: {scheme.notice} lines, or as many more as you like",
     "stay                    take your notice back, as another coin also does",
     "drive off               go at once, whatever is left unsung",
+    "describe a red van      describe your car afresh",
+    "features                list what the meter can praise",
   ]
+}
+
+pub const unable_to_answer: Text = "The meter longs to answer, and has no lines to do it with."
+
+pub const ask_description: Text =
+  "Describe your car, as in \"a rusty red hatchback with fuzzy dice\"."
+
+pub fn features_seen(features: [Feature]) -> Text {
+  if features.is_empty() {
+    return "The meter makes out no details, and loves you anyway. See \"features\" and \"describe\"."
+  }
+
+  "The meter takes in: {feature.labels(features)}."
+}
+
+pub fn known_features() -> List<Text> {
+  names = Feature.all.map(known => known.cues.cut(' ').0.replace("_", " "))
+  ["The meter knows these words, and others like them:"]
+    + names.chunks(10).map(row => row.join(", "))
 }

@@ -1,6 +1,8 @@
 // One song, from its first coin to its farewell. It keeps the rhyme scheme and the course in step
 // with the lines that have been paid for.
-import ./course { Course, Movement, Wishes }
+import ./aside { Aside, Occasion }
+import ./course { Course, Mood, Movement, Wishes }
+import ./feature { Feature }
 import ./muse { Muse }
 import ./scheme { Scheme }
 import ./songbook { Line, Topic }
@@ -15,6 +17,8 @@ pub type Song {
   pub readonly course: Course,
   pub readonly credit: Size,              // lines that are paid for and haven't been sung
   pub readonly is_leaving: Bool = false,  // the driver has said when they'll go
+  mood: Mood = :hopeful,
+  retort: Aside? = none,  // takes the next line, unless that's the goodbye
 }
   claim @scheme.lines_left <= @credit
   claim if not @is_leaving { @scheme.lines_left == @credit }
@@ -41,7 +45,7 @@ pub fn Song.extend(edit self, lines: Purchase) {
 
   @credit += lines
   @is_leaving = false
-  revise(edit @scheme, edit @course, @credit)
+  revise(edit @scheme, edit @course, @credit, @mood)
 }
 
 pub fn Song.stay(edit self) {
@@ -49,7 +53,7 @@ pub fn Song.stay(edit self) {
   claim @credit == old @credit and @scheme.rhymes == old @scheme.rhymes and not @is_leaving
 
   @is_leaving = false
-  revise(edit @scheme, edit @course, @credit)
+  revise(edit @scheme, edit @course, @credit, @mood)
 }
 
 // Says whether the song can be brought to a proper end within this many lines.
@@ -63,12 +67,12 @@ pub fn Song.leave_after(edit self, lines: Size) {
   claim @credit == old @credit and @scheme.rhymes == old @scheme.rhymes
 
   @is_leaving = true
-  revise(edit @scheme, edit @course, min(lines, @credit))
+  revise(edit @scheme, edit @course, min(lines, @credit), @mood)
 }
 
 // More time reassures the meter, so it goes back to praise even from jealousy or farewell. With
 // less, it hurries on from where it is.
-fn revise(edit rhymes: Scheme, edit plan: Course, lines: Size) {
+fn revise(edit rhymes: Scheme, edit plan: Course, lines: Size, mood: Mood) {
   if lines == rhymes.lines_left { return }
   earliest: Movement = if lines > rhymes.lines_left {
     :greeting
@@ -79,19 +83,39 @@ fn revise(edit rhymes: Scheme, edit plan: Course, lines: Size) {
   }
 
   rhymes.resize(lines)
-  plan = course.plan(lines, Wishes { greeting: plan.greeting, earliest, mood: :hopeful })
+  plan = course.plan(lines, Wishes { greeting: plan.greeting, earliest, mood })
 }
 
-pub fn Song.sing(edit self, edit muse: Muse) -> Line {
+// Kindness wins back praise from jealousy, and cruelty hurries the jealousy on. Once the farewell
+// has begun, only more time can change the course.
+pub fn Song.take_to_heart(edit self, mood: Mood) {
+  claim @scheme == old @scheme and @credit == old @credit and @is_leaving == old @is_leaving
+
+  @mood = mood
+  current = @course.current()
+  if current == :farewell { return }
+  earliest: Movement = if mood == :wounded { current } else { :greeting }
+  @course = course.plan(@lines_left(), Wishes { greeting: @course.greeting, earliest, mood })
+}
+
+pub fn Song.remark_on(edit self, occasion: Occasion) { @retort = occasion.aside() }
+
+pub fn Song.sing(edit self, edit muse: Muse, features: [Feature]) -> Line {
   require not @is_over()
   claim @credit == old @credit - 1 and @lines_left() == old @lines_left() - 1
   claim @scheme.rhymes == old @scheme.rhymes + [result.rhyme] and @is_leaving == old @is_leaving
+  claim if result.praises is some(praised) { features.has(praised) }
 
   // The last line says farewell, and no other does.
   claim (result.topic == :goodbye) == @is_over()
 
-  rhyme = @scheme.rhyme_due() else muse.open_rhyme()
-  line = muse.compose(@next_topic(), rhyme)
+  rhyme = @scheme.rhyme_due() else muse.open_rhyme(if @course.praise > 0 { features } else { [] })
+  line = if @lines_left() > 1 and @retort.take() is some(aside) {
+    muse.exclaim(aside, rhyme)
+  } else {
+    muse.compose(@next_topic(), rhyme, features)
+  }
+
   @scheme.add(rhyme)
   @course.advance()
   @credit -= 1

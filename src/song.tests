@@ -2,7 +2,7 @@ import ./ear
 
 fn Song.sing_some(edit self, edit muse: Muse, count: Int) -> List<Line> {
   var lines = List<Line>()
-  while lines.size < count and not @is_over() { lines.push(@sing(edit muse)) }
+  while lines.size < count and not @is_over() { lines.push(@sing(edit muse, [:red, :rust])) }
   lines
 }
 
@@ -26,4 +26,9 @@ test "a coin during the farewell takes the song back to praise" {
 test "forty lines are all different" (seed: u64) {
   var muse = Muse.new(seed), song = Song.new(40)
   expect Set.of(song.sing_some(edit muse, 40).map(line => line.words)).size == 40
+}
+
+test "a quarter is enough to hear a line that was written for the car" (seed: u64) {
+  var muse = Muse.new(seed), song = Song.new(10)
+  expect song.sing_some(edit muse, 10).any(line => line.is_tailored())
 }

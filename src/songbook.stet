@@ -2,6 +2,7 @@
 //
 // Each stands by itself as a line of iambic pentameter, so that any can follow any other. Each
 // topic needs three different last words in every rhyme, or a word would have to rhyme with itself.
+import ./feature { Feature }
 import ./scheme { Rhyme }
 
 pub type Topic =
@@ -10,20 +11,44 @@ pub type Topic =
   | jealousy
   | parting  // leads up to the goodbye
   | goodbye  // says farewell in so many words
+  | joy      // two iambs, which finish an aside
+  | woe      // the same
 
-pub data Line { topic: Topic, rhyme: Rhyme, words: Text }
+pub data Line {
+  topic: Topic,
+  rhyme: Rhyme,
+  words: Text,
+  praises: Feature? = none,
+  pattern: Text? = none,  // the row that it was made from, if any feature could have filled it
+}
+
+// Says whether the line can truthfully be sung to a car with these features.
+pub fn Line.suits(self, features: [Feature]) -> Bool {
+  if @praises is some(praised) { features.has(praised) } else { true }
+}
+
+// Says whether the line was written for its feature alone.
+pub fn Line.is_tailored(self) -> Bool { @praises is not none and @pattern is none }
 
 const greeting_rows: [u8] = embed "verse/greeting.txt"
 const devotion_rows: [u8] = embed "verse/devotion.txt"
+const praise_rows: [u8] = embed "verse/praise.txt"
+const feature_rows: [u8] = embed "verse/features.txt"
 const jealousy_rows: [u8] = embed "verse/jealousy.txt"
 const parting_rows: [u8] = embed "verse/parting.txt"
 const goodbye_rows: [u8] = embed "verse/goodbye.txt"
+const joy_rows: [u8] = embed "verse/joy.txt"
+const woe_rows: [u8] = embed "verse/woe.txt"
 
 pub const lines: List<Line> = read_lines(:greeting, greeting_rows)
   + read_lines(:praise, devotion_rows)
+  + read_lines(:praise, praise_rows).flat_map(line => for_each_feature(line))
+  + read_lines(:praise, feature_rows).map(line => for_its_feature(line))
   + read_lines(:jealousy, jealousy_rows)
   + read_lines(:parting, parting_rows)
   + read_lines(:goodbye, goodbye_rows)
+  + read_lines(:joy, joy_rows)
+  + read_lines(:woe, woe_rows)
 
 // This runs when the program is built, so a bad row stops the build.
 fn read_lines(topic: Topic, rows: [u8]) -> List<Line> {
@@ -33,6 +58,22 @@ fn read_lines(topic: Topic, rows: [u8]) -> List<Line> {
     rhyme = Rhyme.from_name(name.trim()) else panic("a row's rhyme is a known one")
     Line { topic, rhyme, words: words.trim() }
   })
+}
+
+// The line has a * where a feature goes.
+fn for_each_feature(line: Line) -> List<Line> {
+  Feature.all.map(praised => {
+    filled = line.words.replace("*", praised.in_verse)
+    words = "{filled[..1].upper_ascii()}{filled[1..]}"
+    Line { ..line, words, praises: praised, pattern: line.words }
+  })
+}
+
+// The line was read as "feature | words".
+fn for_its_feature(line: Line) -> Line {
+  (name, some(words)) = line.words.cut('|') else panic("the row names a feature")
+  praised = Feature.from_name(name.trim()) else panic("the row's feature is a known one")
+  Line { ..line, words: words.trim(), praises: praised }
 }
 
 const punctuation = ascii_set(".,;:!?")

@@ -2,5 +2,5 @@
 # Plays the built program, $PROGRAM, in an empty folder.
 set -eu
 
-printf 'quarter\n' | "$PROGRAM" > out
+printf 'a red van\nquarter\n' | "$PROGRAM" > out
 [ "$(grep -c '^    ' out)" = 10 ]

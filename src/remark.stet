@@ -1,0 +1,55 @@
+// Works out how the meter takes what the player says to it.
+import ./aside { Occasion }
+import ./course { Mood }
+
+pub table Tone | mood: Mood? | occasion: Occasion | reaction: Str {
+  kind         | :adored     | :flattery          | "The meter blushes."
+  sorry        | :hopeful    | :apology           | "The meter softens."
+  cruel        | :wounded    | :insult            | "The meter flinches."
+  faithless    | :wounded    | :rival             | "The meter stiffens."
+  curious      | none        | :question          | "The meter ponders."
+  plain        | none        | :chatter           | "The meter listens."
+}
+
+const kind_words = """
+  love adore lovely sweet sweetheart darling dear beautiful handsome gorgeous wonderful good great nice
+  best charming brilliant clever cute bravo thanks thank kiss marry missed favorite favourite
+  """
+
+const cruel_words = """
+  hate shut stop quiet awful terrible horrible bad worst boring ugly stupid idiot annoying rubbish
+  junk doggerel creep creepy boo ugh suck sucks
+  """
+
+const rivals = """
+  garage garages driveway carport valet hydrant mechanic warden lamppost bollard meters carwash
+  """
+
+const negations = "no not never dont cant"
+
+fn is_in(list: Str, word: Str) -> Bool { list.words().has(word) }
+
+// The words are in lower case, without punctuation.
+pub fn tone_of(words: [Text], is_question: Bool) -> Tone {
+  if is_question { return :curious }
+
+  var is_kind = false, is_cruel = false, has_rival = false
+  for at, word in words {
+    before = words[..at].last_items(3)
+    is_denied = before.any(earlier => is_in(negations, earlier) or earlier.ends_with("n't"))
+    is_praise = is_in(kind_words, word)
+      or (word == "like" and words.get(at + 1) is some("you" | "it" | "that"))
+    if is_praise or is_in(cruel_words, word) {
+      if is_praise != is_denied { is_kind = true } else { is_cruel = true }
+    }
+
+    is_rival =
+      is_in(rivals, word) or (word == "meter" and before.last() is some("other" | "another"))
+    if is_rival and not is_denied and not before.has("than") { has_rival = true }
+  }
+
+  if is_cruel { return :cruel }
+  if has_rival { return :faithless }
+  if words.any(word => word is "sorry" | "forgive" | "apologies") { return :sorry }
+  if is_kind { :kind } else { :plain }
+}
