@@ -1,41 +1,119 @@
 // A lovestruck parking meter that sings terza rima to your car.
 import cli
 import io
-import ./command
+import settings
+import system
+import time
+import uuid
+import zone
+import ./command { Command }
 import ./description
+import ./feature { Feature }
+import ./memory
 import ./meter { Meter }
 import ./reply
+import ./visit { Arrival, Plate, Visit }
 
 // A parking meter serenades your car. Type "help" once you've parked.
 data Options {
-  seed: u64?,  // with the same seed and the same input, it sings the same song
+  memory: cli.File?,  // where visits are remembered, in place of ~/.local/state/serenade
+  date: time.Date?,   // park on this day, and not today
+  seed: u64?,         // with the same seed, memory and input, it sings the same song
 }
 
-Options is cli.Cli { seed as "--seed N" }
+Options is cli.Cli {
+  memory as "--memory FILE", date as "--date YYYY-MM-DD", seed as "--seed N"
+}
+
+fn memory_file(options: Options) -> Path {
+  if options.memory is some(named) { return named.path() }
+  folder = settings.path("XDG_STATE_HOME/serenade")
+    else settings.path("HOME/.local/state/serenade")
+    else fail settings.invalid("HOME", "it isn't set, so name a file with --memory")
+  io.make_private_folders(folder)
+  "{folder}/visits.json"
+}
+
+fn today() -> time.Date { zone.local(system.time_zone()).to_local(Clock.now()).date }
 
 fn print_all(rows: [Text]) {
   for row in rows { Console.print(row) }
 }
 
-fn play(options: Options) {
-  print_all(reply.plaque())
-  var meter = Meter.new(options.seed else Random.bytes(8).load_le64(0))
-  var input = io.stdin()
-  Console.print(reply.ask_description)
-  described = input.read_line() else return
-  print_all(meter.respond(:describe(description.features_in(described.utf8_lossy()))).rows())
+// Returns none if the player gives up instead of answering.
+fn ask(edit input: io.Reader, question: Str) -> Text? {
+  loop {
+    Console.print(question)
+    answer = (try input.read_line()).utf8_lossy()
+    match answer.trim() {
+      "help" => print_all(reply.help())
+      "features" => print_all(reply.known_features())
+      "quit" => return none
+      else => return answer
+    }
+  }
+}
 
-  while input.read_line() is some(line) {
-    print_all(meter.respond(command.parse(line.utf8_lossy())).rows())
-    if meter.has_left { return }
+fn ask_plate(edit input: io.Reader) -> Plate? {
+  loop {
+    if visit.read_plate(try ask(edit input, reply.ask_plate)) is some(plate) { return plate }
+  }
+}
+
+fn ask_features(edit input: io.Reader, last: Visit?) -> List<Feature>? {
+  answer = try ask(edit input, reply.ask_description(last))
+  if last is some(known) and answer.is_blank() { return known.features }
+  description.features_in(answer)
+}
+
+// A visit in progress, with the file that it's remembered in.
+type Session { meter: Meter, arrival: Arrival, file: Path, is_unsaved: Bool = false }
+
+// A failure to save doesn't stop a song that's been paid for. The next turn tries again.
+fn Session.take_turn(edit self, command: Command) {
+  print_all(@meter.respond(command).rows())
+  memory.save(@file, @meter.visit(@arrival)) catch e {
+    if not @is_unsaved {
+      io.print_error("serenade: this visit can't be remembered: {e}")
+    }
+
+    @is_unsaved = true
+    return
+  }
+
+  @is_unsaved = false
+}
+
+// Returns the exit code.
+fn play(options: Options) -> u8 {
+  file = memory_file(options)
+  var input = io.stdin()
+  print_all(reply.plaque())
+  plate = ask_plate(edit input) else return 0
+  arrival = Arrival { id: "{uuid.v4(Random.bytes(16))}", plate, date: options.date else today() }
+  history = memory.history(file, plate) catch e {
+    return io.report(1, "serenade: the meter's memory, {file}, can't be read: {e}")
+  }
+
+  print_all(reply.recognition(history))
+  features = ask_features(edit input, history.last()) else return 0
+
+  meter = Meter.new(options.seed else Random.bytes(8).load_le64(0))
+  var session = Session { meter, arrival, file }
+  session.take_turn(:describe(features))
+  while not session.meter.has_left and input.read_line() is some(line) {
+    session.take_turn(command.parse(line.utf8_lossy()))
   }
 
   // The end of the input isn't a departure, so the rest of the song is still owed.
-  if not meter.song.is_over() { print_all(meter.respond(:listen(:everything)).rows()) }
+  if not session.meter.has_left and not session.meter.song.is_over() {
+    session.take_turn(:listen(:everything))
+  }
+
+  if session.is_unsaved { 1 } else { 0 }
 }
 
 fn main() -> u8 {
   options = cli.read<Options>("serenade") catch e { return cli.report(e) }
-  play(options) catch e { return io.report(1, "serenade: {e}") }
-  0
+  play(options) catch e { io.report(1, "serenade: {e}") }
 }

@@ -1,12 +1,15 @@
 // These tests run the real main on a simulated machine, and judge what it prints.
-import server/scenarios { becomes_true, run_command, start_command }
+import server/scenarios { becomes_true, read_file, run_command, start_command, write_file }
 import ./ear
 
 fn on_a_machine(scene: fn()) { scenarios.run(main, autostart: false, scene) }
 
 // Plays one visit, and returns what was printed.
 fn visit(typed: [Str], car: Str = "a red van") -> Text {
-  result = run_command("--seed 1", input: "{car}\n" + typed.map(line => "{line}\n").join(""))
+  result = run_command(
+    "--seed 1 --memory m.json",
+    input: "ABC 123\n{car}\n" + typed.map(line => "{line}\n").join(""),
+  )
   expect (result.exit_code, result.stderr) == (0, "")
   result.stdout
 }
@@ -66,8 +69,8 @@ test "notice can be taken back, and never buys extra lines" with scenarios {
 
 test "the meter waits for the player between stanzas" with scenarios {
   on_a_machine(() => {
-    process = start_command("")
-    process.type_text("a van\nquarter\n")
+    process = start_command("--memory m.json")
+    process.type_text("ABC 123\na van\nquarter\n")
     expect becomes_true(1s, () => process.stdout().contains("[7 lines left"))
     expect ear.verse_in(process.stdout()).size == 3
 
@@ -107,4 +110,69 @@ test "the meter answers in its next line, and changes course" with scenarios {
 
 test "an answer never takes the farewell's place" with scenarios {
   on_a_machine(() => ear.expect_whole_song(ear.verse_in(visit(["dime", "I hate you"]))))
+}
+
+// What the meter says of a car, without parking it.
+fn recognition(plate: Str) -> Text {
+  run_command("--memory m.json", input: "{plate}\n").stdout.lines()[4..].join("\n")
+}
+
+test "each car's own visits are remembered" with scenarios {
+  on_a_machine(() => {
+    _ = run_command("--memory m.json --date 2027-01-09", input: "abc-123\nred\ndime\n")
+    _ = run_command("--memory m.json --date 2027-01-10", input: "XYZ\nblue\ndollar\n")
+    _ = run_command("--memory m.json --date 2027-01-11", input: "ABC 123\nrusty\nquarter\nleave\n")
+    expect recognition("abc123") == """
+      The meter remembers you: 2 earlier visits, $0.35 paid, 9 lines sung.
+      Last time, on 2027-01-11, you gave notice and left early.
+      Describe your car, or press Enter if it still has: rust.
+      """
+    expect recognition("abc12").starts_with("The meter has never seen this car")
+    expect visit([], car: "").contains("The meter takes in: rust.")
+    expect recognition("abc123").contains("you paid nothing")
+  })
+}
+
+test "a visit is remembered as far as it got, if the program is killed" with scenarios {
+  on_a_machine(() => {
+    process = start_command("--memory m.json")
+    process.type_text("A\nred\nquarter\n\n")
+    expect process.wait_for_exit(1s) is none
+    process.signal(:kill)
+    expect recognition("A").contains("1 earlier visit, $0.25 paid, 6 lines sung")
+    expect recognition("A").contains("you left in mid-song")
+  })
+}
+
+test "visits at the same time are all remembered" with scenarios {
+  on_a_machine(() => {
+    processes = ["A", "A", "B"].map(plate => {
+      process = start_command("--memory m.json")
+      process.type_text("{plate}\nred\ndime\ndime\n")
+      process.close_input()
+      process
+    })
+
+    for process in processes { expect process.wait_for_exit(1m) == 0 }
+    expect recognition("A").contains("2 earlier visits, $0.40 paid, 16 lines sung")
+    expect recognition("B").contains("1 earlier visit, $0.20 paid, 8 lines sung")
+  })
+}
+
+test "a damaged memory is reported before any coin is taken, and is left alone" with scenarios {
+  on_a_machine(() => {
+    write_file("m.json", "\{\"visits\": [")
+    result = run_command("--memory m.json", input: "A\nred\ndime\n")
+    expect result.exit_code == 1 and result.stderr.contains("can't be read")
+    expect not result.stdout.contains("Clink")
+    expect read_file("m.json") == "\{\"visits\": ["
+  })
+}
+
+test "a song that's paid for is finished even if it can't be saved" with scenarios {
+  on_a_machine(() => {
+    result = run_command("--memory missing/m.json", input: "A\nred\nquarter\n")
+    expect result.exit_code == 1 and result.stderr.count("can't be remembered") == 1
+    expect ear.verse_in(result.stdout).size == 10
+  })
 }

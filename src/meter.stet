@@ -8,6 +8,7 @@ import ./reply { Reply }
 import ./scheme
 import ./song { Song }
 import ./songbook { Line }
+import ./visit { Arrival, Ending, Visit }
 
 pub type Meter {
   pub readonly features: List<Feature> = [],
@@ -67,6 +68,22 @@ pub fn Meter.respond(edit self, command: Command) -> Reply {
     :help => Reply { before: reply.help() }
     :unclear(hint) => Reply { before: [hint] }
   }
+}
+
+// What's to be remembered if the visit ends now.
+pub fn Meter.visit(self, arrival: Arrival) -> Visit {
+  claim result.cents == @cents and result.lines_sung == @sung and result.features == @features
+  claim (result.ending == :paid_nothing) == (@cents == 0)
+  claim (result.ending == :heard_out) == (@cents > 0 and @sung * 5 == @cents * 2)
+  claim (result.ending == :broke_off) == not @song.is_over()
+
+  Visit { arrival, features: @features, cents: @cents, lines_sung: @sung, ending: @ending() }
+}
+
+fn Meter.ending(self) -> Ending {
+  if @cents == 0 { return :paid_nothing }
+  if not @song.is_over() { return :broke_off }
+  if @song.credit > 0 { :left_early } else { :heard_out }
 }
 
 fn Meter.describe(edit self, features: [Feature]) -> Reply {

@@ -3,6 +3,7 @@ import ./coin
 import ./feature { Feature }
 import ./scheme
 import ./songbook { Line }
+import ./visit { Visit }
 
 pub data Reply {
   before: List<Text> = [],
@@ -50,8 +51,26 @@ pub fn help() -> List<Text> {
 
 pub const unable_to_answer: Text = "The meter longs to answer, and has no lines to do it with."
 
-pub const ask_description: Text =
+pub const ask_plate: Text = "You pull in to the curb. What's your license plate?"
+
+pub fn recognition(history: [Visit]) -> List<Text> {
+  last = history.last() else return ["The meter has never seen this car before, and is smitten."]
+  visits = history.size.with_noun("earlier visit", "earlier visits")
+  lines = history.sum(each => each.lines_sung)
+  paid = coin.dollars(history.sum(each => each.cents))
+  [
+    "The meter remembers you: {visits}, {paid} paid, {lines} lines sung.",
+    "Last time, on {last.arrival.date}, {last.ending.account}.",
+  ]
+}
+
+pub fn ask_description(last: Visit?) -> Text {
+  if last is some(known) and not known.features.is_empty() {
+    return "Describe your car, or press Enter if it still has: {feature.labels(known.features)}."
+  }
+
   "Describe your car, as in \"a rusty red hatchback with fuzzy dice\"."
+}
 
 pub fn features_seen(features: [Feature]) -> Text {
   if features.is_empty() {

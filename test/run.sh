@@ -2,5 +2,5 @@
 # Plays the built program, $PROGRAM, in an empty folder.
 set -eu
 
-printf 'a red van\nquarter\n' | "$PROGRAM" > out
+printf 'ABC 123\na red van\nquarter\n' | "$PROGRAM" --memory m.json > out
 [ "$(grep -c '^    ' out)" = 10 ]

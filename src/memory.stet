@@ -1,0 +1,56 @@
+// The meter's memory of every visit, which is kept in a JSON file.
+import io
+import json { Json }
+import ./visit { Plate, Visit }
+
+// The visits are in the order that the cars arrived.
+data Ledger { visits: List<Visit> }
+
+Ledger is Json { is_saved = true }
+
+fn Ledger.visits_by(self, plate: Plate) -> List<Visit> {
+  // A car is credited with all of its own visits, and nobody else's.
+  claim every found in result { found.arrival.plate == plate and @visits.has(found) }
+  claim result.size == @visits.count(each => each.arrival.plate == plate)
+
+  @visits.filter(each => each.arrival.plate == plate)
+}
+
+// A visit is recorded again after each turn, so that it's remembered however the program ends.
+fn Ledger.record(edit self, latest: Visit) {
+  claim @visits.has(latest)
+
+  // It's counted once, and every other visit stays as it was.
+  claim @visits.size
+    == old @visits.size
+      + if (old @visits).any(each => each.arrival == latest.arrival) { 0 } else { 1 }
+  claim every at, earlier in old @visits {
+    @visits[at] == earlier or earlier.arrival == latest.arrival
+  }
+
+  if @visits.find_where(each => each.arrival == latest.arrival) is some(at) {
+    @visits[at] = latest
+  } else {
+    @visits.push(latest)
+  }
+}
+
+// The car's earlier visits, with the latest last.
+pub fn history(file: Path, plate: Plate) -> List<Visit> {
+  saved = io.read(file) catch io.Error { reason: :missing, .. } { return [] }
+  json.decode_saved<Ledger>(saved).visits_by(plate)
+}
+
+// Fails, and leaves the file alone, if what's there can't be read.
+pub fn save(file: Path, latest: Visit) {
+  io.update(file, contents => {
+    var ledger = if contents is some(saved) {
+      json.decode_saved<Ledger>(saved)
+    } else {
+      Ledger { visits: [] }
+    }
+
+    ledger.record(latest)
+    "{json.encode(ledger)}\n".into_bytes()
+  })
+}

@@ -1,0 +1,34 @@
+// What's remembered of one visit.
+import time
+import unicode
+import ./feature { Feature }
+
+// A license plate in a standard form, so that "abc 123" and "ABC-123" are the same car.
+pub type Plate = Text where it.size > 0
+
+pub fn read_plate(typed: Str) -> Plate? {
+  Plate.of(unicode.name_key(typed.replace("-", " ").words().list().join("")))
+}
+
+pub table Ending | account: Str {
+  paid_nothing   | "you paid nothing"
+  heard_out      | "you heard the song out"
+  left_early     | "you gave notice and left early"
+  broke_off      | "you left in mid-song"
+}
+
+// Who came, and when.
+pub data Arrival { id: Text, plate: Plate, date: time.Date }
+
+pub data Visit {
+  arrival: Arrival,
+  features: List<Feature>,
+  cents: Size,
+  lines_sung: Size,
+  ending: Ending,
+}
+
+expect read_plate(" abc 123") == read_plate("ABC-123")
+  and read_plate("abc 124") != read_plate("abc 123")
+
+expect read_plate(" - ") is none
