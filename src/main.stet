@@ -98,7 +98,7 @@ fn play(options: Options) -> u8 {
   print_all(reply.recognition(history))
   features = ask_features(edit input, history.last()) else return 0
 
-  meter = Meter.new(options.seed else Random.bytes(8).load_le64(0))
+  meter = Meter.new(options.seed else Random.bytes(8).load_le64(0), history, arrival.date)
   var session = Session { meter, arrival, file }
   session.take_turn(:describe(features))
   while not session.meter.has_left and input.read_line() is some(line) {

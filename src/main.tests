@@ -176,3 +176,23 @@ test "a song that's paid for is finished even if it can't be saved" with scenari
     expect ear.verse_in(result.stdout).size == 10
   })
 }
+
+test "a returning car hears of its last visit, in the first song only" with scenarios {
+  on_a_machine(() => {
+    _ = run_command("--memory m.json --date 2027-01-05", input: "A\nred\ndollar\nshut up\nleave\n")
+    back = run_command("--memory m.json --date 2027-01-09", input: "A\n\ndollar\nall\ndollar\n")
+    verse = ear.verse_in(back.stdout)
+    expect verse[1..5].map(line => line.split_in(ascii_set(".!")).first() else "") == [
+      "Last time you left too soon",
+      "Last time your words were cruel",
+      "Since Tuesday I have pined",
+      "Your second visit, love",
+    ]
+    expect verse.count(line => line.contains("Last time")) == 2
+    ear.expect_whole_song(verse[..40])
+    ear.expect_whole_song(verse[40..])
+
+    brief = run_command("--memory m.json --date 2027-01-10", input: "A\n\nnickel\n")
+    expect ear.verse_in(brief.stdout)[0].starts_with("You came just yesterday!")
+  })
+}

@@ -1,14 +1,17 @@
 // One visit to the meter. It takes the player's commands, and answers each with verse and notes.
+import time
+import ./aside { Aside }
 import ./coin { Handful }
 import ./command { Command, Span }
 import ./feature { Feature }
 import ./muse { Muse }
+import ./recollection
 import ./remark { Tone }
 import ./reply { Reply }
 import ./scheme
 import ./song { Song }
 import ./songbook { Line }
-import ./visit { Arrival, Ending, Visit }
+import ./visit { Arrival, Ending, Manner, Visit }
 
 pub type Meter {
   pub readonly features: List<Feature> = [],
@@ -17,16 +20,19 @@ pub type Meter {
   pub readonly sung: Size = 0,
   pub readonly has_left: Bool = false,
   muse: Muse,
+  memories: List<Aside>,  // of earlier visits, until the first song takes them
+  manner: Manner? = none,
 }
   // Every five cents has bought two lines, which have been sung or are still owed.
   claim (@sung + @song.credit) * 5 == @cents * 2
   // A song that was shortened is the visit's last, so no encore can write off what it still owed.
   claim if @song.is_over() and @song.is_leaving { @has_left }
 
-pub fn Meter.new(seed: u64) -> Meter {
+pub fn Meter.new(seed: u64, history: [Visit], today: time.Date) -> Meter {
   claim result.cents == 0 and result.sung == 0 and not result.has_left
 
-  Meter { song: Song.silence(), muse: Muse.new(seed) }
+  memories = recollection.recall(history, today).map(recalled => recalled.aside())
+  Meter { song: Song.silence(), muse: Muse.new(seed), memories }
 }
 
 pub fn Meter.respond(edit self, command: Command) -> Reply {
@@ -77,7 +83,14 @@ pub fn Meter.visit(self, arrival: Arrival) -> Visit {
   claim (result.ending == :heard_out) == (@cents > 0 and @sung * 5 == @cents * 2)
   claim (result.ending == :broke_off) == not @song.is_over()
 
-  Visit { arrival, features: @features, cents: @cents, lines_sung: @sung, ending: @ending() }
+  Visit {
+    arrival,
+    features: @features,
+    cents: @cents,
+    lines_sung: @sung,
+    ending: @ending(),
+    manner: @manner,
+  }
 }
 
 fn Meter.ending(self) -> Ending {
@@ -97,7 +110,7 @@ fn Meter.feed(edit self, coins: Handful) -> Reply {
   cents = coins.sum(each => each.cents)
   lines = coins.sum(each => each.lines)
   if @song.is_over() {
-    @song = Song.new(lines)
+    @song = Song.new(lines, replace(edit @memories, []))
     if @sung > 0 { @song.remark_on(:encore) }
   } else {
     @song.extend(lines)
@@ -110,6 +123,7 @@ fn Meter.feed(edit self, coins: Handful) -> Reply {
 }
 
 fn Meter.hear(edit self, tone: Tone) -> Reply {
+  @manner = tone.manner else @manner
   if @song.is_over() {
     return Reply { before: [reply.unable_to_answer], after: [@status()] }
   }

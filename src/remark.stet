@@ -1,14 +1,15 @@
 // Works out how the meter takes what the player says to it.
 import ./aside { Occasion }
 import ./course { Mood }
+import ./visit { Manner }
 
-pub table Tone | mood: Mood? | occasion: Occasion | reaction: Str {
-  kind         | :adored     | :flattery          | "The meter blushes."
-  sorry        | :hopeful    | :apology           | "The meter softens."
-  cruel        | :wounded    | :insult            | "The meter flinches."
-  faithless    | :wounded    | :rival             | "The meter stiffens."
-  curious      | none        | :question          | "The meter ponders."
-  plain        | none        | :chatter           | "The meter listens."
+pub table Tone | mood: Mood? | manner: Manner? | occasion: Occasion | reaction: Str {
+  kind         | :adored     | :kind           | :flattery          | "The meter blushes."
+  sorry        | :hopeful    | :kind           | :apology           | "The meter softens."
+  cruel        | :wounded    | :cruel          | :insult            | "The meter flinches."
+  faithless    | :wounded    | none            | :rival             | "The meter stiffens."
+  curious      | none        | none            | :question          | "The meter ponders."
+  plain        | none        | none            | :chatter           | "The meter listens."
 }
 
 const kind_words = """

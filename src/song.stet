@@ -18,7 +18,8 @@ pub type Song {
   pub readonly credit: Size,              // lines that are paid for and haven't been sung
   pub readonly is_leaving: Bool = false,  // the driver has said when they'll go
   mood: Mood = :hopeful,
-  retort: Aside? = none,  // takes the next line, unless that's the goodbye
+  retort: Aside? = none,       // takes the next line, unless that's the goodbye
+  memories: List<Aside> = [],  // for the greeting, as far as it has room
 }
   claim @scheme.lines_left <= @credit
   claim if not @is_leaving { @scheme.lines_left == @credit }
@@ -27,11 +28,16 @@ pub type Song {
 // Stands in for the song until the first coin goes in.
 pub fn Song.silence() -> Song { Song { scheme: Scheme.new(0), course: Course {}, credit: 0 } }
 
-pub fn Song.new(lines: Purchase) -> Song {
+pub fn Song.new(lines: Purchase, memories: [Aside] = []) -> Song {
   claim result.credit == lines and result.scheme.rhymes.is_empty()
 
-  wishes = Wishes { greeting: greeting_lines, earliest: :greeting, mood: :hopeful }
-  Song { scheme: Scheme.new(lines), course: course.plan(lines, wishes), credit: lines }
+  wishes = Wishes {
+    greeting: max(greeting_lines, 1 + memories.size),
+    earliest: :greeting,
+    mood: :hopeful,
+  }
+
+  Song { scheme: Scheme.new(lines), course: course.plan(lines, wishes), credit: lines, memories }
 }
 
 pub fn Song.lines_left(self) -> Size { @scheme.lines_left }
@@ -110,7 +116,7 @@ pub fn Song.sing(edit self, edit muse: Muse, features: [Feature]) -> Line {
   claim (result.topic == :goodbye) == @is_over()
 
   rhyme = @scheme.rhyme_due() else muse.open_rhyme(if @course.praise > 0 { features } else { [] })
-  line = if @lines_left() > 1 and @retort.take() is some(aside) {
+  line = if @next_aside() is some(aside) {
     muse.exclaim(aside, rhyme)
   } else {
     muse.compose(@next_topic(), rhyme, features)
@@ -120,6 +126,15 @@ pub fn Song.sing(edit self, edit muse: Muse, features: [Feature]) -> Line {
   @course.advance()
   @credit -= 1
   line
+}
+
+fn Song.next_aside(edit self) -> Aside? {
+  if @lines_left() == 1 { return none }
+  if @retort.take() is some(retort) { return retort }
+  if @course.current() != :greeting or @memories.is_empty() { return none }
+
+  // Memories follow a plain hello, unless there's no room for both.
+  if @scheme.rhymes.is_empty() and @course.greeting > 1 { none } else { @memories.remove(0) }
 }
 
 fn Song.next_topic(self) -> Topic {

@@ -17,6 +17,8 @@ pub table Ending | account: Str {
   broke_off      | "you left in mid-song"
 }
 
+pub type Manner = kind | cruel
+
 // Who came, and when.
 pub data Arrival { id: Text, plate: Plate, date: time.Date }
 
@@ -26,6 +28,7 @@ pub data Visit {
   cents: Size,
   lines_sung: Size,
   ending: Ending,
+  manner: Manner? = none,  // of the driver's last remark that was either
 }
 
 expect read_plate(" abc 123") == read_plate("ABC-123")
