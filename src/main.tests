@@ -196,3 +196,18 @@ test "a returning car hears of its last visit, in the first song only" with scen
     expect ear.verse_in(brief.stdout)[0].starts_with("You came just yesterday!")
   })
 }
+
+test "a rhyme that's left hanging is answered on the next visit" with scenarios {
+  (heard, hanging_line) = each((1, none), (2, some(4)), (3, some(4)))
+  on_a_machine(() => {
+    printed = visit(["dollar", "listen {heard}", "drive off"])
+    again = visit(["dime"])
+    expect printed.contains("hangs in the air") == (hanging_line is not none)
+    expect again.contains("saving a rhyme") == (hanging_line is not none)
+
+    hanging = ear.verse_in(printed)[hanging_line else return]
+    answer = ear.verse_in(again)[0]
+    expect printed.contains("\"{ear.end_word(hanging)}\" hangs")
+    expect ear.sound(answer) == ear.sound(hanging) and ear.end_word(answer) != ear.end_word(hanging)
+  })
+}

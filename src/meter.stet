@@ -10,7 +10,7 @@ import ./remark { Tone }
 import ./reply { Reply }
 import ./scheme
 import ./song { Song }
-import ./songbook { Line }
+import ./songbook { Line, LooseEnd }
 import ./visit { Arrival, Ending, Manner, Visit }
 
 pub type Meter {
@@ -32,7 +32,9 @@ pub fn Meter.new(seed: u64, history: [Visit], today: time.Date) -> Meter {
   claim result.cents == 0 and result.sung == 0 and not result.has_left
 
   memories = recollection.recall(history, today).map(recalled => recalled.aside())
-  Meter { song: Song.silence(), muse: Muse.new(seed), memories }
+  var muse = Muse.new(seed)
+  if history.last()?.loose_end is some(loose_end) { muse.take_up(loose_end) }
+  Meter { song: Song.silence(), muse, memories }
 }
 
 pub fn Meter.respond(edit self, command: Command) -> Reply {
@@ -90,7 +92,13 @@ pub fn Meter.visit(self, arrival: Arrival) -> Visit {
     lines_sung: @sung,
     ending: @ending(),
     manner: @manner,
+    loose_end: @loose_end(),
   }
+}
+
+fn Meter.loose_end(self) -> LooseEnd? {
+  rhyme = try @song.scheme.unanswered()
+  LooseEnd { rhyme, word: @muse.last_word(rhyme) else panic("the muse composed that line") }
 }
 
 fn Meter.ending(self) -> Ending {
@@ -154,6 +162,13 @@ fn Meter.stay(edit self) -> Reply {
 
 fn Meter.drive_off(edit self) -> Reply {
   @has_left = true
+  if @loose_end() is some(hanging) {
+    return Reply {
+      before: ["The word \"{hanging.word}\" hangs in the air, unanswered."],
+      after: [@status()],
+    }
+  }
+
   Reply { after: [@status()] }
 }
 

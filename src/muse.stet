@@ -3,7 +3,7 @@ import random
 import ./aside { Aside }
 import ./feature { Feature }
 import ./scheme { Rhyme }
-import ./songbook { Line, Topic }
+import ./songbook { Line, LooseEnd, Topic }
 
 // A rhyme is heard three times in a chain, and a fourth in some endings.
 const last_words_kept = 3
@@ -17,13 +17,25 @@ pub type Muse {
   times_praised: Map<Feature?, Int> = Map(),
   last_words: Map<Rhyme, List<Text>> = Map(),  // the latest is last
   heard: List<Rhyme> = [],                     // each rhyme once, and the latest is last
+  owed: Rhyme? = none,                         // left unanswered on the last visit
 }
 
 pub fn Muse.new(seed: u64) -> Muse { Muse { rng: random.new(seed) } }
 
+// Has the next song begin by answering this.
+pub fn Muse.take_up(edit self, loose_end: LooseEnd) {
+  @owed = loose_end.rhyme
+  @last_words[loose_end.rhyme] = [loose_end.word]
+}
+
+// The word that has most recently carried this rhyme.
+pub fn Muse.last_word(self, rhyme: Rhyme) -> Text? { @last_words.get(rhyme)?.last() }
+
 // Picks a rhyme that hasn't been heard, or not lately. It looks ahead for one in which it has an
 // unsung line about one of the features that are soon to be praised.
 pub fn Muse.open_rhyme(edit self, soon_praised: [Feature]) -> Rhyme {
+  if @owed.take() is some(rhyme) { return rhyme }
+
   resting = @heard.last_items(rhymes_rested)
   var choices = Rhyme.all.filter(rhyme => not resting.has(rhyme))
   @rng.shuffle(edit choices)

@@ -58,10 +58,15 @@ pub fn recognition(history: [Visit]) -> List<Text> {
   visits = history.size.with_noun("earlier visit", "earlier visits")
   lines = history.sum(each => each.lines_sung)
   paid = coin.dollars(history.sum(each => each.cents))
-  [
+  var rows: List<Text> = [
     "The meter remembers you: {visits}, {paid} paid, {lines} lines sung.",
     "Last time, on {last.arrival.date}, {last.ending.account}.",
   ]
+  if last.loose_end is some(hanging) {
+    rows.push("It has been saving a rhyme for \"{hanging.word}\" ever since.")
+  }
+
+  rows
 }
 
 pub fn ask_description(last: Visit?) -> Text {

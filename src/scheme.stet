@@ -83,3 +83,22 @@ pub fn Scheme.resize(edit self, lines_left: Size) {
 pub fn Scheme.rest_of_stanza(self) -> Size {
   min(stanza_size - @rhymes.size % stanza_size, @lines_left)
 }
+
+// The rhyme that would be left hanging if the song stopped now. Two can be open only in the first
+// stanza, and then this is the later one.
+pub fn Scheme.unanswered(self) -> Rhyme? {
+  claim (result is none) == every line in 0..@rhymes.size { is_answered(@rhymes, line) }
+
+  last = @rhymes.size - 1
+  if last >= 0 and not @echoes_earlier(last) { return @rhymes[last] }
+  if last >= 1 and not @echoes_earlier(last - 1) and @rhymes[last - 1] != @rhymes[last] {
+    return @rhymes[last - 1]
+  }
+
+  none
+}
+
+fn Scheme.echoes_earlier(self, line: Size) -> Bool {
+  (line >= 1 and @rhymes[line - 1] == @rhymes[line])
+    or (line >= 2 and @rhymes[line - 2] == @rhymes[line])
+}

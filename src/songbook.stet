@@ -76,6 +76,9 @@ fn for_its_feature(line: Line) -> Line {
   Line { ..line, words: words.trim(), praises: praised }
 }
 
+// The end of a line that nothing has answered.
+pub data LooseEnd { rhyme: Rhyme, word: Text }
+
 const punctuation = ascii_set(".,;:!?")
 
 // The word that carries a line's rhyme.

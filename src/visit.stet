@@ -2,6 +2,7 @@
 import time
 import unicode
 import ./feature { Feature }
+import ./songbook { LooseEnd }
 
 // A license plate in a standard form, so that "abc 123" and "ABC-123" are the same car.
 pub type Plate = Text where it.size > 0
@@ -29,6 +30,7 @@ pub data Visit {
   lines_sung: Size,
   ending: Ending,
   manner: Manner? = none,  // of the driver's last remark that was either
+  loose_end: LooseEnd? = none,
 }
 
 expect read_plate(" abc 123") == read_plate("ABC-123")
