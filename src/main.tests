@@ -211,3 +211,20 @@ test "a rhyme that's left hanging is answered on the next visit" with scenarios 
     expect ear.sound(answer) == ear.sound(hanging) and ear.end_word(answer) != ear.end_word(hanging)
   })
 }
+
+test "no crash or disk failure loses an earlier visit" with scenarios {
+  on_a_machine(() => {
+    _ = visit(["dime"])
+    simulate(() => { _ = run_command("--memory m.json", input: "B\nblue\ndime\n") })
+    expect recognition("ABC 123").contains("1 earlier visit, $0.10 paid, 4 lines sung")
+
+    // The visit that was hit is remembered as it stood after one of its turns.
+    remembered = recognition("B")
+    expect [
+      "The meter has never seen",
+      "The meter remembers you: 1 earlier visit, $0.00 paid, 0 lines sung",
+      "The meter remembers you: 1 earlier visit, $0.10 paid, 3 lines sung",
+      "The meter remembers you: 1 earlier visit, $0.10 paid, 4 lines sung",
+    ].any(account => remembered.starts_with(account))
+  })
+}

@@ -44,6 +44,11 @@ pub fn Meter.respond(edit self, command: Command) -> Reply {
     == old @cents + if command is :feed(coins) { coins.sum(each => each.cents) } else { 0 }
   claim if command == :listen(:everything) { @song.is_over() }
 
+  // These are the lines whose rhymes the scheme has recorded, so its claims are about what's sung.
+  claim every at, verse in result.verses {
+    @song.scheme.rhymes.get(result.first_line + at) == verse.rhyme
+  }
+
   // It praises only what it has found in the player's latest description of the car.
   claim every verse in result.verses {
     if verse.praises is some(praised) { @features.has(praised) }
@@ -188,6 +193,7 @@ fn Meter.listen(edit self, span: Span) -> Reply {
 
 fn sing(edit song: Song, edit muse: Muse, features: [Feature], count: Size) -> List<Line> {
   require count <= song.lines_left()
+  claim song.scheme.rhymes == old song.scheme.rhymes + result.map(verse => verse.rhyme)
   claim result.size == count and song.is_leaving == old song.is_leaving
   claim every verse in result {
     if verse.praises is some(praised) { features.has(praised) }
