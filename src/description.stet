@@ -1,17 +1,23 @@
 // Finds a car's features in the player's description of it. Praising something that isn't there is
 // worse than missing something that is, so whatever is in doubt is left out.
-import ./feature { Feature }
+import ./feature { Feature, Scope }
 
 // In the order that they're mentioned.
 pub fn features_in(description: Str) -> List<Feature> {
   var found = List<Feature>()
-  for sentence_number, sentence in sentences(description) {
-    for phrase_number, phrase in certain_part(sentence).split_where(word => is_in(joints, word)) {
-      is_whole = is_about_the_car(phrase, sentence_number == 0 and phrase_number == 0)
+  for number, sentence in sentences(description) {
+    var is_opening = number == 0, is_on_parts = false
+    for phrase in phrases(certain_part(sentence)) {
+      // In "a van with big, shiny wheels", the phrase "big" is waiting for its noun.
+      if phrase.any(word => is_in(part_leads, word) or is_in(parts, word)) { is_on_parts = true }
+      subject = subject_of(phrase, is_opening, is_on_parts)
       for word in phrase {
-        named = cues.get(word) else continue
-        if named.scope != :whole or is_whole { found.push_unique(named) }
+        if cues.get(word) is some(named) and applies(named.scope, subject, word) {
+          found.push_unique(named)
+        }
       }
+
+      is_opening = false
     }
   }
 
@@ -44,6 +50,11 @@ const idioms: List<(Text, Text)> = [
   ("soft top", "soft_top"),
   ("tow bar", "tow_bar"),
   ("stick shift", "stick_shift"),
+  ("manual transmission", "stick_shift"),
+  ("manual gearbox", "stick_shift"),
+  ("electric blue", "blue"),
+  ("from scratch", "somehow"),
+  ("to scratch", "to standard"),
 ]
 
 // A comma counts as a word. A question states nothing, so it's left out.
@@ -69,7 +80,27 @@ fn sentences(description: Str) -> List<List<Text>> {
     .map(sentence => copy sentence)
 }
 
-const joints = ", and with plus has"
+const part_leads = "with has featuring carrying"
+const joints = ", and plus from on under at for"
+
+// Each phrase but the first begins with the word that joins it on.
+fn phrases(sentence: [Text]) -> List<List<Text>> {
+  var found: List<List<Text>> = [[]]
+  for at, word in sentence {
+    // "Red and white stripes" is one phrase.
+    is_pair = word == "and"
+      and at > 0
+      and at + 1 < sentence.size
+      and needs_subject(sentence[at - 1])
+      and needs_subject(sentence[at + 1])
+    if is_in(part_leads, word) or (is_in(joints, word) and not is_pair) { found.push([]) }
+    found[found.size - 1].push(word)
+  }
+
+  found
+}
+
+fn needs_subject(word: Str) -> Bool { cues.get(word)?.scope is some(:paint | :whole) }
 
 // These cast doubt on what follows, as in "a red car without rust or dents".
 const leading_doubts = """
@@ -100,24 +131,43 @@ const parts = """
   seat seats interior inside upholstery dash dashboard carpet mats wheel wheels tire tires tyre
   tyres rims hubcaps door doors window windows windshield windscreen mirror mirrors roof top hood
   bonnet trunk boot bumper bumpers fender light lights headlights plate plates trim flaps horn
-  battery brakes locks wipers exhaust stereo speakers trailer owner driver dog
+  engine motor transmission gearbox battery brakes locks wipers exhaust stereo speakers trailer
+  owner driver dog
   """
 
 const plain_words = """
-  a an the my it it's its is she's he's all very quite rather really so bit of in still brand bright
-  dark pale deep metallic matte lovely nice beautiful battered beat up trusty fast slow covered
-  car auto automobile vehicle truck coupe body paint painted job color colour colored coloured
-  transmission gearbox audi bmw chevy fiat ford honda hyundai jeep kia mazda mercedes mini nissan
-  peugeot renault saab subaru tesla toyota volkswagen volvo vw beetle civic corolla mustang
+  a an the my it it's its is she's he's all very quite rather really so bit of in still brand
+  bright dark pale deep metallic matte lovely nice beautiful battered beat up trusty fast slow
+  covered car auto automobile vehicle truck coupe body paint paintwork painted job color colour
+  colored coloured little audi bmw chevy fiat ford honda hyundai jeep kia mazda mercedes mini
+  nissan peugeot renault saab subaru tesla toyota volkswagen volvo vw beetle civic corolla mustang
   """
 
-// Says whether a word such as "red" in this phrase describes the car itself. The phrase that opens
-// a description names the car, so only there can an unknown word be taken for its make or model.
-fn is_about_the_car(phrase: [Text], is_opening: Bool) -> Bool {
-  phrase.all(word => {
+// What a word such as "red" or "new" describes.
+type Subject = car | paint | other
+
+// The phrase that opens a description names the car, so only there can an unknown word be taken for
+// its make or model.
+fn subject_of(phrase: [Text], is_opening: Bool, is_on_parts: Bool) -> Subject {
+  is_plain = phrase.all(word => {
     if cues.get(word) is some(named) { return named.scope != :part or is_adjective(word) }
-    is_in(plain_words, word) or (is_opening and not is_in(parts, word))
+    is_in(plain_words, word)
+      or is_in(joints, word)
+      or is_in(part_leads, word)
+      or (is_opening and not is_in(parts, word))
   })
+
+  if not is_plain { return :other }
+  if phrase.any(word => word is "paint" | "paintwork") { return :paint }
+  if is_on_parts and not phrase.any(word => word is "it" | "it's" | "car") { :other } else { :car }
+}
+
+fn applies(scope: Scope, subject: Subject, cue: Str) -> Bool {
+  match scope {
+    :paint => subject != :other
+    :whole => subject == :car or cue == "stick_shift"
+    :shape | :part => true
+  }
 }
 
 fn is_adjective(cue: Str) -> Bool {

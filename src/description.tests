@@ -45,4 +45,17 @@ test "a word about a part isn't about the car" {
   expect found("rust-colored, two years old, with mud flaps") == ""
 }
 
+test "adjectives can be some way from the part that they describe" {
+  expect found("a blue car with red and white stripes") == "blue stripes"
+  expect found("a van with big, shiny wheels") == "van"
+  expect found("the seats are soft, clean and new") == ""
+  expect found("a van carrying a pink flamingo from New York") == "van"
+  expect found("a van with new red paint and a new engine") == "van red"
+  expect found("it has a sunroof and it's green, with a manual gearbox") == "sunroof green manual"
+}
+
+test "figures of speech aren't features" {
+  expect found("electric blue, a little rusty, built from scratch") == "blue rust"
+}
+
 test "any description can be read" (description: Text) { _ = features_in(description) }

@@ -1,35 +1,34 @@
 // The things about a car that the meter knows how to praise.
 
-// A word such as "red" or "new" may be said of some part and not of the car, so it counts only
-// where it describes the `whole`. A `shape` is a kind of car, and a `part` is something that it
-// has.
-pub type Scope = whole | shape | part
+// A word such as "red" or "new" may be said of some part, so it counts only where it describes the
+// `paint` or the `whole` car. A `shape` is a kind of car, and a `part` is something that it has.
+pub type Scope = paint | whole | shape | part
 
 // `cues` are the words that name it in a description, with _ for a space. `in_verse` is two iambs,
 // and says no more about the car than the cues do.
 pub table Feature | scope: Scope | label: Str         | in_verse: Str           | cues: Str {
-  red             | :whole       | "red paint"        | "your coat of red"      | "red scarlet crimson maroon"
-  blue            | :whole       | "blue paint"       | "your coat of blue"     | "blue navy azure"
-  green           | :whole       | "green paint"      | "your coat of green"    | "green"
-  yellow          | :whole       | "yellow paint"     | "your yellow coat"      | "yellow"
-  white           | :whole       | "white paint"      | "your coat of white"    | "white"
-  black           | :whole       | "black paint"      | "your coat of black"    | "black"
-  silver          | :whole       | "silver paint"     | "your silver coat"      | "silver"
-  gray            | :whole       | "gray paint"       | "your coat of gray"     | "gray grey"
-  gold            | :whole       | "gold paint"       | "your coat of gold"     | "gold golden"
-  orange          | :whole       | "orange paint"     | "your orange coat"      | "orange"
-  brown           | :whole       | "brown paint"      | "your coat of brown"    | "brown"
-  pink            | :whole       | "pink paint"       | "your coat of pink"     | "pink"
-  purple          | :whole       | "purple paint"     | "your purple coat"      | "purple violet"
-  beige           | :whole       | "beige paint"      | "your coat of beige"    | "beige tan"
+  red             | :paint       | "red paint"        | "your coat of red"      | "red scarlet crimson maroon"
+  blue            | :paint       | "blue paint"       | "your coat of blue"     | "blue navy azure"
+  green           | :paint       | "green paint"      | "your coat of green"    | "green"
+  yellow          | :paint       | "yellow paint"     | "your yellow coat"      | "yellow"
+  white           | :paint       | "white paint"      | "your coat of white"    | "white"
+  black           | :paint       | "black paint"      | "your coat of black"    | "black"
+  silver          | :paint       | "silver paint"     | "your silver coat"      | "silver"
+  gray            | :paint       | "gray paint"       | "your coat of gray"     | "gray grey"
+  gold            | :paint       | "gold paint"       | "your coat of gold"     | "gold golden"
+  orange          | :paint       | "orange paint"     | "your orange coat"      | "orange"
+  brown           | :paint       | "brown paint"      | "your coat of brown"    | "brown"
+  pink            | :paint       | "pink paint"       | "your coat of pink"     | "pink"
+  purple          | :paint       | "purple paint"     | "your purple coat"      | "purple violet"
+  beige           | :paint       | "beige paint"      | "your coat of beige"    | "beige tan"
   dirt            | :whole       | "dirt"             | "your veil of grime"    | "dirty muddy dusty filthy mud"
   shine           | :whole       | "a shine"          | "your spotless gleam"   | "shiny clean polished gleaming"
   age             | :whole       | "age"              | "your stately age"      | "old vintage classic ancient"
   youth           | :whole       | "newness"          | "your showroom youth"   | "new"
-  small           | :whole       | "smallness"        | "your dainty size"      | "small tiny little compact"
+  small           | :whole       | "smallness"        | "your dainty size"      | "small tiny compact"
   large           | :whole       | "bulk"             | "your mighty bulk"      | "big huge large enormous"
   electric        | :whole       | "electric drive"   | "your silent volts"     | "electric ev"
-  diesel          | :whole       | "a diesel"         | "your diesel breath"    | "diesel"
+  diesel          | :shape       | "a diesel"         | "your diesel breath"    | "diesel"
   manual          | :whole       | "a stick shift"    | "your stick and clutch" | "manual stick_shift"
   loud            | :whole       | "a roar"           | "your mighty roar"      | "loud noisy roaring"
   convertible     | :shape       | "a folding top"    | "your folding top"      | "convertible cabriolet soft_top"
