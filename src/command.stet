@@ -4,6 +4,7 @@ import ./description
 import ./feature { Feature }
 import ./remark { Tone }
 import ./scheme
+import ./wording { is_in }
 
 pub type Command =
   | describe(List<Feature>)
@@ -64,31 +65,34 @@ fn parse_listen(word: Str) -> Command {
 }
 
 const words_before_leaving = "am be better got gotta have i i'd i'll i'm must need sorry to will"
+const words_after_leaving = "after darling dear early in line lines love my now soon today"
 
 // Reads a line such as "I must go in 5 lines". Returns none if it's about something else.
 fn parse_departure(words: [Text]) -> Command? {
-  verb = try words.find_where(word => not words_before_leaving.words().has(word))
-  if words[verb] is not "leave" | "leaving" | "go" | "going" | "bye" | "goodbye" | "farewell"
-      | "quit" | "exit" {
-    return none
-  }
-
-  match words[verb + 1..]
-      .map(word => word[..])
-      .filter(word => word is not "in" | "after" | "line" | "lines") {
-    [] | ["now" | "soon" | "early"] => :leave(scheme.notice)
-    [count] => :leave(try parse_count(count))
+  verb = try words.find_where(word => not is_in(words_before_leaving, word))
+  rest =
+    words[verb + 1..].map(word => word[..]).filter(word => not is_in(words_after_leaving, word))
+  match (words[verb][..], rest) {
+    ("bye" | "goodbye" | "farewell" | "adieu", _) => :leave(scheme.notice)
+    ("leave" | "leaving" | "go" | "going" | "quit" | "exit", []) => :leave(scheme.notice)
+    ("leave" | "leaving" | "go" | "going", [count]) if parse_count(count) is some(lines) =>
+      :leave(lines)
+    ("leave" | "leaving", _) =>
+      :unclear("Leaving when? Try \"leave\", or \"leave in 5\" for five more lines.")
     else => none
   }
 }
 
-const words_around_coins = "a add an and another feed for have here here's in insert is it meter more pay please put take the you"
+const words_around_coins = """
+  a add an and another darling dear drop feed for give have here here's i in insert into is it love
+  meter more my pay please put slot take the you
+  """
 
 // Reads a line such as "insert 2 quarters and a dime". Returns none if it's about something else.
 fn parse_coins(words: [Text]) -> Command? {
   var coins = List<Coin>(), count: Int? = none
   for word in words {
-    if Coin.from_name(word.trim_suffix("s")) is some(named) {
+    if coin_named(word) is some(named) {
       many = count.take() else 1
       if many < 1 or many > most_in_a_handful - coins.size {
         return :unclear("A hand holds from 1 to {most_in_a_handful} coins at a time.")
@@ -99,8 +103,9 @@ fn parse_coins(words: [Text]) -> Command? {
       count = number
     } else if word is "coin" | "coins" | "penny" | "pennies" | "cents" {
       return which_coin()
-    } else if not words_around_coins.words().has(word) {
-      return none
+    } else if not is_in(words_around_coins, word) {
+      // It mustn't look as if a coin went in when none did.
+      return if words.any(each => coin_named(each) is not none) { which_coin() } else { none }
     }
   }
 
@@ -108,4 +113,6 @@ fn parse_coins(words: [Text]) -> Command? {
   :feed(try Handful.of(coins))
 }
 
-fn which_coin() -> Command { :unclear("Name a coin that fits the slot. {coin.tariff()}") }
+fn coin_named(word: Str) -> Coin? { Coin.from_name(word.trim_suffix("s")) }
+
+fn which_coin() -> Command { :unclear("No coin went in. Just name one. {coin.tariff()}") }

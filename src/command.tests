@@ -47,4 +47,11 @@ test "anything else is said to the meter" {
   expect parse(each("it looks like rain", "say quarter", "say goodbye")) == :say(:plain)
 }
 
+test "coins and departures aren't mistaken for small talk" {
+  expect parse("here is a dime, darling") == :feed([:dime])
+  expect parse(each("Goodbye, you old tin can", "I have to leave early today")) == :leave(2)
+  expect parse(each("this quarter is yours", "I have to leave in 5 minutes")) is :unclear(_)
+  expect parse(each("go away", "I love you", "never leave me")) is :say(_)
+}
+
 test "any line can be read" (line: Text) { _ = parse(line) }

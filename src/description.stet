@@ -1,6 +1,7 @@
 // Finds a car's features in the player's description of it. Praising something that isn't there is
 // worse than missing something that is, so whatever is in doubt is left out.
 import ./feature { Feature, Scope }
+import ./wording { is_in }
 
 // In the order that they're mentioned.
 pub fn features_in(description: Str) -> List<Feature> {
@@ -26,8 +27,6 @@ pub fn features_in(description: Str) -> List<Feature> {
 
 const cues: Map<Text, Feature> =
   Map.of_pairs(Feature.all.flat_map(named => named.cues.words().map(cue => (copy cue, named))))
-
-fn is_in(list: Str, word: Str) -> Bool { list.words().has(word) }
 
 // Each of these means something that its words don't, taken one at a time.
 const idioms: List<(Text, Text)> = [

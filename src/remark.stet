@@ -2,6 +2,7 @@
 import ./aside { Occasion }
 import ./course { Mood }
 import ./visit { Manner }
+import ./wording { is_in }
 
 pub table Tone | mood: Mood? | manner: Manner? | occasion: Occasion | reaction: Str {
   kind         | :adored     | :kind           | :flattery          | "The meter blushes."
@@ -27,8 +28,6 @@ const rivals = """
   """
 
 const negations = "no not never dont cant"
-
-fn is_in(list: Str, word: Str) -> Bool { list.words().has(word) }
 
 // The words are in lower case, without punctuation.
 pub fn tone_of(words: [Text], is_question: Bool) -> Tone {
