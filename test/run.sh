@@ -2,5 +2,43 @@
 # Plays the built program, $PROGRAM, in an empty folder.
 set -eu
 
-printf 'ABC 123\na red van\nquarter\n' | "$PROGRAM" --memory m.json > out
-[ "$(grep -c '^    ' out)" = 10 ]
+export HOME="$PWD/home" TZ=UTC
+unset XDG_STATE_HOME
+mkdir "$HOME"
+
+expect_text() {
+  grep -qF -- "$1" out || { echo "expected '$1' in:"; cat out; exit 1; }
+}
+
+expect_verses() {
+  sung=$(grep -c '^    ' out)
+  [ "$sung" = "$1" ] || { echo "expected $1 lines of verse, but got $sung"; exit 1; }
+}
+
+# A car is remembered from one run to the next, under the user's home.
+printf 'ABC 123\na red van\nquarter\n' | "$PROGRAM" --date 2027-01-05 > out
+expect_verses 10
+printf 'abc123\n\nquarter\nleave\n' | "$PROGRAM" --date 2027-01-09 > out
+expect_verses 5
+expect_text 'Since Tuesday I have pined.'
+[ -f "$HOME/.local/state/serenade/visits.json" ]
+
+# Eight runs share one memory at the same time.
+for _ in 1 2 3 4 5 6 7 8; do
+  printf 'BUSY\nblue\ndime\ndime\n' | "$PROGRAM" --memory shared.json > /dev/null &
+done
+wait
+printf 'BUSY\n' | "$PROGRAM" --memory shared.json > out
+expect_text '8 earlier visits, $1.60 paid, 64 lines sung'
+
+# Fifty of the largest handfuls are sung to the last line.
+{
+  printf 'RICH\nan old rusty green wagon with chrome and fins\n'
+  for _ in $(seq 50); do echo '99 dollars'; done
+} | "$PROGRAM" --memory rich.json > out
+expect_verses 198000
+grep '^    ' out | tail -n 1 | grep -qiE 'farewell|goodbye|adieu'
+
+# Bytes that aren't text are only a remark that it doesn't understand.
+printf 'X\n\377\376\ndime\n\377\n' | "$PROGRAM" --memory odd.json > out
+expect_verses 4
