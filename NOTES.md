@@ -18,3 +18,26 @@
 5. The meter never praises something that my car doesn't have.
 6. What the meter says of my earlier visits is true, and it doesn't lose them or mix them up with
    another car's.
+
+## Other rules
+- A coin, a remark or a change of plans makes the meter sing to the end of a stanza. Its first line
+  answers what happened, and is one of the lines paid for. If only one is left, that's the goodbye.
+- More time or kind words take the song back to praise. Cruel words or talk of a rival give more of
+  it to jealousy. Once the farewell has begun, only more time changes the course.
+- Notice of less than two lines is refused, unless the song would be over by then anyway.
+- A coin takes back a notice. A coin after the song has ended starts a new song.
+- Lines that weren't sung aren't refunded or carried over to the next visit.
+- One command feeds at most 99 coins. Any number of commands can.
+- The end of the input isn't a departure: the meter sings what it owes, up to any notice given.
+- A car is known by its plate, ignoring case, spaces and hyphens. A visit counts once the car has
+  been described, even if nothing is paid. `help`, `features` and `quit` aren't taken as a plate or a
+  description.
+- A new description replaces the old one. After a word of doubt, such as "no" or "wish", the rest of
+  that sentence is ignored, as far as any "but".
+- A visit is saved after each turn, so one that's interrupted is remembered as left in mid-song. So
+  is one that's still being sung in another terminal.
+- The greeting recalls as much as it has room for: how the last visit ended, the driver's last kind
+  or cruel words then, the time since, and the number of visits. Days are local calendar days, and
+  if the last visit's date is in the future, the time since isn't mentioned.
+- A memory file that can't be read is left alone, and the program exits with 1 before taking a coin.
+  If a save fails, it says so and sings on, and exits with 1 unless a later save succeeds.

@@ -1,3 +1,78 @@
 # Serenade Until Time Expires
 
-A parking meter sings terza rima to your car. SPEC.md says what it's to become.
+A lovestruck parking meter sings terza rima to your car. Each coin buys lines, and it plans them
+from greeting through praise and jealousy to farewell. Add time, answer back or say that you're
+leaving, and it plans again without dropping a rhyme. Come back another day, and it remembers.
+
+    stet build
+    tmp/main
+
+It asks for your license plate and a description of the car. Then:
+
+| Type | To |
+|-|-|
+| `quarter`, `2 dimes and a nickel` | feed it. A nickel buys 2 lines, a dime 4, a quarter 10 and a dollar 40 |
+| Enter, `listen 5`, `listen all` | hear the next stanza, or that many lines |
+| `you're so sweet`, `I prefer the garage` | answer back, in any words. `say` goes before words that are a command |
+| `leave`, `leave in 7` | give the two lines' notice that it asks for, or more |
+| `stay` | take your notice back |
+| `drive off` | go at once. A rhyme that you leave hanging is answered on your next visit |
+| `describe a red van`, `features`, `help` | describe the car afresh, or see what the meter knows |
+
+Visits are kept in `~/.local/state/serenade/visits.json`, or under `$XDG_STATE_HOME` if that's set.
+`--memory FILE` keeps them elsewhere, `--date 2027-02-14` parks on another day, and `--seed N` makes
+a song repeatable. With a new memory file,
+
+    printf 'LUV 123\na rusty red hatchback with fuzzy dice\nquarter\nI met another meter\nleave\n' |
+      tmp/main --memory visits.json --seed 3
+
+ends like this:
+
+    Clink! $0.25 buys 10 lines. It plans greeting 2, praise 4, jealousy 2, farewell 2.
+
+        Hail, sweetest thing to leave the outside lane!
+        Hello, my dear, if I may be so bold.
+        Your rust records your romance with the rain.
+
+    [7 lines left: praise 3, jealousy 2, farewell 2]
+    The meter stiffens. It plans praise 2, jealousy 4, farewell 1.
+
+        You speak of them to me? O grief untold!
+        Your hatch goes up; my spirits rise as high.
+        You have a home garage, or so I'm told.
+
+    [4 lines left: jealousy 3, farewell 1]
+    You give notice. It plans farewell 2.
+
+        So that's my notice, then. O why, O why?
+        Farewell, and honk if you are passing by.
+
+    You drive away, having heard 8 of the 10 lines you paid for.
+
+The verse is in src/verse/, one line to a row.
+
+## What's proved, and what's tested
+
+These are proved for any sequence of commands:
+
+- Every line that's paid for is sung or still owed, and none is sung for free. A song ends with
+  lines owed only if you said that you were leaving.
+- Notice of two lines or more is always taken, and the song is cut to that many lines, or to what's
+  paid for if that's fewer.
+- A stanza's outer lines share a rhyme, and its middle line sets the next stanza's. A finished song
+  leaves no rhyme unanswered and ends on a goodbye, and you can leave in mid-song only by driving
+  off.
+- A line about a feature is sung only if that feature was found in your latest description.
+- A visit is recorded with the money paid, the lines sung and how it ended. Recording it changes no
+  other visit, a car is credited only with its own, and the facts chosen for the greeting agree with
+  those records.
+
+The proofs go by how the songbook files each line. That the words really rhyme, say farewell and
+name no other feature is tested on every line. That there's a line for every topic in every rhyme
+is tested too, and checked as each is sung. Whether they scan isn't tested.
+
+These are only tested: reading commands and remarks, printing, that a middle line's rhyme is a new
+one and no word rhymes with itself, the wording of memories, and the memory file, including crashes
+and runs at the same time. So is finding features in a description. That goes by keywords and leaves
+out what's in doubt, but an odd sentence can fool it, so the meter says what it found, and
+`describe` corrects it.
