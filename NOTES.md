@@ -1,14 +1,5 @@
 # Notes
 
-## Open questions about the spec
-- **How much notice?** The spec says "its stated notice" and gives no number. It's two lines, the
-  least that can close terza rima from any point. The meter states it on its plaque.
-- **How does a song end when its length isn't 3n + 1?** Terza rima ends `YZY Z`, but coins can buy
-  any length. Two spare lines make a couplet, `YZY ZZ`. Three make a stanza whose middle line looks
-  back, `YZY ZYZ`.
-- **Does time pass by the clock?** No. The program reads and prints whole lines, so time is counted
-  in lines, and the meter waits for the player between stanzas.
-
 ## Rules that must always hold
 1. I hear exactly the lines that I paid for, unless I leave early.
 2. The song is terza rima: a stanza's outer lines rhyme, and its middle line sets the next stanza's
@@ -20,6 +11,11 @@
    another car's.
 
 ## Other rules
+- Notice is two lines, the least that can close terza rima from any point. The meter states it on
+  its plaque.
+- A song of 3n + 1 lines ends `YZY Z`. With two spare lines it ends in a couplet, `YZY ZZ`, and with
+  three in a mirrored stanza, `YZY ZYZ`.
+- Time is counted in lines, not by the clock, so the meter waits for the player between stanzas.
 - A coin, a remark or a change of plans makes the meter sing to the end of a stanza. Its first line
   answers what happened, and is one of the lines paid for. If only one is left, that's the goodbye.
 - More time or kind words take the song back to praise. Cruel words or talk of a rival give more of
