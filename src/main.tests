@@ -197,6 +197,25 @@ test "a returning car hears of its last visit, in the first song only" with scen
   })
 }
 
+test "a remark is remembered as it was meant, whatever was denied before it" with scenarios {
+  blushes = "The meter blushes. It plans praise 5, jealousy 1, farewell 1."
+  flinches = "The meter flinches. It plans praise 2, jealousy 4, farewell 1."
+  (said, reaction, manner) = each(
+    ("Don't worry, I love you", blushes, "kind"),
+    ("No, I love you", blushes, "kind"),
+    ("Don't cry. I love you.", blushes, "kind"),
+    ("not bad", blushes, "kind"),
+    ("No, shut up", flinches, "cruel"),
+    ("Oh no, that's awful", flinches, "cruel"),
+    ("I don't love you", flinches, "cruel"),
+  )
+  on_a_machine(() => {
+    expect visit(["quarter", said], car: "a green wagon with fins").lines().has(reaction)
+    next_song = ear.verse_in(visit(["dime"], car: ""))
+    expect next_song[0].starts_with("Last time your words were {manner}")
+  })
+}
+
 test "a rhyme that's left hanging is answered on the next visit" with scenarios {
   (heard, hanging_line) = each((1, none), (2, some(4)), (3, some(4)))
   on_a_machine(() => {
