@@ -42,9 +42,74 @@ test "anything else is said to the meter" {
     == :say(:kind)
   expect parse(each("Shut up.", "I don't love you", "nice try, idiot")) == :say(:cruel)
   expect parse(each("I love my garage", "I met another meter")) == :say(:faithless)
+  expect parse("I love you more than, say, the garage") == :say(:kind)
   expect parse("Sorry, darling") == :say(:sorry)
   expect parse("Do you love me?") == :say(:curious)
   expect parse(each("it looks like rain", "say quarter", "say goodbye")) == :say(:plain)
+}
+
+// Each has the tone that it would have if it were said alone.
+table Clause  | words: Str            | tone: Tone {
+  no          | "No"                  | :plain
+  oh_no       | "oh no"               | :plain
+  never_mind  | "never mind"          | :plain
+  dont_worry  | "don’t worry"         | :plain
+  why_not     | "why not"             | :plain
+  no_garage   | "I have no garage"    | :plain
+  love        | "I love you"          | :kind
+  like        | "I like it"           | :kind
+  not_bad     | "not bad"             | :kind
+  dont_stop   | "dont stop"           | :kind
+  shut_up     | "shut up"             | :cruel
+  no_love     | "I don't love you"    | :cruel
+  never_good  | "you're never good"   | :cruel
+  garage      | "my garage calls"     | :faithless
+  other_meter | "another meter waits" | :faithless
+}
+
+table Mark    | typed: Str {
+  comma       | ","
+  period      | "."
+  semicolon   | ";"
+  colon       | ":"
+  exclamation | "!"
+  question    | "?"
+  ellipsis    | "..."
+  end_quote   | ".\""
+}
+
+// The worst thing that's said decides.
+fn tone_of_all(clauses: [Clause]) -> Tone {
+  for tone in [Tone.cruel, :faithless, :kind] {
+    if clauses.any(clause => clause.tone == tone) { return tone }
+  }
+
+  :plain
+}
+
+test "each clause of a remark means what it would alone" (
+  opening: List<(Clause, Mark, Bool)>,
+  last: Clause,
+  is_after_say: Bool,
+) {
+  var line = if is_after_say { "say " } else { "" }
+  for (clause, mark, is_spaced) in opening {
+    line += "{clause.words}{mark.typed}{if is_spaced { " " } else { "" }}"
+  }
+
+  line += last.words
+  expect (line, parse(line)) == (line, :say(tone_of_all(opening.map(said => said.0) + [last])))
+}
+
+test "no mark lets one clause change the next" {
+  for first in Clause.all {
+    for second in Clause.all {
+      for mark in Mark.all {
+        line = "{first.words}{mark.typed} {second.words}"
+        expect (line, parse(line)) == (line, :say(tone_of_all([first, second])))
+      }
+    }
+  }
 }
 
 test "coins and departures aren't mistaken for small talk" {

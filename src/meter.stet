@@ -19,9 +19,9 @@ pub type Meter {
   pub readonly cents: Size = 0,
   pub readonly sung: Size = 0,
   pub readonly has_left: Bool = false,
+  pub readonly manner: Manner? = none,
   muse: Muse,
   memories: List<Aside>,  // of earlier visits, until the first song takes them
-  manner: Manner? = none,
 }
   // Every five cents has bought two lines, which have been sung or are still owed.
   claim (@sung + @song.credit) * 5 == @cents * 2
@@ -29,7 +29,7 @@ pub type Meter {
   claim if @song.is_over() and @song.is_leaving { @has_left }
 
 pub fn Meter.new(seed: u64, history: [Visit], today: time.Date) -> Meter {
-  claim result.cents == 0 and result.sung == 0 and not result.has_left
+  claim result.cents == 0 and result.sung == 0 and not result.has_left and result.manner is none
 
   memories = recollection.recall(history, today).map(recalled => recalled.aside())
   var muse = Muse.new(seed)
@@ -55,6 +55,9 @@ pub fn Meter.respond(edit self, command: Command) -> Reply {
   }
 
   claim @features == if command is :describe(features) { features } else { old @features }
+
+  // It remembers the latest remark that it took as kind or cruel.
+  claim @manner == if command is :say(tone) { tone.manner else old @manner } else { old @manner }
 
   // Only the player can say that they're leaving, and the meter's stated notice is always enough.
   claim if @song.is_leaving { old @song.is_leaving or command is :leave(_) }
@@ -86,6 +89,7 @@ pub fn Meter.respond(edit self, command: Command) -> Reply {
 // What's to be remembered if the visit ends now.
 pub fn Meter.visit(self, arrival: Arrival) -> Visit {
   claim result.cents == @cents and result.lines_sung == @sung and result.features == @features
+  claim result.manner == @manner
   claim (result.ending == :paid_nothing) == (@cents == 0)
   claim (result.ending == :heard_out) == (@cents > 0 and @sung * 5 == @cents * 2)
   claim (result.ending == :broke_off) == not @song.is_over()
