@@ -1,5 +1,9 @@
 # Notes
 
+## Open questions about the spec
+- **Does a question mark end a denial?** The owner's list of marks leaves it out, but a denial must
+  never reverse the next clause. So it does, and "Why not? I love you" is kind.
+
 ## Rules that must always hold
 1. I hear exactly the lines that I paid for, unless I leave early.
 2. The song is terza rima: a stanza's outer lines rhyme, and its middle line sets the next stanza's
@@ -9,6 +13,8 @@
 5. The meter never praises something that my car doesn't have.
 6. What the meter says of my earlier visits is true, and it doesn't lose them or mix them up with
    another car's.
+7. What the meter remembers of my words is what it made of them, and a denial in one clause never
+   reverses the next.
 
 ## Other rules
 - Notice is two lines, the least that can close terza rima from any point. The meter states it on
@@ -18,6 +24,8 @@
 - Time is counted in lines, not by the clock, so the meter waits for the player between stanzas.
 - A coin, a remark or a change of plans makes the meter sing to the end of a stanza. Its first line
   answers what happened, and is one of the lines paid for. If only one is left, that's the goodbye.
+- In a remark, a denial covers the next three words, and reaches no further than the next comma,
+  period, semicolon, colon, exclamation mark or question mark.
 - More time or kind words take the song back to praise. Cruel words or talk of a rival give more of
   it to jealousy. Once the farewell has begun, only more time changes the course.
 - Notice of less than two lines is refused, unless the song would be over by then anyway.

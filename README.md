@@ -19,6 +19,9 @@ It asks for your license plate and a description of the car. Then:
 | `drive off` | go at once. A rhyme that you leave hanging is answered on your next visit |
 | `describe a red van`, `features`, `help` | describe the car afresh, or see what the meter knows |
 
+Remarks are read by keywords, and can be misread. A denial stops at the end of its clause, so "I
+don't love you" is cruel and "Don't worry, I love you" is kind.
+
 Visits are kept in `~/.local/state/serenade/visits.json`, or under `$XDG_STATE_HOME` if that's set.
 `--memory FILE` keeps them elsewhere, `--date 2027-02-14` parks on another day, and `--seed N` makes
 a song repeatable. With a new memory file,
@@ -66,6 +69,8 @@ These are proved for any sequence of commands:
 - A visit is recorded with the money paid, the lines sung and how it ended. Recording it changes no
   other visit, a car is credited only with its own, and the facts chosen for the greeting agree with
   those records.
+- A visit's record says whether your words were kind or cruel, by the latest remark that the meter
+  took as either.
 
 The proofs go by how the songbook files each line. That the words really rhyme, say farewell and
 name no other feature is tested on every line. That there's a line for every topic in every rhyme

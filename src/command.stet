@@ -4,7 +4,7 @@ import ./description
 import ./feature { Feature }
 import ./remark { Tone }
 import ./scheme
-import ./wording { is_in }
+import ./wording { is_in, split_words }
 
 pub type Command =
   | describe(List<Feature>)
@@ -25,7 +25,6 @@ const most_in_a_handful = 99
 
 pub fn parse(line: Str) -> Command {
   words = split_words(line)
-  is_question = line.trim().ends_with("?")
   match words.map(word => word[..]) {
     [] | ["listen"] | ["wait"] | ["more"] | ["go", "on"] => :listen(:stanza)
     ["listen", "all"] | ["all"] => :listen(:everything)
@@ -35,19 +34,10 @@ pub fn parse(line: Str) -> Command {
     ["describe"] => :unclear("Describe it how? Try \"describe a blue van with a dent\".")
     ["describe", ..] => :describe(description.features_in(line.words().list()[1..].join(" ")))
     ["features"] => :list_features
-    ["say", ..] => :say(remark.tone_of(words[1..], is_question))
+    ["say", ..] => :say(remark.tone_of(line))
     ["help"] => :help
-    else =>
-      parse_departure(words) else parse_coins(words) else :say(remark.tone_of(words, is_question))
+    else => parse_departure(words) else parse_coins(words) else :say(remark.tone_of(line))
   }
-}
-
-const marks = ascii_set(".,;:!?\"()")
-
-// The line's words in lower case, without the punctuation around them.
-fn split_words(line: Str) -> List<Text> {
-  lower = line.lower_ascii().replace("’", "'").replace(",", " ")
-  lower.words().map(word => copy word.trim_chars(marks)).filter(word => not word.is_empty())
 }
 
 const number_names: List<Text> = [

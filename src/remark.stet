@@ -2,7 +2,7 @@
 import ./aside { Occasion }
 import ./course { Mood }
 import ./visit { Manner }
-import ./wording { is_in }
+import ./wording { is_in, split_words }
 
 pub table Tone | mood: Mood? | manner: Manner? | occasion: Occasion | reaction: Str {
   kind         | :adored     | :kind           | :flattery          | "The meter blushes."
@@ -29,14 +29,25 @@ const rivals = """
 
 const negations = "no not never dont cant"
 
-// The words are in lower case, without punctuation.
-pub fn tone_of(words: [Text], is_question: Bool) -> Tone {
-  if is_question { return :curious }
+const clause_ends = ascii_set(",.;:!?")
 
+// Says of each word whether it's denied. A denial covers the next three words of its own clause.
+fn denials(clause: [Text]) -> List<Bool> {
+  List.filled_by(clause.size, at => {
+    clause[..at].last_items(3).any(earlier => is_in(negations, earlier) or earlier.ends_with("n't"))
+  })
+}
+
+pub fn tone_of(line: Str) -> Tone {
+  if line.trim().ends_with("?") { return :curious }
+
+  clauses = line.split_in(clause_ends).map(clause => split_words(clause))
+  words = clauses.flat_map(clause => clause)
+  denied = clauses.flat_map(clause => denials(clause))
   var is_kind = false, is_cruel = false, has_rival = false
   for at, word in words {
     before = words[..at].last_items(3)
-    is_denied = before.any(earlier => is_in(negations, earlier) or earlier.ends_with("n't"))
+    is_denied = denied[at]
     is_praise = is_in(kind_words, word)
       or (word == "like" and words.get(at + 1) is some("you" | "it" | "that"))
     if is_praise or is_in(cruel_words, word) {

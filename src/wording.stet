@@ -2,3 +2,11 @@
 
 // Says whether the word is one of those in the list, which has spaces between them.
 pub fn is_in(list: Str, word: Str) -> Bool { list.words().has(word) }
+
+const marks = ascii_set(".,;:!?\"()")
+
+// The line's words in lower case, without the punctuation around them.
+pub fn split_words(line: Str) -> List<Text> {
+  lower = line.lower_ascii().replace("’", "'").replace(",", " ")
+  lower.words().map(word => copy word.trim_chars(marks)).filter(word => not word.is_empty())
+}
