@@ -93,6 +93,17 @@ test "praise follows the description, even if that's corrected in mid-song" with
   })
 }
 
+test "an electric car isn't praised for an engine" with scenarios {
+  (car, coin) = each(("an electric car", "quarter"), ("a white electric car", "dollar"))
+  on_a_machine(() => {
+    printed = run_command("--seed 6 --memory m.json", input: "EV 1\n{car}\n{coin}\n").stdout
+    expect printed.contains("electric drive.")
+    for line in ear.verse_in(printed) {
+      expect not [" idle", " exhaust", " engine ", " pump"].any(word => line.contains(word))
+    }
+  })
+}
+
 test "the meter answers in its next line, and changes course" with scenarios {
   on_a_machine(() => {
     printed = visit(["2 quarters", "shut up", "I love you"])
