@@ -10,7 +10,8 @@
    rhyme.
 3. If I stay to the end, or give the notice that the meter asks for, no rhyme is left unanswered.
 4. If I stay to the end, or give that notice, the last line says farewell.
-5. The meter never praises something that my car doesn't have.
+5. The meter never sings of something that my car doesn't have. A line that can be sung to any car
+   is true of an electric one too, whether or not I say that it's electric.
 6. What the meter says of my earlier visits is true, and it doesn't lose them or mix them up with
    another car's.
 7. What the meter remembers of my words is what it made of them, and a denial in one clause never

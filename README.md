@@ -73,8 +73,9 @@ These are proved for any sequence of commands:
   took as either.
 
 The proofs go by how the songbook files each line. That the words really rhyme, say farewell and
-name no other feature is tested on every line. That there's a line for every topic in every rhyme
-is tested too, and checked as each is sung. Whether they scan isn't tested.
+name no other feature is tested on every line. So is that a line for any car assumes no engine or
+other equipment, though that test goes by lists of words. That there's a line for every topic in
+every rhyme is tested too, and checked as each is sung. Whether they scan isn't tested.
 
 These are only tested: reading commands and remarks, printing, that a middle line's rhyme is a new
 one and no word rhymes with itself, the wording of memories, and the memory file, including crashes

@@ -2,6 +2,7 @@
 //
 // Each stands by itself as a line of iambic pentameter, so that any can follow any other. Each
 // topic needs three different last words in every rhyme, or a word would have to rhyme with itself.
+// Outside features.txt, a line has to be true of any car, even an electric one.
 import ./feature { Feature }
 import ./scheme { Rhyme }
 

@@ -8,8 +8,8 @@ you    | The Highway Code has no such word as you.
 you    | You gild the whole unworthy avenue.
 you    | I love you more than all my revenue.
 air    | No vehicle on record is so fair.
-air    | I love you whole, and down to every spare.
-air    | The way you idle is a kind of prayer.
+air    | I love your tires. I even love their air.
+air    | Your parking is a parallel to prayer.
 street | No thing so parked was ever half so sweet.
 street | I'd kneel, if I had knees, or even feet.
 street | I'd write your name on every last receipt.

@@ -23,13 +23,13 @@ glow   | Farewell. Check both your mirrors, love, and go.
 glow   | Goodbye, my dear, and take the corners slow.
 glow   | Adieu, and may you never need a tow.
 heart  | Farewell: no change is given by my heart.
-heart  | Goodbye. Release the handbrake, and depart.
+heart  | Goodbye. Release your brakes, and me. Depart.
 heart  | Adieu, and may you never fail to start.
 sigh   | Farewell, and honk if you are passing by.
 sigh   | My flag goes up. Goodbye, my love, goodbye.
 sigh   | Adieu, and may your roads be straight and dry.
 cold   | Farewell, whom I could time but never hold.
-cold   | Goodbye, and may you start when it is cold.
+cold   | Goodbye, and mind the bridges when it's cold.
 cold   | Adieu, and may your highways go untolled.
 near   | Farewell. You know the place: I shall be here.
 near   | Goodbye, my love, and may the road be clear.

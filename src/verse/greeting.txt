@@ -7,7 +7,7 @@ day    | Come in, come in, there's hardly much to pay.
 you    | O joy, what vision backs into my view?
 you    | I kept this space, these twenty feet, for you.
 you    | Good day, sweet motorcar. How do you do?
-air    | What scent of warm exhaust is on the air?
+air    | What rare perfume of rubber's on the air?
 air    | Be welcome, love, to this, my humble square.
 air    | Hello! Forgive me: I was built to stare.
 street | Hail, fairest thing that ever graced the street!
@@ -33,4 +33,4 @@ cold   | A car! Be still, my ticking, and behold!
 cold   | Hello, my dear, if I may be so bold.
 near   | Hail, traveler! How good to have you here.
 near   | The street was merely street, and you appear.
-near   | Be welcome, love, and take it out of gear.
+near   | Be welcome! Stay a minute. Stay a year.

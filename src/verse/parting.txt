@@ -17,13 +17,13 @@ mine   | I feel my needle's long and slow decline.
 mine   | We're coming, darling, to the final line.
 mine   | You'll have the open road, and I shall pine.
 rain   | A few last ticks are all that now remain.
-rain   | I'll keep, to think of you, this oily stain.
+rain   | I'll keep your tire tracks till the next good rain.
 rain   | I'd follow, but I'm bolted. All in vain.
 glow   | The time is short, the needle's sinking low.
 glow   | I'm made to stay, and you are made to go.
 glow   | I've sung you very nearly all I owe.
 heart  | The posted limit says that we must part.
-heart  | I dread to hear your engine cough and start.
+heart  | I dread that little blink before you start.
 heart  | The ticks come slower in my coin-fed heart.
 sigh   | That's only condensation in my eye.
 sigh   | My flag is rising, and the end is nigh.
