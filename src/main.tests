@@ -67,6 +67,18 @@ test "notice can be taken back, and never buys extra lines" with scenarios {
   })
 }
 
+test "the plan for a driver who stays covers the lines sung with it" with scenarios {
+  (coins, notice, plan, lines) = each(
+    ("quarter", "leave in 5", "praise 2, jealousy 1, farewell 1", 4),
+    ("2 dimes", "leave in 4", "praise 1, farewell 1", 2),
+  )
+  on_a_machine(() => {
+    printed = visit([coins, notice, "stay"], car: "a green wagon with fins")
+    (_, rest) = printed.cut_text("\nYou'll stay. It plans {plan}.\n")
+    expect rest is some(after) and ear.verse_in(after).size == lines
+  })
+}
+
 test "the meter waits for the player between stanzas" with scenarios {
   on_a_machine(() => {
     process = start_command("--memory m.json")
