@@ -7,7 +7,7 @@ import ./feature { Feature }
 import ./muse { Muse }
 import ./recollection
 import ./remark { Tone }
-import ./reply { Reply }
+import ./reply { Announcement, Reply }
 import ./scheme
 import ./song { Song }
 import ./songbook { Line, LooseEnd }
@@ -42,7 +42,14 @@ pub fn Meter.respond(edit self, command: Command) -> Reply {
   claim @sung == old @sung + result.verses.size
   claim @cents
     == old @cents + if command is :feed(coins) { coins.sum(each => each.cents) } else { 0 }
-  claim if command == :listen(:everything) { @song.is_over() }
+  claim if command == :listen(:everything) {
+    @song.is_over() and result.verses.size == old @song.lines_left()
+  }
+
+  // A plan covers all the lines that are still to come, including those in this reply.
+  claim if result.announcement is some(said) {
+    said.plan.size() == result.verses.size + @song.lines_left()
+  }
 
   // These are the lines whose rhymes the scheme has recorded, so its claims are about what's sung.
   claim every at, verse in result.verses {
@@ -135,8 +142,12 @@ fn Meter.feed(edit self, coins: Handful) -> Reply {
   }
 
   @cents += cents
-  clink = "Clink! {coin.dollars(cents)} buys {lines} lines. It plans {@song.course.summary()}."
-  Reply { ..@listen(:stanza), before: [clink] }
+  clink = Announcement {
+    news: "Clink! {coin.dollars(cents)} buys {lines} lines.",
+    plan: @song.course,
+  }
+
+  Reply { ..@listen(:stanza), announcement: clink }
 }
 
 fn Meter.hear(edit self, tone: Tone) -> Reply {
@@ -147,8 +158,8 @@ fn Meter.hear(edit self, tone: Tone) -> Reply {
 
   if tone.mood is some(mood) { @song.take_to_heart(mood) }
   @song.remark_on(tone.occasion)
-  heard = "{tone.reaction} It plans {@song.course.summary()}."
-  Reply { ..@listen(:stanza), before: [heard] }
+  heard = Announcement { news: tone.reaction, plan: @song.course }
+  Reply { ..@listen(:stanza), announcement: heard }
 }
 
 fn Meter.leave_after(edit self, lines: Size) -> Reply {
@@ -157,8 +168,11 @@ fn Meter.leave_after(edit self, lines: Size) -> Reply {
 
   @song.leave_after(lines)
   @song.remark_on(:leaving)
-  noticed = "You give notice. It plans {@song.course.summary()}."
-  Reply { ..@listen(if lines <= scheme.notice { :everything } else { :stanza }), before: [noticed] }
+  noticed = Announcement { news: "You give notice.", plan: @song.course }
+  Reply {
+    ..@listen(if lines <= scheme.notice { :everything } else { :stanza }),
+    announcement: noticed,
+  }
 }
 
 fn Meter.stay(edit self) -> Reply {
@@ -166,7 +180,10 @@ fn Meter.stay(edit self) -> Reply {
 
   @song.stay()
   @song.remark_on(:staying)
-  Reply { ..@listen(:stanza), before: ["You'll stay. It plans {@song.course.summary()}."] }
+  Reply {
+    ..@listen(:stanza),
+    announcement: Announcement { news: "You'll stay.", plan: @song.course },
+  }
 }
 
 fn Meter.drive_off(edit self) -> Reply {

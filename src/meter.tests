@@ -16,6 +16,8 @@ type Action =
   | insult
   | chat
 
+type Actions = List<Action> where it.size <= 12
+
 fn Action.typed(self) -> Text {
   match self {
     :nickel => "nickel"
@@ -78,6 +80,32 @@ const details: List<(Text, Text)> = [
   ("fuzzy dice", "dice"),
   ("chrome", "chrome"),
 ]
+
+// The lines that a row plans for, whether it's an announcement or the status in brackets.
+fn lines_planned(row: Str) -> Int? {
+  plan = if row.starts_with("[") { row.cut(':').1 } else { row.cut_text("It plans").1 }
+  (try plan).words().filter_map(word => word.trim_chars(ascii_set(",.]")).to_int()).sum()
+}
+
+// Fails the test unless each plan in these rows adds up to the verse that follows it.
+fn expect_true_plans(rows: [Text]) {
+  for at, row in rows {
+    if lines_planned(row) is some(lines) {
+      expect (row, lines) == (row, ear.verse_in(rows[at..].join("\n")).size)
+    }
+  }
+}
+
+test "every plan adds up to what's heard if the driver does nothing more" (actions: Actions) {
+  var meter = Meter.new(1, [], time.date(Moment.epoch()))
+  for action in [Action.quarter] + actions {
+    if meter.has_left { break }
+    var rows = meter.respond(command.parse(action.typed())).rows()
+    var left_alone = copy meter
+    if not meter.has_left { rows += left_alone.respond(:listen(:everything)).rows() }
+    expect_true_plans(rows)
+  }
+}
 
 test "any visit gets whole songs of the right lengths, about the right car" (
   actions: List<Action>,

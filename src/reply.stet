@@ -1,12 +1,17 @@
 // What the player reads: the meter's verse, which is indented, and the narrator's notes around it.
 import ./coin
+import ./course { Course }
 import ./feature { Feature }
 import ./scheme
 import ./songbook { Line }
 import ./visit { Visit }
 
+// Something that has happened, and the course that the meter means to take from there.
+pub data Announcement { news: Text, plan: Course }
+
 pub data Reply {
   before: List<Text> = [],
+  announcement: Announcement? = none,
   first_line: Size = 0,  // where the first of these verses comes in its song
   verses: List<Line> = [],
   after: List<Text> = [],
@@ -15,6 +20,7 @@ pub data Reply {
 // The lines to print. A blank one sets off each stanza.
 pub fn Reply.rows(self) -> List<Text> {
   var rows = copy @before
+  if @announcement is some(said) { rows.push("{said.news} It plans {said.plan.summary()}.") }
   for at, verse in @verses {
     if at == 0 or (@first_line + at) % scheme.stanza_size == 0 { rows.push("") }
     rows.push("    {verse.words}")
