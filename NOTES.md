@@ -16,6 +16,8 @@
    another car's.
 7. What the meter remembers of my words is what it made of them, and a denial in one clause never
    reverses the next.
+8. Every plan that it announces adds up to the lines that I'll hear if I do nothing more, including
+   those sung in the same reply.
 
 ## Other rules
 - Notice is two lines, the least that can close terza rima from any point. The meter states it on

@@ -62,6 +62,8 @@ These are proved for any sequence of commands:
   lines owed only if you said that you were leaving.
 - Notice of two lines or more is always taken, and the song is cut to that many lines, or to what's
   paid for if that's fewer.
+- The plan that follows "It plans" adds up to the lines sung in that reply and all that are left
+  after it.
 - A stanza's outer lines share a rhyme, and its middle line sets the next stanza's. A finished song
   leaves no rhyme unanswered and ends on a goodbye, and you can leave in mid-song only by driving
   off.

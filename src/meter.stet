@@ -142,12 +142,7 @@ fn Meter.feed(edit self, coins: Handful) -> Reply {
   }
 
   @cents += cents
-  clink = Announcement {
-    news: "Clink! {coin.dollars(cents)} buys {lines} lines.",
-    plan: @song.course,
-  }
-
-  Reply { ..@listen(:stanza), announcement: clink }
+  @announce("Clink! {coin.dollars(cents)} buys {lines} lines.", :stanza)
 }
 
 fn Meter.hear(edit self, tone: Tone) -> Reply {
@@ -158,8 +153,7 @@ fn Meter.hear(edit self, tone: Tone) -> Reply {
 
   if tone.mood is some(mood) { @song.take_to_heart(mood) }
   @song.remark_on(tone.occasion)
-  heard = Announcement { news: tone.reaction, plan: @song.course }
-  Reply { ..@listen(:stanza), announcement: heard }
+  @announce(tone.reaction, :stanza)
 }
 
 fn Meter.leave_after(edit self, lines: Size) -> Reply {
@@ -168,11 +162,7 @@ fn Meter.leave_after(edit self, lines: Size) -> Reply {
 
   @song.leave_after(lines)
   @song.remark_on(:leaving)
-  noticed = Announcement { news: "You give notice.", plan: @song.course }
-  Reply {
-    ..@listen(if lines <= scheme.notice { :everything } else { :stanza }),
-    announcement: noticed,
-  }
+  @announce("You give notice.", if lines <= scheme.notice { :everything } else { :stanza })
 }
 
 fn Meter.stay(edit self) -> Reply {
@@ -180,10 +170,7 @@ fn Meter.stay(edit self) -> Reply {
 
   @song.stay()
   @song.remark_on(:staying)
-  Reply {
-    ..@listen(:stanza),
-    announcement: Announcement { news: "You'll stay.", plan: @song.course },
-  }
+  @announce("You'll stay.", :stanza)
 }
 
 fn Meter.drive_off(edit self) -> Reply {
@@ -196,6 +183,12 @@ fn Meter.drive_off(edit self) -> Reply {
   }
 
   Reply { after: [@status()] }
+}
+
+// Gives the plan as it stands, and then sings the start of it.
+fn Meter.announce(edit self, news: Str, span: Span) -> Reply {
+  announcement = Announcement { news, plan: @song.course }
+  Reply { ..@listen(span), announcement }
 }
 
 fn Meter.listen(edit self, span: Span) -> Reply {
