@@ -105,6 +105,27 @@ test "praise follows the description, even if that's corrected in mid-song" with
   })
 }
 
+test "everyday descriptions keep their color, and a part's isn't the car's" with scenarios {
+  (car, seen) = each(
+    ("a light blue hatchback", "blue paint, a hatchback"),
+    ("a blue four-door sedan", "blue paint, a sedan's lines"),
+    ("a red two-door coupe", "red paint"),
+    ("a black four-wheel-drive pickup", "black paint, a pickup's bed"),
+    ("an off-white sedan", "white paint, a sedan's lines"),
+    ("a green off-road Jeep", "green paint"),
+    ("a big, red Dodge Ram", "bulk, red paint"),
+    ("an old, light gray van", "age, gray paint, a van's build"),
+    ("a blue van with a red door", "blue paint, a van's build"),
+    ("a white sedan with light blue seats", "white paint, a sedan's lines"),
+    ("a green van with a red light", "green paint, a van's build"),
+    ("a black van, the spoiler fell off", "black paint, a van's build"),
+    ("a gray sedan, pink flamingo on the dash", "gray paint, a sedan's lines"),
+  )
+  on_a_machine(() => {
+    expect visit(["describe {car}"], car).count("The meter takes in: {seen}.\n") == 2
+  })
+}
+
 test "an electric car isn't praised for an engine" with scenarios {
   (car, coin) = each(("an electric car", "quarter"), ("a white electric car", "dollar"))
   on_a_machine(() => {
