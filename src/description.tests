@@ -58,4 +58,82 @@ test "figures of speech aren't features" {
   expect found("electric blue, a little rusty, built from scratch") == "blue rust"
 }
 
+// The pieces of an everyday description, each with the feature that it states.
+table Adjective | words: Str         | states: Feature? {
+  big           | "big"              | :large
+  very_old      | "very old"         | :age
+  classic       | "classic"          | :age
+  electric      | "electric"         | :electric
+  rusty         | "rusty"            | :rust
+  sleek         | "sleek"            | none
+  year          | "1998"             | none
+  red           | "red"              | :red
+  light_blue    | "light blue"       | :blue
+  light_gray    | "Light-Grey"       | :gray
+  dark_green    | "dark green"       | :green
+  off_white     | "off-white"        | :white
+  four_door     | "four-door"        | none
+  two_door      | "2 door"           | none
+  four_wheels   | "four-wheel-drive" | none
+  all_wheels    | "all-wheel drive"  | none
+  off_road      | "off-road"         | none
+}
+
+table Name | words: Str    | states: Feature? {
+  sedan    | "sedan"       | :sedan
+  pickup   | "Ford pickup" | :pickup
+  coupe    | "coupe"       | none
+  jeep     | "Jeep"        | none
+  ram      | "Dodge Ram"   | none
+  escort   | "Ford Escort" | none
+}
+
+table Sequel | words: Str                           | states: Feature? {
+  nothing    | ""                                   | none
+  dent       | " with a dent"                       | :dent
+  door       | " with a pink door"                  | none
+  seats      | " with light pink seats"             | none
+  trailer    | " with a pink, two-door trailer"     | none
+  flamingo   | ", pink flamingo on the dash"        | none
+  clutch     | ", new clutch"                       | none
+  one_door   | ", one door pink"                    | none
+  two_doors  | ". Two doors are pink"               | none
+  handles    | ", four door handles, pink"          | none
+  lamp       | ". Fog light: pink"                  | none
+  spoiler    | ", the spoiler came off road racing" | none
+}
+
+type Adjectives = List<(Adjective, Bool)> where 1 <= it.size <= 4
+
+fn expect_understood(article: Str, adjectives: [(Adjective, Bool)], name: Name, sequel: Sequel) {
+  var description = copy article, stated = List<Feature>()
+  for at, (adjective, has_comma) in adjectives {
+    description += "{if at > 0 and has_comma { "," } else { "" }} {adjective.words}"
+    if adjective.states is some(named) { stated.push_unique(named) }
+  }
+
+  description += " {name.words}{sequel.words}"
+  stated += [name.states, sequel.states].filter_map(named => named)
+  expect (description, features_in(description)) == (description, stated)
+}
+
+test "a description gives all that it says of the car, and no more" (
+  adjectives: Adjectives,
+  name: Name,
+  sequel: Sequel,
+) {
+  expect_understood(each("", "a", "It's my"), adjectives, name, sequel)
+}
+
+test "any two adjectives can open a description, with a comma or without" {
+  for first in Adjective.all {
+    for second in Adjective.all {
+      for name in Name.all {
+        expect_understood("a", [(first, false), (second, false)], name, :nothing)
+        expect_understood("a", [(first, false), (second, true)], name, :flamingo)
+      }
+    }
+  }
+}
+
 test "any description can be read" (description: Text) { _ = features_in(description) }
