@@ -79,8 +79,8 @@ name no other feature is tested on every line. So is that a line for any car ass
 other equipment, though that test goes by lists of words. That there's a line for every topic in
 every rhyme is tested too, and checked as each is sung. Whether they scan isn't tested.
 
-These are only tested: reading commands and remarks, printing, that a middle line's rhyme is a new
-one and no word rhymes with itself, the wording of memories, and the memory file, including crashes
-and runs at the same time. So is finding features in a description. That goes by keywords and leaves
-out what's in doubt, but an odd sentence can fool it, so the meter says what it found, and
-`describe` corrects it.
+These are only tested: reading commands and remarks, printing, the plan in brackets after each turn,
+that a middle line's rhyme is a new one and no word rhymes with itself, the wording of memories, and
+the memory file, including crashes and runs at the same time. So is finding features in a
+description. That goes by keywords and leaves out what's in doubt, but an odd sentence can fool it,
+so the meter says what it found, and `describe` corrects it.
