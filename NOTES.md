@@ -3,6 +3,11 @@
 ## Open questions about the spec
 - **Does a question mark end a denial?** The owner's list of marks leaves it out, but a denial must
   never reverse the next clause. So it does, and "Why not? I love you" is kind.
+- **What if a comma in a description might not be between the car's adjectives?** "Big, red Rambler"
+  has the shape of "blue, new clutch", and "a zippy, red Rambler" that of "a Rambler, pink flamingo".
+  What's in doubt is left out, so those two lose their color. The commas are ignored if the meter
+  knows the make or the kind of car that follows them, or if it knows the adjectives and they follow
+  a word such as "a" or "my".
 
 ## Rules that must always hold
 1. I hear exactly the lines that I paid for, unless I leave early.
@@ -41,6 +46,10 @@
   description.
 - A new description replaces the old one. After a word of doubt, such as "no" or "wish", the rest of
   that sentence is ignored, as far as any "but".
+- In a description, "light" before a color is a shade, and off-white is white. A count of doors or of
+  driven wheels describes the car, as does "off-road". Commas between the adjectives that open a
+  description change nothing. A part's color isn't the car's, and nor is one that may be a part's, as
+  in "a blue van, two doors, red".
 - A visit is saved after each turn, so one that's interrupted is remembered as left in mid-song. So
   is one that's still being sung in another terminal.
 - The greeting recalls as much as it has room for: how the last visit ended, the driver's last kind

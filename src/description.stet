@@ -8,9 +8,13 @@ pub fn features_in(description: Str) -> List<Feature> {
   var found = List<Feature>()
   for number, sentence in sentences(description) {
     var is_opening = number == 0, is_on_parts = false
-    for phrase in phrases(certain_part(sentence)) {
+    certain = certain_part(sentence)
+    for phrase in phrases(if is_opening { without_opening_commas(certain) } else { certain }) {
       // In "a van with big, shiny wheels", the phrase "big" is waiting for its noun.
       if phrase.any(word => is_in(part_leads, word) or is_in(parts, word)) { is_on_parts = true }
+
+      // In "a blue van, two doors, red", the second color may be the doors'.
+      if phrase.has("n_doors") and found.any(named => named.scope == :paint) { is_on_parts = true }
       subject = subject_of(phrase, is_opening, is_on_parts)
       for word in phrase {
         if cues.get(word) is some(named) and applies(named.scope, subject, word) {
@@ -52,14 +56,26 @@ const idioms: List<(Text, Text)> = [
   ("manual transmission", "stick_shift"),
   ("manual gearbox", "stick_shift"),
   ("electric blue", "blue"),
+  ("light metallic", "light"),
   ("from scratch", "somehow"),
   ("to scratch", "to standard"),
 ]
 
+// Only the hyphen tells these from "it came off road racing" or "one door is red".
+const hyphenated: List<(Text, Text)> = [
+  ("off-white", "white"),
+  ("off-road", "off_road"),
+  ("one-door", "n_door"),
+  ("1-door", "n_door"),
+]
+
 // A comma counts as a word. A question states nothing, so it's left out.
 fn sentences(description: Str) -> List<List<Text>> {
+  var lower = description.lower_ascii().replace("’", "'")
+  for (compound, meaning) in hyphenated { lower = lower.replace(compound, meaning) }
+
   var spaced = ""
-  for letter in description.lower_ascii().replace("’", "'").chars {
+  for letter in lower.chars {
     match letter {
       '.' | ';' | '!' => spaced.add(" . ")
       '?' => spaced.add(" ? . ")
@@ -72,11 +88,123 @@ fn sentences(description: Str) -> List<List<Text>> {
   var plain = " {spaced.words().list().join(" ")} "
   for (idiom, meaning) in idioms { plain = plain.replace(" {idiom} ", " {meaning} ") }
 
-  words = plain.words().map(word => copy word)
-  words
+  read_compounds(plain.words().list())
     .split_where(word => word is "." | "but" | "though" | "although")
     .filter(sentence => not sentence.has("?"))
     .map(sentence => copy sentence)
+}
+
+// Makes one word of each phrase that describes the car, though it seems to name a part or a doubt.
+fn read_compounds(words: [Str]) -> List<Text> {
+  var meanings = List<Text>(), at = 0
+  while at < words.size {
+    (meaning, size) = compound(words[..at], words[at..]) else (words[at], 1)
+    meanings.push(meaning)
+    at += size
+  }
+
+  meanings
+}
+
+const counts = "two three four five six seven eight 2 3 4 5 6 7 8"
+const kinds_of_light = "brake dome fog head tail warning"
+const bits_of_a_door = "handle handles knobs panel panels pockets"
+
+// What the first few of these words mean together, and how many they are.
+fn compound(before: [Str], words: [Str]) -> (Str, Int)? {
+  previous = before.last() else "."
+  is_apart = previous is "," | "." or names_a_car([copy previous])  // unlike "the back two doors"
+  match words {
+    ["light", color, ..] if is_color(color) and not is_in(kinds_of_light, previous) => ("pale", 1)
+    ["light", ",", color, ..] if is_color(color) and is_in_opening(before) => ("pale", 1)
+    ["off", "white", ..] if can_precede_adjective(previous) => ("white", 2)
+    ["off", "road", ..] if can_precede_adjective(previous) => ("off_road", 2)
+    [_, "door", bit, ..] if is_in(bits_of_a_door, bit) => none
+    [count, "door", ..] if is_in(counts, count) => ("n_door", 2)
+    [count, "doors"] | [count, "doors", "," | ".", ..] if is_in(counts, count) and is_apart =>
+      ("n_doors", 2)
+    [count, "wheel", "drive", ..] if is_in(counts, count) or count is "all" | "front" | "rear" =>
+      ("n_wheel_drive", 3)
+    ["2wd" | "4wd" | "awd", ..] => ("n_wheel_drive", 1)
+    else => none
+  }
+}
+
+fn is_color(word: Str) -> Bool { cues.get(word)?.scope == :paint }
+
+fn can_open(word: Str) -> Bool { is_in(articles, word) or word == "," or can_describe(word) }
+
+// It looks backward, so that a long description isn't read again for each "light".
+fn is_in_opening(before: [Str]) -> Bool {
+  before.find_last_where(word => not can_open(word)) is none
+}
+
+fn can_precede_adjective(word: Str) -> Bool { word == "." or can_open(word) or is_plain_word(word) }
+
+// Reads "a big, red Dodge Ram" as "a big red Dodge Ram". The commas stay if the adjectives might
+// not share one noun, as in "blue, pink flamingo on the dash" or "a classic, new clutch".
+fn without_opening_commas(sentence: [Text]) -> List<Text> {
+  comma = sentence.find(",") else return sentence
+  article = sentence[..comma].find_last_where(word => is_in(articles, word))
+  start = if article is some(at) { at + 1 } else { 0 }
+  noun = start + (find_noun(sentence[start..]) else return sentence)
+  runs = sentence[start..noun].split_where(word => word == ",")
+  name = phrases(sentence[noun..])[0]
+
+  // In "a blue, one-owner Ford", the second adjective is about a part and the first isn't.
+  has_inner_part = name.any(word => is_part(word)) and not is_part(name[name.size - 1])
+  if runs[runs.size - 1].is_empty() or has_inner_part { return sentence }
+
+  is_awaited = article is not none and runs[..runs.size - 1].all(run => needs_noun(run))
+  if not is_awaited and not names_a_car(name) { return sentence }
+  sentence[..noun].filter(word => word != ",") + sentence[noun..]
+}
+
+// Where a list of adjectives ends. An unknown word may be one more, unless it follows an adjective
+// with no comma between them.
+fn find_noun(words: [Text]) -> Int? {
+  for at, word in words {
+    if word is "," | "and" or can_describe(word) { continue }
+    if is_known(word) or (at > 0 and can_describe(words[at - 1])) { return at }
+  }
+
+  none
+}
+
+// Says whether these words, after an article, are sure to be adjectives with a noun still to come.
+fn needs_noun(run: [Text]) -> Bool {
+  last = run.last() else return false
+  if run is ["little", _, ..] { return false }  // as in "a little rusty"
+  run.all(word => word == "and" or can_describe(word)) and not can_stand_for_a_car(last)
+}
+
+// As "Dodge Ram" and "delivery van" do, and "Honda engine" doesn't.
+fn names_a_car(words: [Text]) -> Bool {
+  last = words.last() else return false
+  is_body = cues.get(last)?.scope == :shape or last is "coupe" | "truck"
+  (is_make(words[0]) or is_body) and not words.any(word => is_part(word) or is_in(trinkets, word))
+}
+
+fn can_describe(word: Str) -> Bool {
+  needs_subject(word) or is_adjective(word) or is_in(adjectives, word) or can_stand_for_a_car(word)
+}
+
+// As in "a classic" or "a 911".
+fn can_stand_for_a_car(word: Str) -> Bool {
+  is_in(builds, word)
+    or word is "4x4" | "classic" | "compact" | "convertible" | "diesel" | "electric" | "ev"
+      | "manual"
+    or word.to_int() is not none
+}
+
+fn is_part(word: Str) -> Bool {
+  is_in(parts, word) or (cues.get(word)?.scope == :part and not is_adjective(word))
+}
+
+fn is_make(word: Str) -> Bool { is_in(everyday_makes, word) or is_in(other_makes, word) }
+
+fn is_known(word: Str) -> Bool {
+  cues.has(word) or is_plain_word(word) or is_part(word) or is_make(word)
 }
 
 const part_leads = "with has featuring carrying"
@@ -135,12 +263,47 @@ const parts = """
   """
 
 const plain_words = """
-  a an the my it it's its is she's he's all very quite rather really so bit of in still brand
-  bright dark pale deep metallic matte lovely nice beautiful battered beat up trusty fast slow
-  covered car auto automobile vehicle truck coupe body paint paintwork painted job color colour
-  colored coloured little audi bmw chevy fiat ford honda hyundai jeep kia mazda mercedes mini
-  nissan peugeot renault saab subaru tesla toyota volkswagen volvo vw beetle civic corolla mustang
+  a an the my it it's its is she's he's all bit of in still covered car auto automobile vehicle truck
+  coupe body paint paintwork job color colour
   """
+
+const articles = "a an the my our this"
+
+const adjectives = """
+  very quite rather really so brand bright dark pale deep metallic matte painted colored coloured
+  battered beat beautiful boxy cheap cool cute dear elegant fancy fast gorgeous handsome heavy little
+  long lovely low nice pretty reliable rugged shabby sleek slow sporty sturdy stylish sweet tall
+  trusty ugly up used wide
+  """
+
+// What read_compounds makes of "four-door", "four doors", "four-wheel-drive" and "off-road".
+const builds = "n_door n_doors n_wheel_drive off_road"
+
+// Makes and models. An everyday one is taken for the car wherever it comes, and the others only at
+// the start of a description, since "a van, red Ferrari on the dash" has a toy.
+const everyday_makes = """
+  audi bmw chevy fiat ford honda hyundai jeep kia mazda mercedes mini nissan peugeot renault saab
+  subaru tesla toyota volkswagen volvo vw beetle civic corolla mustang
+  """
+
+const other_makes = """
+  acura alfa bentley buick cadillac chevrolet chrysler citroen datsun dodge ferrari gmc hummer
+  infiniti jaguar lexus lincoln mitsubishi oldsmobile opel plymouth pontiac porsche ram rivian skoda
+  suzuki vauxhall accord camaro camry corvette miata prius silverado wrangler
+  """
+
+// With one of these, a make or a shape doesn't name a car.
+const trinkets = "badge badges emblem keychain keyring logo toy"
+
+// Says whether the word can stand beside a color without suggesting that it's something else's.
+fn is_plain_word(word: Str) -> Bool {
+  is_in(plain_words, word)
+    or is_in(adjectives, word)
+    or is_in(builds, word)
+    or is_in(everyday_makes, word)
+    or is_in(joints, word)
+    or is_in(part_leads, word)
+}
 
 // What a word such as "red" or "new" describes.
 type Subject = car | paint | other
@@ -150,10 +313,7 @@ type Subject = car | paint | other
 fn subject_of(phrase: [Text], is_opening: Bool, is_on_parts: Bool) -> Subject {
   is_plain = phrase.all(word => {
     if cues.get(word) is some(named) { return named.scope != :part or is_adjective(word) }
-    is_in(plain_words, word)
-      or is_in(joints, word)
-      or is_in(part_leads, word)
-      or (is_opening and not is_in(parts, word))
+    is_plain_word(word) or (is_opening and not is_in(parts, word))
   })
 
   if not is_plain { return :other }

@@ -54,6 +54,63 @@ test "adjectives can be some way from the part that they describe" {
   expect found("it has a sunroof and it's green, with a manual gearbox") == "sunroof green manual"
 }
 
+test "shades, doors and driven wheels can be written in other ways" {
+  expect found(each("a light, blue van", "a 2015 light-blue van", "a blue 4 door van"))
+    == "blue van"
+  expect found(each("a van, light blue", "a van, four doors, blue", "a van, 4wd, blue"))
+    == "van blue"
+  expect found(each("blue van (4 doors)", "a blue one-door van", "a blue off road van"))
+    == "blue van"
+  expect found(each("an off white van", "a snazzy off-white van")) == "white van"
+  expect found(each("a light metallic blue van", "a blue eight-wheel-drive van")) == "blue van"
+  expect found("a van. The paint is off white") == "van white"
+}
+
+test "a part's color isn't the car's, even beside a count or a shade" {
+  expect found(
+    each(
+      "a blue van with two red doors",
+      "a blue van, two doors red",
+      "a blue van, four doors, all red",
+      "a blue van with an off-white roof",
+      "a blue van with big off-road tires",
+      "a blue van, a light, red",
+      "a blue van, the spoiler came off, white underneath",
+    )
+  ) == "blue van"
+  expect found(each("a van - brake light red", "a van, the back two doors, red")) == "van"
+}
+
+test "the opening's commas change nothing, even among words that the meter doesn't know" {
+  expect found(each("a snazzy, red Dodge Ram", "a sleek, red Zastava")) == "red"
+  expect found(each("I drive a big, red Zastava", "big, gas-guzzling, red Buick")) == "large red"
+  expect found("a red, white, and blue Zastava") == "red white blue"
+  expect found("1998, dark green 1998 coupe") == "green"
+  expect found("big, red delivery van") == "large red van"
+  expect found("a big, red door") == ""
+}
+
+test "a comma isn't ignored if what follows may be about something else" {
+  expect found(
+    each(
+      "blue, pink flamingo on the dash",
+      "blue, a pink flamingo on the dash",
+      "blue, new tires",
+      "blue, new Honda engine",
+      "blue, new car smell",
+      "blue, gold Toyota badge",
+      "a blue Zastava, pink flamingo on the dash",
+      "a blue Zastava, red Ferrari on the dash",
+      "a Zastava, pink flamingo on the dash. It's blue",
+      "a blue four-door, new clutch",
+      "a blue 911, pink flamingo on the dash",
+      "a blue, one-owner Ford",
+    )
+  ) == "blue"
+  expect found("a little rusty, new clutch") == "rust"
+  expect found("a classic, pink flamingo on the dash") == "age"
+}
+
 test "figures of speech aren't features" {
   expect found("electric blue, a little rusty, built from scratch") == "blue rust"
 }

@@ -42,3 +42,13 @@ grep '^    ' out | tail -n 1 | grep -qiE 'farewell|goodbye|adieu'
 # Bytes that aren't text are only a remark that it doesn't understand.
 printf 'X\n\377\376\ndime\n\377\n' | "$PROGRAM" --memory odd.json > out
 expect_verses 4
+
+# A very long description is read in one go.
+{
+  printf 'LONG\na '
+  yes 'big,' | head -n 100000 | tr '\n' ' '
+  printf 'red Dodge Ram. '
+  yes 'It has a light, blue.' | head -n 20000 | tr '\n' ' '
+  echo
+} | timeout 30 "$PROGRAM" --memory long.json > out
+expect_text 'The meter takes in: bulk, red paint.'
