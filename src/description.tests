@@ -1,3 +1,5 @@
+import ./details { Detail }
+
 fn found(description: Str) -> Text { features_in(description).map(named => named.name).join(" ") }
 
 test "features are found in plain speech" {
@@ -12,6 +14,12 @@ test "features are found in plain speech" {
 test "every cue names its own feature" {
   for named in Feature.all {
     for cue in named.cues.words() { expect features_in(cue.replace("_", " ")) == [named] }
+  }
+}
+
+test "each way to state a feature gives that feature" {
+  for detail in Detail.all {
+    for way in detail.wordings() { expect (way, found(way)) == (way, detail.name) }
   }
 }
 

@@ -1,5 +1,6 @@
 import ./aside { Occasion }
 import ./description
+import ./details
 import ./ear
 import ./recollection { Recollection }
 import ./wording { is_in }
@@ -30,6 +31,13 @@ test "no line names a feature but the one that it's filed under" {
         expect (line.words, line.praises) == (line.words, named)
       }
     }
+  }
+}
+
+test "every line is heard as praise of the feature that it's filed under, and of no other" {
+  for line in lines {
+    expect (line.words, details.sung_of(line.words).map(detail => detail.feature()))
+      == (line.words, [line.praises].filter_map(praised => praised))
   }
 }
 
@@ -93,9 +101,10 @@ test "no line speaks of equipment that its feature doesn't vouch for" {
     == []
 }
 
-test "no aside speaks of equipment" (occasion: Occasion, recalled: Recollection) {
+test "no aside speaks of equipment or a feature" (occasion: Occasion, recalled: Recollection) {
   for opening in occasion.aside().openings + recalled.aside().openings {
     expect not assumes_equipment(opening, none)
+    expect details.sung_of(opening) == []
   }
 }
 
