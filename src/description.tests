@@ -1,4 +1,5 @@
 import ./details { Detail }
+import ./doubts
 
 fn found(description: Str) -> Text { features_in(description).map(named => named.name).join(" ") }
 
@@ -44,6 +45,29 @@ test "what's denied, wished for or gone isn't there" {
       "red with fake leather",
     )
   ) == "red"
+}
+
+test "no feature is found under any kind of doubt" {
+  for form in doubts.forms {
+    for detail in Detail.all {
+      for way in detail.wordings() {
+        doubted = form.replace("*", way)
+        expect (doubted, found(doubted)) == (doubted, "")
+      }
+    }
+  }
+}
+
+test "a doubt covers a list, and ends with its sentence or a \"but\"" {
+  for form in doubts.forms {
+    doubted = form.replace("*", "chrome and fins")
+    description = "a red van. {doubted}. It has dice"
+    expect (description, found(description)) == (description, "red van dice")
+  }
+
+  expect found("a van with no rust, chrome or fins {each("but", "though", "although")} it has dice")
+    == "van dice"
+  expect found("a van with no rust{each(".", ";", "!")} it has dice") == "van dice"
 }
 
 test "a word about a part isn't about the car" {

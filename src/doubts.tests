@@ -1,0 +1,31 @@
+// Ways to mention a feature without saying that the car has it. The * is where the feature goes.
+//
+// Each has just one word of doubt, so that a test fails if the program forgets any of them.
+
+const denied = """
+  no */without */lacking */it lacks */minus */all the extras except */sans */zero */non-*
+  neither * nor a flamingo/nor */not */it is never */*: none/nothing is */*-free/free of *
+  it isn't */it hasn’t any */it doesn't have */it does not have */it isnt */it doesnt come *
+  it hasnt any */I dont have */hardly */barely */scarcely */fake */faux *
+  """
+
+const gone = """
+  the * is missing/the * is absent/the * is gone/it lost its */* stolen/* removed/* repaired
+  * fixed/the * fell/the * came off/I sold the */it was */they were */it had */once */formerly *
+  previously */no longer */no more */it used to be *
+  """
+
+const wished_for = """
+  I wish for */I want */it wants */I wanted */I need */it needs */it would be */I'd love *
+  it will be */it could be */it should be */it might be */if it is */maybe */perhaps */someday *
+  soon */is it *?
+  """
+
+const another_cars = """
+  like a * one/unlike a * one/cheaper than a * one/beside a * one/next to a * one/behind a * one
+  near a * one/instead of a * one/towing a * one
+  """
+
+pub const forms: List<Text> = [denied, gone, wished_for, another_cars].flat_map(
+  group => group.split_in(ascii_set("/\n")).map(form => copy form)
+)
