@@ -32,12 +32,21 @@ pub fn parse(line: Str) -> Command {
     ["drive", "off" | "away"] => :drive_off
     ["stay"] | ["i'll", "stay"] | ["i'm", "staying"] => :stay
     ["describe"] => :unclear("Describe it how? Try \"describe a blue van with a dent\".")
-    ["describe", ..] => :describe(description.features_in(line.words().list()[1..].join(" ")))
+    ["describe", ..] => :describe(description.features_in(description_in(line)))
     ["features"] => :list_features
     ["say", ..] => :say(remark.tone_of(line))
     ["help"] => :help
     else => parse_departure(words) else parse_coins(words) else :say(remark.tone_of(line))
   }
+}
+
+const after_a_verb = ascii_set(" \t.,;:!?")
+
+// A comma may join the command to the description's first word, as in "describe,no rust".
+fn description_in(line: Str) -> Text {
+  lower = line.lower_ascii()
+  rest = lower.cut_text("describe").1 else panic("the line begins with that word")
+  rest[rest.bytes.skip(0, after_a_verb)..]
 }
 
 const number_names: List<Text> = [

@@ -37,6 +37,13 @@ test "a departure gives the meter's notice unless it names another" {
   expect parse(each("I'm not leaving", "never leave me", "go away", "leave -1")) is not :leave(_)
 }
 
+test "all that follows \"describe\" is the description" {
+  verb = each("describe ", "Describe: ", "describe,", "describe, ", "describe. ", "... DESCRIBE,")
+  expect parse("{verb}red Zastava") == :describe([:red])
+  expect parse("{verb}no rust") == :describe([])
+  expect parse("describe") is :unclear(_)
+}
+
 test "anything else is said to the meter" {
   expect parse(each("I love you!", "not bad", "Don't stop", "I like you more than any garage"))
     == :say(:kind)

@@ -37,6 +37,11 @@ const idioms: List<(Text, Text)> = [
   ("doesn't have", "without"),
   ("does not have", "without"),
   ("free of", "without"),
+  ("w o", "without"),  // typed as "w/o"
+  ("everything but", "except"),
+  ("anything but", "except"),
+  ("all but", "except"),
+  ("far from", "except"),
   ("no longer", "not"),
   ("no more", "not"),
   ("used to", "was"),
@@ -231,15 +236,17 @@ fn needs_subject(word: Str) -> Bool { cues.get(word)?.scope is some(:paint | :wh
 
 // These cast doubt on what follows, as in "a red car without rust or dents".
 const leading_doubts = """
-  no without lacking lacks minus except sans zero non neither nor fake faux
-  like unlike than beside next behind near instead towing
+  no without lack lacked lacking lacks devoid minus except excluding sans zero non neither nor
+  fake faux imitation like unlike than beside next behind near instead towing
   """
 
 // These cast doubt on their own phrase too, as in "the radio was stolen".
 const wider_doubts = """
-  not never none nothing isnt doesnt hasnt dont hardly barely scarcely free missing absent gone lost
-  stolen removed repaired fixed fell off sold was were had once formerly previously
-  wish want wants wanted need needs would i'd will could should might if maybe perhaps someday soon
+  not never none nothing nowhere hardly barely scarcely free missing absent
+  isnt arent aint wasnt werent doesnt dont didnt hasnt havent cannot cant wont
+  gone lost stolen removed repaired fixed fell off sold was were had once formerly previously
+  wish wishes wishing want wants wanted wanting need needs needed needing hope hoping
+  would i'd will could should might if maybe perhaps someday soon
   """
 
 fn casts_doubt(word: Str) -> Bool {

@@ -70,6 +70,10 @@ test "a doubt covers a list, and ends with its sentence or a \"but\"" {
   expect found("a van with no rust{each(".", ";", "!")} it has dice") == "van dice"
 }
 
+test "two colors with a slash between them aren't a doubt" {
+  expect found("a yellow/orange van w/o rust") == "yellow orange van"
+}
+
 test "a word about a part isn't about the car" {
   expect found("a blue van with red leather seats") == "blue van leather"
   expect found("new tires, electric windows, a small dent and a loud radio") == "dent radio"

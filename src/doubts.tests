@@ -6,7 +6,10 @@ const denied = """
   no */without */lacking */it lacks */minus */all the extras except */sans */zero */non-*
   neither * nor a flamingo/nor */not */it is never */*: none/nothing is */*-free/free of *
   it isn't */it hasn’t any */it doesn't have */it does not have */it isnt */it doesnt come *
-  it hasnt any */I dont have */hardly */barely */scarcely */fake */faux *
+  it hasnt any */I dont have */hardly */barely */scarcely */fake */faux */imitation *
+  a lack of */it lacked */excluding */devoid of */everything but */anything but */all but *
+  far from */* nowhere/they arent */I havent got */it aint */it cannot take */it cant take *
+  it wont take */it didnt come */it wasnt */they werent *
   """
 
 const gone = """
@@ -18,7 +21,8 @@ const gone = """
 const wished_for = """
   I wish for */I want */it wants */I wanted */I need */it needs */it would be */I'd love *
   it will be */it could be */it should be */it might be */if it is */maybe */perhaps */someday *
-  soon */is it *?
+  soon */is it *?/it wishes for */wishing for */wanting */needing */it needed */I hope for *
+  hoping for *
   """
 
 const another_cars = """
@@ -28,4 +32,4 @@ const another_cars = """
 
 pub const forms: List<Text> = [denied, gone, wished_for, another_cars].flat_map(
   group => group.split_in(ascii_set("/\n")).map(form => copy form)
-)
+) + ["w/o *"]
