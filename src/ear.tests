@@ -85,7 +85,7 @@ pub fn expect_whole_song(song: [Text]) {
   heard = song.map(line => sound(line))
   for at, line in song {
     if at >= 2 and at % 3 != 1 { expect heard[at] == heard[at - 2] }
-    if at % 3 == 1 and at + 2 < song.size and at > 1 { expect heard[at] != heard[at - 1] }
+    if at % 3 == 1 and at + 2 < song.size { expect heard[at] != heard[at - 1] }
 
     var answers = 0
     for other in max(at - 2, 0)..min(at + 3, song.size) {
@@ -97,6 +97,17 @@ pub fn expect_whole_song(song: [Text]) {
     expect answers > 0
     expect says_farewell(line) == (at == song.size - 1)
   }
+}
+
+// The lines that nothing near them rhymes with.
+pub fn unanswered(song: [Text]) -> List<Text> {
+  var hanging = List<Text>()
+  for at, line in song {
+    near = song[max(at - 2, 0)..min(at + 3, song.size)]
+    if near.count(other => sound(other) == sound(line)) == 1 { hanging.push(line) }
+  }
+
+  hanging
 }
 
 // The verse in what the program printed.

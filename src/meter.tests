@@ -1,85 +1,8 @@
 // Plays generated visits, and compares what's printed with a model of the spec.
 
+import ./driver { Action, Actions, Looks }
 import ./ear
-
-type Count = Int where 0 <= it <= 7
-
-type Action =
-  | nickel
-  | dime
-  | quarter
-  | enter
-  | listen(Count)
-  | leave(Count)
-  | stay
-  | flatter
-  | insult
-  | chat
-
-type Actions = List<Action> where it.size <= 12
-
-fn Action.typed(self) -> Text {
-  match self {
-    :nickel => "nickel"
-    :dime => "dime"
-    :quarter => "quarter"
-    :enter => ""
-    :listen(lines) => "listen {lines}"
-    :leave(lines) => "leave in {lines}"
-    :stay => "stay"
-    :flatter => "you're lovely"
-    :insult => "shut up"
-    :chat => "it's Tuesday"
-  }
-}
-
-// Counts lines, and knows nothing of verse.
-type Model { songs: List<Int> = [], owed: Int = 0, leaves_in: Int? = none, is_gone: Bool = false }
-
-fn Model.hear(edit self, lines: Int) {
-  for _ in 0..lines {
-    if @owed == 0 or @is_gone { return }
-    @songs[@songs.size - 1] += 1
-    @owed -= 1
-    if @leaves_in is some(left) {
-      @leaves_in = left - 1
-      @is_gone = left == 1 or @owed == 0
-    }
-  }
-}
-
-fn Model.hear_stanza(edit self) { @hear(3 - (@songs.last() else 0) % 3) }
-
-fn Model.pay(edit self, lines: Int) {
-  if @owed == 0 { @songs.push(0) }
-  @owed += lines
-  @leaves_in = none
-  @hear_stanza()
-}
-
-fn Model.act(edit self, action: Action) {
-  match action {
-    :nickel => @pay(2)
-    :dime => @pay(4)
-    :quarter => @pay(10)
-    :enter | :flatter | :insult | :chat => @hear_stanza()
-    :listen(lines) => @hear(lines)
-    :stay => if @leaves_in.take() is not none { @hear_stanza() }
-    :leave(_) if @owed == 0 => @is_gone = true
-    :leave(lines) => if lines >= min(2, min(@owed, @leaves_in else 2)) {
-      @leaves_in = lines
-      if lines <= 2 { @hear(lines) } else { @hear_stanza() }
-    }
-  }
-}
-
-// Each is a way to describe a feature, and a word that any praise of it would have.
-const details: List<(Text, Text)> = [
-  ("rusty", "rust"),
-  ("a sunroof", "roof"),
-  ("fuzzy dice", "dice"),
-  ("chrome", "chrome"),
-]
+import ./witness { Witness }
 
 // The lines that a row plans for, whether it's an announcement or the status in brackets.
 fn lines_planned(row: Str) -> Int? {
@@ -107,44 +30,45 @@ test "every plan adds up to what's heard if the driver does nothing more" (actio
   }
 }
 
-test "any visit gets whole songs of the right lengths, about the right car" (
+// Plays until the driver has gone or has nothing more to do, and then hears any song out.
+fn expect_true_visit(actions: [Action], seed: u64) {
+  var meter = Meter.new(seed, [], time.date(Moment.epoch())), model = Witness {}
+  for action in actions + [Action.listen_all] {
+    if model.is_gone { break }
+    model.see(meter.respond(command.parse(action.typed())).rows())
+    model.follow(action)
+    expect model.unread.is_empty()
+    expect meter.has_left == model.is_gone
+    expect meter.sung == model.heard()
+  }
+}
+
+test "any visit gets whole songs of the right lengths, about the right car, with true notes" (
+  looks: Looks,
   actions: List<Action>,
-  has_detail: [Bool; 4],
   seed: u64,
 ) {
-  var described = "describe a car"
-  for at, (detail, _) in details {
-    described += if has_detail[at] { ". {detail}" } else { ". no {detail}" }
-  }
+  expect_true_visit([Action.describe(looks)] + actions, seed)
+}
 
-  var meter = Meter.new(seed, [], time.date(Moment.epoch())), model = Model {}
-  var printed = meter.respond(command.parse(described)).rows()
-  for action in actions {
-    if model.is_gone { break }
-    printed += meter.respond(command.parse(action.typed())).rows()
-    model.act(action)
-    expect meter.has_left == model.is_gone
-    expect meter.sung == model.songs.sum()
-  }
-
-  if not model.is_gone {
-    printed += meter.respond(:listen(:everything)).rows()
-    model.hear(model.owed)
-  }
-
-  verse = ear.verse_in(printed.join("\n"))
-  expect verse.size == model.songs.sum()
-
-  var start = 0
-  for size in model.songs {
-    ear.expect_whole_song(verse[start..start + size])
-    start += size
-  }
-
-  for at, (_, word) in details {
-    expect has_detail[at]
-      or not verse.any(
-        line => line.contains(" {word} ") or line.contains(" {word},") or line.contains(" {word}.")
-      )
+// A generated visit seldom meets a song's last few lines in every way, so this tries them all.
+test "any three actions can follow a short song's first stanza" {
+  choices: List<Action> = [
+    :nickel,
+    :enter,
+    :listen(1),
+    :leave(1),
+    :leave(2),
+    :leave(4),
+    :stay,
+    :say(:flatter),
+    :say(:insult),
+    :drive_off,
+  ]
+  coin = each(Action.dime, :quarter)
+  for first in choices {
+    for second in choices {
+      for third in choices { expect_true_visit([coin, first, second, third], seed: 1) }
+    }
   }
 }
