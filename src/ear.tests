@@ -70,6 +70,13 @@ pub fn end_word(line: Str) -> Text {
   word
 }
 
+// The last word as it's written, which keeps the hyphens of "pay-and-display".
+pub fn quoted_end(line: Str) -> Text {
+  "\"{(line.words().last() else "").trim_chars(ascii_set(".!?")).lower_ascii()}\""
+}
+
+expect quoted_end("You've tried Pay-and-Display.") == "\"pay-and-display\""
+
 // The first word of the dictionary's entry for the line's last word.
 pub fn sound(line: Str) -> Text {
   sounds.get(end_word(line)) else panic("the rhyming dictionary lacks the end of: {line}")

@@ -15,6 +15,8 @@ pub data Witness {
   plan: List<Text> = [],  // the movement that was promised for each line to come
   manner: Text? = none,
   is_gone: Bool = false,
+  memories: List<Text> = [],   // how each line that's still due about earlier visits begins
+  left_hanging: Text? = none,  // the line that the last visit didn't answer
 }
 
 pub fn Witness.see(edit self, rows: [Text]) {
@@ -84,6 +86,12 @@ fn Witness.pay(edit self, cents: Int, lines: Int) {
   @leaves_in = none
   @expect_plan("Clink! {dollars(cents)} buys {lines} lines.")
   expect @plan.has("praise") or @plan.size < 4
+
+  // A dollar's greeting has room for every memory.
+  if lines >= 40 and @heard() == 0 {
+    expect @plan.count(movement => movement == "greeting") > @memories.size
+  }
+
   @hear(@rest_of_stanza(), answers)
 }
 
@@ -121,7 +129,7 @@ fn Witness.say(edit self, remark: Remark) {
 fn Witness.drive_off(edit self) {
   @is_gone = true
   if @hanging_line() is some(line) {
-    @expect_row("The word \"{ear.end_word(line)}\" hangs in the air, unanswered.")
+    @expect_row("The word {ear.quoted_end(line)} hangs in the air, unanswered.")
   }
 
   @expect_status()
@@ -170,11 +178,18 @@ fn Witness.hear(edit self, wanted: Int, answers: Str = "") {
     movement = @plan.remove(0)
     if at == 0 and not answers.is_empty() and not @plan.is_empty() {
       expect (line, answers.split('/').any(words => line.contains(words))) == (line, true)
+    } else if movement == "greeting" and @is_memory_due() {
+      memory = @memories.remove(0)
+      expect line.first_bytes(memory.size) == memory
     } else {
       expect (line, movement_of(line)) == (line, movement)
     }
 
     expect (line, details.sung_of(line).filter(detail => not @features.has(detail))) == (line, [])
+    if @left_hanging.take() is some(hanging) {
+      expect ear.sound(line) == ear.sound(hanging) and ear.end_word(line) != ear.end_word(hanging)
+    }
+
     @songs[@songs.size - 1].push(line)
     @owed -= 1
     @leaves_in = @leaves_in.map(lines => lines - 1)
@@ -187,6 +202,12 @@ fn Witness.hear(edit self, wanted: Int, answers: Str = "") {
 
   @is_gone = @leaves_in is not none and @lines_to_come() == 0
   @expect_status()
+}
+
+// Only a visit's first song recalls, and it says hello first if its greeting has room for both.
+fn Witness.is_memory_due(self) -> Bool {
+  is_hello = @heard() == 0 and @plan.has("greeting")
+  @songs.size == 1 and not is_hello and not @memories.is_empty()
 }
 
 const topics: Map<Text, Text> =
