@@ -8,6 +8,10 @@
   What's in doubt is left out, so those two lose their color. The commas are ignored if the meter
   knows the make or the kind of car that follows them, or if it knows the adjectives and they follow
   a word such as "a" or "my".
+- **Which visit was "last time", if the dates are out of order?** That can happen with `--date` or a
+  wrong clock. It's the one that began last, whatever its date. If another visit is dated between
+  that one and today, the time since isn't mentioned, since "For years you stayed away" would be
+  false.
 
 ## Rules that must always hold
 1. I hear exactly the lines that I paid for, unless I leave early.

@@ -25,14 +25,29 @@ pub fn recall(history: [Visit], today: time.Date) -> List<Recollection> {
   claim every recalled in result { is_true(recalled, history, today) }
   claim result.is_empty() == history.is_empty()
 
+  // The car is never told that it stayed away on a day when it came.
+  claim every recalled in result {
+    if recalled is :absence(days, _) {
+      every each in history {
+        not (0 <= today.day_number() - each.arrival.date.day_number() < days)
+      }
+    }
+  }
+
   var found = List<Recollection>()
   last = history.last() else return found
   if last.ending != :heard_out { found.push(:last_ending(last.ending)) }
   if last.manner is some(manner) { found.push(:last_manner(manner)) }
 
-  // If the calendar has gone backward, there's nothing true to say about the wait.
+  // If the calendar has gone backward, there may be nothing true to say about the wait.
   since = last.arrival.date
-  if Size.of(time.days_between(since, today)) is some(days) { found.push(:absence(days, since)) }
+  came_meanwhile = history.any(
+    each => 0 < time.days_between(since, each.arrival.date)
+      and 0 <= time.days_between(each.arrival.date, today)
+  )
+  if not came_meanwhile and Size.of(time.days_between(since, today)) is some(days) {
+    found.push(:absence(days, since))
+  }
 
   found.push(:visit_number(history.size + 1))
   if last.ending == :heard_out { found.push(:last_ending(:heard_out)) }

@@ -51,6 +51,15 @@ test "visits are counted, even if the calendar has gone backward" {
   }
 }
 
+test "the meter doesn't say that it pined through a day when the car came" {
+  history = [visit_on(day(each(-999, -1, 0))), visit_on(day(-1000))]
+  expect sung(history, day(0)) == ["Your third time at my curb!", "Last time you heard me out!"]
+
+  // A visit that's dated outside the wait doesn't contradict it.
+  outside = [visit_on(day(each(-1001, -1000, 1))), visit_on(day(-1000))]
+  expect sung(outside, day(0))[0] == "For years you stayed away."
+}
+
 test "last time means the latest visit" {
   (ending, words) = each(
     (Ending.paid_nothing, "naught"),

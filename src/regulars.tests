@@ -29,7 +29,7 @@ const weekdays: List<Text> = ["Satur", "Sun", "Mon", "Tues", "Wednes", "Thurs", 
 fn absence(past: [PastVisit], today: Int) -> Text? {
   since = (try past.last()).day
   days = today - since
-  if days < 0 { return none }
+  if days < 0 or past.any(each => since < each.day <= today) { return none }
   if days == 0 { return "Again, the selfsame day!" }
   if days == 1 { return "You came just yesterday!" }
   if days < 7 { return "Since {weekdays[since.floor_mod(7)]}day I" }
