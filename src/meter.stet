@@ -1,11 +1,10 @@
 // One visit to the meter. It takes the player's commands, and answers each with verse and notes.
 import time
-import ./aside { Aside }
 import ./coin { Handful }
 import ./command { Command, Span }
 import ./feature { Feature }
 import ./muse { Muse }
-import ./recollection
+import ./recollection { Recollection, is_true }
 import ./remark { Tone }
 import ./reply { Announcement, Reply }
 import ./scheme
@@ -20,21 +19,33 @@ pub type Meter {
   pub readonly sung: Size = 0,
   pub readonly has_left: Bool = false,
   pub readonly manner: Manner? = none,
+  pub readonly history: ProofOnly<List<Visit>>,  // all of the car's earlier visits
+  pub readonly today: ProofOnly<time.Date>,
   muse: Muse,
-  memories: List<Aside>,  // of earlier visits, until the first song takes them
+  memories: List<Recollection>,  // of earlier visits, until the first song takes them
 }
   // Every five cents has bought two lines, which have been sung or are still owed.
   claim (@sung + @song.credit) * 5 == @cents * 2
   // A song that was shortened is the visit's last, so no encore can write off what it still owed.
   claim if @song.is_over() and @song.is_leaving { @has_left }
+  // Whatever it has yet to sing of earlier visits is true.
+  claim every recalled in @memories { is_true(recalled, @history, @today) }
+  claim every recalled in @song.memories { is_true(recalled, @history, @today) }
 
 pub fn Meter.new(seed: u64, history: [Visit], today: time.Date) -> Meter {
   claim result.cents == 0 and result.sung == 0 and not result.has_left and result.manner is none
+  claim result.history == history and result.today == today
 
-  memories = recollection.recall(history, today).map(recalled => recalled.aside())
+  memories = recollection.recall(history, today)
   var muse = Muse.new(seed)
   if history.last()?.loose_end is some(loose_end) { muse.take_up(loose_end) }
-  Meter { song: Song.silence(), muse, memories }
+  Meter {
+    song: Song.silence(),
+    history: proof_only(history),
+    today: proof_only(today),
+    muse,
+    memories,
+  }
 }
 
 pub fn Meter.respond(edit self, command: Command) -> Reply {
@@ -62,6 +73,14 @@ pub fn Meter.respond(edit self, command: Command) -> Reply {
   }
 
   claim @features == if command is :describe(features) { features } else { old @features }
+
+  // What it sings of earlier visits is true of all of them, and not just of some.
+  claim @history == old @history and @today == old @today
+  claim every verse in result.verses {
+    if verse.recalls is some(recalled) {
+      is_true(recalled, @history, @today) and recalled.is_told_by(verse.words)
+    }
+  }
 
   // It remembers the latest remark that it took as kind or cruel.
   claim @manner == if command is :say(tone) { tone.manner else old @manner } else { old @manner }
@@ -211,6 +230,13 @@ fn sing(edit song: Song, edit muse: Muse, features: [Feature], count: Size) -> L
   claim result.size == count and song.is_leaving == old song.is_leaving
   claim every verse in result {
     if verse.praises is some(praised) { features.has(praised) }
+  }
+
+  claim every recalled in song.memories { (old song.memories).has(recalled) }
+  claim every verse in result {
+    if verse.recalls is some(recalled) {
+      (old song.memories).has(recalled) and recalled.is_told_by(verse.words)
+    }
   }
 
   claim if result.last() is some(last) and song.is_over() { last.topic == :goodbye }

@@ -65,6 +65,7 @@ pub fn Muse.compose(edit self, topic: Topic, rhyme: Rhyme, features: [Feature]) 
 
 pub fn Muse.exclaim(edit self, aside: Aside, rhyme: Rhyme) -> Line {
   claim result.topic != :goodbye and result.rhyme == rhyme and result.praises is none
+  claim aside.openings.any(opening => result.words.starts_with(opening))
 
   var openings = copy aside.openings
   @rng.shuffle(edit openings)

@@ -9,7 +9,7 @@ pub type Recollection =
   | absence(days: Size, since: time.Date)
   | visit_number(Int)  // counting this one
 
-spec fn is_true(recalled: Recollection, history: [Visit], today: time.Date) -> Bool {
+pub spec fn is_true(recalled: Recollection, history: [Visit], today: time.Date) -> Bool {
   last = history.last() else return false
   match recalled {
     :last_ending(ending) => last.ending == ending
@@ -24,6 +24,13 @@ spec fn is_true(recalled: Recollection, history: [Visit], today: time.Date) -> B
 pub fn recall(history: [Visit], today: time.Date) -> List<Recollection> {
   claim every recalled in result { is_true(recalled, history, today) }
   claim result.is_empty() == history.is_empty()
+
+  // A returning car's visits are all counted, and its last ending and words are never left out.
+  claim if history.last() is some(last) {
+    result.has(:visit_number(history.size + 1))
+      and result.has(:last_ending(last.ending))
+      and if last.manner is some(manner) { result.has(:last_manner(manner)) }
+  }
 
   // The car is never told that it stayed away on a day when it came.
   claim every recalled in result {
@@ -65,6 +72,11 @@ pub fn Recollection.aside(self) -> Aside {
     :absence(days, since) => absence(days, since)
     :visit_number(number) => glad(nth_visit(number))
   }
+}
+
+// Says whether a line begins with the words for this memory.
+pub fn Recollection.is_told_by(self, line: Str) -> Bool {
+  @aside().openings.any(opening => line.starts_with(opening))
 }
 
 fn glad(opening: Str) -> Aside { Aside { is_glad: true, openings: [opening] } }

@@ -4,6 +4,7 @@ import ./aside { Aside, Occasion }
 import ./course { Course, Mood, Movement, Wishes }
 import ./feature { Feature }
 import ./muse { Muse }
+import ./recollection { Recollection }
 import ./scheme { Scheme }
 import ./songbook { Line, Topic }
 
@@ -18,8 +19,8 @@ pub type Song {
   pub readonly credit: Size,              // lines that are paid for and haven't been sung
   pub readonly is_leaving: Bool = false,  // the driver has said when they'll go
   mood: Mood = :hopeful,
-  retort: Aside? = none,       // takes the next line, unless that's the goodbye
-  memories: List<Aside> = [],  // for the greeting, as far as it has room
+  retort: Aside? = none,                           // takes the next line, unless that's the goodbye
+  pub readonly memories: List<Recollection> = [],  // for the greeting, as far as it has room
 }
   claim @scheme.lines_left <= @credit
   claim if not @is_leaving { @scheme.lines_left == @credit }
@@ -28,7 +29,7 @@ pub type Song {
 // Stands in for the song until the first coin goes in.
 pub fn Song.silence() -> Song { Song { scheme: Scheme.new(0), course: Course {}, credit: 0 } }
 
-pub fn Song.new(lines: Purchase, memories: [Aside] = []) -> Song {
+pub fn Song.new(lines: Purchase, memories: [Recollection] = []) -> Song {
   claim result.credit == lines and result.scheme.rhymes.is_empty()
 
   wishes = Wishes {
@@ -112,11 +113,18 @@ pub fn Song.sing(edit self, edit muse: Muse, features: [Feature]) -> Line {
   claim @scheme.rhymes == old @scheme.rhymes + [result.rhyme] and @is_leaving == old @is_leaving
   claim if result.praises is some(praised) { features.has(praised) }
 
+  // It recalls only what it was given to recall, and in that memory's own words.
+  claim every recalled in @memories { (old @memories).has(recalled) }
+  claim if result.recalls is some(recalled) {
+    (old @memories).has(recalled) and recalled.is_told_by(result.words)
+  }
+
   // The last line says farewell, and no other does.
   claim (result.topic == :goodbye) == @is_over()
 
   rhyme = @scheme.rhyme_due() else muse.open_rhyme(if @course.praise > 0 { features } else { [] })
-  line = if @next_aside() is some(aside) {
+  recalls = @next_memory()
+  line = if (recalls?.aside() else @next_retort()) is some(aside) {
     muse.exclaim(aside, rhyme)
   } else {
     muse.compose(@next_topic(), rhyme, features)
@@ -125,12 +133,15 @@ pub fn Song.sing(edit self, edit muse: Muse, features: [Feature]) -> Line {
   @scheme.add(rhyme)
   @course.advance()
   @credit -= 1
-  line
+  Line { ..line, recalls }
 }
 
-fn Song.next_aside(edit self) -> Aside? {
-  if @lines_left() == 1 { return none }
-  if @retort.take() is some(retort) { return retort }
+fn Song.next_retort(edit self) -> Aside? {
+  if @lines_left() == 1 { none } else { @retort.take() }
+}
+
+fn Song.next_memory(edit self) -> Recollection? {
+  if @lines_left() == 1 or @retort is not none { return none }
   if @course.current() != :greeting or @memories.is_empty() { return none }
 
   // Memories follow a plain hello, unless there's no room for both.

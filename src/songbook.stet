@@ -4,6 +4,7 @@
 // topic needs three different last words in every rhyme, or a word would have to rhyme with itself.
 // Outside features.txt, a line has to be true of any car, even an electric one.
 import ./feature { Feature }
+import ./recollection { Recollection }
 import ./scheme { Rhyme }
 
 pub type Topic =
@@ -21,6 +22,7 @@ pub data Line {
   words: Text,
   praises: Feature? = none,
   pattern: Text? = none,  // the row that it was made from, if any feature could have filled it
+  recalls: Recollection? = none,  // what it says of earlier visits
 }
 
 // Says whether the line can truthfully be sung to a car with these features.
