@@ -31,6 +31,10 @@ pub type Meter {
   // Whatever it has yet to sing of earlier visits is true.
   claim every recalled in @memories { is_true(recalled, @history, @today) }
   claim every recalled in @song.memories { is_true(recalled, @history, @today) }
+  // Until its first line, it keeps the rhyme that the latest visit left hanging.
+  claim if @sung == 0 {
+    @song.scheme.rhymes.is_empty() and @muse.owed == @history.last()?.loose_end?.rhyme
+  }
 
 pub fn Meter.new(seed: u64, history: [Visit], today: time.Date) -> Meter {
   claim result.cents == 0 and result.sung == 0 and not result.has_left and result.manner is none
@@ -82,6 +86,11 @@ pub fn Meter.respond(edit self, command: Command) -> Reply {
     }
   }
 
+  // A visit's first line answers the rhyme that the latest visit left hanging.
+  claim if old @sung == 0 and result.verses.first() is some(first) {
+    if @history.last()?.loose_end is some(hanging) { first.rhyme == hanging.rhyme }
+  }
+
   // It remembers the latest remark that it took as kind or cruel.
   claim @manner == if command is :say(tone) { tone.manner else old @manner } else { old @manner }
 
@@ -115,7 +124,8 @@ pub fn Meter.respond(edit self, command: Command) -> Reply {
 // What's to be remembered if the visit ends now.
 pub fn Meter.visit(self, arrival: Arrival) -> Visit {
   claim result.cents == @cents and result.lines_sung == @sung and result.features == @features
-  claim result.manner == @manner
+  claim result.arrival == arrival and result.manner == @manner
+  claim result.loose_end?.rhyme == @song.scheme.unanswered()
   claim (result.ending == :paid_nothing) == (@cents == 0)
   claim (result.ending == :heard_out) == (@cents > 0 and @sung * 5 == @cents * 2)
   claim (result.ending == :broke_off) == not @song.is_over()
@@ -232,6 +242,11 @@ fn sing(edit song: Song, edit muse: Muse, features: [Feature], count: Size) -> L
     if verse.praises is some(praised) { features.has(praised) }
   }
 
+  claim if count == 0 { muse.owed == old muse.owed }
+  claim if old song.scheme.rhymes.is_empty() and old muse.owed is some(owed) and count > 0 {
+    result[0].rhyme == owed
+  }
+
   claim every recalled in song.memories { (old song.memories).has(recalled) }
   claim every verse in result {
     if verse.recalls is some(recalled) {
@@ -244,7 +259,14 @@ fn sing(edit song: Song, edit muse: Muse, features: [Feature], count: Size) -> L
     and song.lines_left() == old song.lines_left() - count
 
   var verses = List<Line>()
-  for _ in 0..count { verses.push(song.sing(edit muse, features)) }
+  for _ in 0..count {
+    invariant if old song.scheme.rhymes.is_empty() and old muse.owed is some(owed) {
+      if verses.is_empty() { muse.owed == owed } else { verses[0].rhyme == owed }
+    }
+
+    verses.push(song.sing(edit muse, features))
+  }
+
   verses
 }
 

@@ -17,7 +17,7 @@ pub type Muse {
   times_praised: Map<Feature?, Int> = Map(),
   last_words: Map<Rhyme, List<Text>> = Map(),  // the latest is last
   heard: List<Rhyme> = [],                     // each rhyme once, and the latest is last
-  owed: Rhyme? = none,                         // left unanswered on the last visit
+  pub readonly owed: Rhyme? = none,            // left unanswered on the last visit
 }
 
 pub fn Muse.new(seed: u64) -> Muse { Muse { rng: random.new(seed) } }
@@ -34,6 +34,8 @@ pub fn Muse.last_word(self, rhyme: Rhyme) -> Text? { @last_words.get(rhyme)?.las
 // Picks a rhyme that hasn't been heard, or not lately. It looks ahead for one in which it has an
 // unsung line about one of the features that are soon to be praised.
 pub fn Muse.open_rhyme(edit self, soon_praised: [Feature]) -> Rhyme {
+  claim if old @owed is some(rhyme) { result == rhyme }
+
   if @owed.take() is some(rhyme) { return rhyme }
 
   resting = @heard.last_items(rhymes_rested)

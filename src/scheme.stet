@@ -88,6 +88,9 @@ pub fn Scheme.rest_of_stanza(self) -> Size {
 // stanza, and then this is the later one.
 pub fn Scheme.unanswered(self) -> Rhyme? {
   claim (result is none) == every line in 0..@rhymes.size { is_answered(@rhymes, line) }
+  claim if result is some(rhyme) {
+    any line in 0..@rhymes.size { @rhymes[line] == rhyme and not is_answered(@rhymes, line) }
+  }
 
   last = @rhymes.size - 1
   if last >= 0 and not @echoes_earlier(last) { return @rhymes[last] }
