@@ -25,6 +25,21 @@ Options is cli.Cli {
   memory as "--memory FILE", date as "--date YYYY-MM-DD", seed as "--seed N"
 }
 
+// The narrator and the song are both given the whole of what the memory holds for this plate.
+claim before memory.history(_, plate) { last ask_plate returned some(typed) and typed == plate }
+claim before reply.recognition(history) { last memory.history returned found and found == history }
+claim before Meter.new(_, history, _) { last memory.history returned found and found == history }
+
+// The memory changes only by recording the meter's own account of this car's visit.
+claim never uses files except [files.read, io.make_private_folders, memory.save]
+
+claim before memory.save(_, saved) {
+  last Meter.visit returned account
+    and account == saved
+    and last ask_plate returned some(plate)
+    and saved.arrival.plate == plate
+}
+
 fn memory_file(options: Options) -> Path {
   if options.memory is some(named) { return named.path() }
   folder = settings.path("XDG_STATE_HOME/serenade")
@@ -71,6 +86,8 @@ type Session { meter: Meter, arrival: Arrival, file: Path, is_unsaved: Bool = fa
 
 // A failure to save doesn't stop a song that's been paid for. The next turn tries again.
 fn Session.take_turn(edit self, command: Command) {
+  claim Meter.respond.calls.size == 1 and memory.save called
+
   print_all(@meter.respond(command).rows())
   memory.save(@file, @meter.visit(@arrival)) catch e {
     if not @is_unsaved {

@@ -13,6 +13,9 @@ fn Ledger.visits_by(self, plate: Plate) -> List<Visit> {
   claim every found in result { found.arrival.plate == plate and @visits.has(found) }
   claim result.size == @visits.count(each => each.arrival.plate == plate)
 
+  // They stay in order, so "last time" is the latest.
+  claim result == @visits.filter(each => each.arrival.plate == plate)
+
   @visits.filter(each => each.arrival.plate == plate)
 }
 
@@ -37,20 +40,42 @@ fn Ledger.record(edit self, latest: Visit) {
 
 // The car's earlier visits, with the latest last.
 pub fn history(file: Path, plate: Plate) -> List<Visit> {
+  // Only a missing file makes a stranger of every car.
+  claim if succeeds {
+    (io.read(file) failed io.Error { reason: :missing, .. } and result.is_empty())
+      or any io.read(path, _) returned saved {
+        path == file
+          and json.decode_saved<Ledger>(saved) returns ledger
+          and result == ledger.visits_by(plate)
+      }
+  }
+
   saved = io.read(file) catch io.Error { reason: :missing, .. } { return [] }
   json.decode_saved<Ledger>(saved).visits_by(plate)
 }
 
 // Fails, and leaves the file alone, if what's there can't be read.
 pub fn save(file: Path, latest: Visit) {
-  io.update(file, contents => {
-    var ledger = if contents is some(saved) {
-      json.decode_saved<Ledger>(saved)
-    } else {
-      Ledger { visits: [] }
-    }
+  io.update(file, contents => "{json.encode(updated(contents, latest))}\n".into_bytes())
+}
 
-    ledger.record(latest)
-    "{json.encode(ledger)}\n".into_bytes()
-  })
+// What the file is to hold, given what it holds now.
+fn updated(contents: [u8]?, latest: Visit) -> Ledger {
+  claim if succeeds { result.visits.has(latest) }
+
+  // Every other visit that was in the file keeps its place.
+  claim if succeeds and contents is some(saved) {
+    json.decode_saved<Ledger>(saved) returns before and every at, earlier in before.visits {
+      result.visits.get(at) == earlier or earlier.arrival == latest.arrival
+    }
+  }
+
+  var ledger = if contents is some(saved) {
+    json.decode_saved<Ledger>(saved)
+  } else {
+    Ledger { visits: [] }
+  }
+
+  ledger.record(latest)
+  ledger
 }
