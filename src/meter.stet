@@ -6,7 +6,7 @@ import ./feature { Feature }
 import ./muse { Muse }
 import ./recollection { Recollection, is_true }
 import ./remark { Tone }
-import ./reply { Announcement, Reply }
+import ./reply { Announcement, Reply, Status }
 import ./scheme
 import ./song { Song }
 import ./songbook { Line, LooseEnd }
@@ -64,6 +64,18 @@ pub fn Meter.respond(edit self, command: Command) -> Reply {
   // A plan covers all the lines that are still to come, including those in this reply.
   claim if result.announcement is some(said) {
     said.plan.size() == result.verses.size + @song.lines_left()
+  }
+
+  // So does the one in brackets, of the lines after this reply. A driver who goes gets a true
+  // count.
+  claim if result.status is some(:singing(lines, _, plan)) {
+    lines == @song.lines_left() and plan.size() == lines
+  }
+
+  claim if @has_left {
+    result.status is some(:gone(heard, paid_for, _))
+      and heard == @sung
+      and paid_for * 5 == @cents * 2
   }
 
   // These are the lines whose rhymes the scheme has recorded, so its claims are about what's sung.
@@ -154,7 +166,7 @@ fn Meter.ending(self) -> Ending {
 
 fn Meter.describe(edit self, features: [Feature]) -> Reply {
   @features = features
-  Reply { before: [reply.features_seen(features)], after: [@status()] }
+  Reply { before: [reply.features_seen(features)], status: @status() }
 }
 
 fn Meter.feed(edit self, coins: Handful) -> Reply {
@@ -177,7 +189,7 @@ fn Meter.feed(edit self, coins: Handful) -> Reply {
 fn Meter.hear(edit self, tone: Tone) -> Reply {
   @manner = tone.manner else @manner
   if @song.is_over() {
-    return Reply { before: [reply.unable_to_answer], after: [@status()] }
+    return Reply { before: [reply.unable_to_answer], status: @status() }
   }
 
   if tone.mood is some(mood) { @song.take_to_heart(mood) }
@@ -195,7 +207,7 @@ fn Meter.leave_after(edit self, lines: Size) -> Reply {
 }
 
 fn Meter.stay(edit self) -> Reply {
-  if @song.is_over() or not @song.is_leaving { return Reply { after: [@status()] } }
+  if @song.is_over() or not @song.is_leaving { return Reply { status: @status() } }
 
   @song.stay()
   @song.remark_on(:staying)
@@ -207,11 +219,11 @@ fn Meter.drive_off(edit self) -> Reply {
   if @loose_end() is some(hanging) {
     return Reply {
       before: ["The word \"{hanging.word}\" hangs in the air, unanswered."],
-      after: [@status()],
+      status: @status(),
     }
   }
 
-  Reply { after: [@status()] }
+  Reply { status: @status() }
 }
 
 // Gives the plan as it stands, and then sings the start of it.
@@ -231,7 +243,7 @@ fn Meter.listen(edit self, span: Span) -> Reply {
   verses = sing(edit @song, edit @muse, @features, count)
   @sung += count
   if @song.is_over() and @song.is_leaving { @has_left = true }
-  Reply { first_line, verses, after: [@status()] }
+  Reply { first_line, verses, status: @status() }
 }
 
 fn sing(edit song: Song, edit muse: Muse, features: [Feature], count: Size) -> List<Line> {
@@ -270,20 +282,15 @@ fn sing(edit song: Song, edit muse: Muse, features: [Feature], count: Size) -> L
   verses
 }
 
-fn Meter.status(self) -> Text {
+fn Meter.status(self) -> Status {
   if @has_left {
-    manner = if @song.is_over() { "You drive away" } else { "You drive off in mid-song" }
-    return "{manner}, having heard {@sung} of the {@sung + @song.credit} lines you paid for."
+    return :gone(@sung, @sung + @song.credit, not @song.is_over())
   }
 
-  if @cents == 0 {
-    return "[EXPIRED] The meter is mute until it's fed. Try \"quarter\"."
-  }
-
+  if @cents == 0 { return :unfed }
   if @song.is_over() {
-    return "[EXPIRED] Another coin buys an encore, or you can \"leave\"."
+    :expired
+  } else {
+    :singing(@song.lines_left(), @song.is_leaving, @song.course)
   }
-
-  until = if @song.is_leaving { "until you leave" } else { "left" }
-  "[{@song.lines_left().with_noun("line", "lines")} {until}: {@song.course.summary()}]"
 }

@@ -9,12 +9,34 @@ import ./visit { Visit }
 // Something that has happened, and the course that the meter means to take from there.
 pub data Announcement { news: Text, plan: Course }
 
+// Where the visit stands after a turn.
+pub type Status =
+  | unfed
+  | singing(lines: Size, is_leaving: Bool, plan: Course)  // the lines that are still to come
+  | expired
+  | gone(heard: Int, paid_for: Int, is_mid_song: Bool)
+
+fn Status.row(self) -> Text {
+  match self {
+    :unfed => "[EXPIRED] The meter is mute until it's fed. Try \"quarter\"."
+    :singing(lines, is_leaving, plan) => {
+      until = if is_leaving { "until you leave" } else { "left" }
+      "[{lines.with_noun("line", "lines")} {until}: {plan.summary()}]"
+    }
+    :expired => "[EXPIRED] Another coin buys an encore, or you can \"leave\"."
+    :gone(heard, paid_for, is_mid_song) => {
+      manner = if is_mid_song { "You drive off in mid-song" } else { "You drive away" }
+      "{manner}, having heard {heard} of the {paid_for} lines you paid for."
+    }
+  }
+}
+
 pub data Reply {
   before: List<Text> = [],
   announcement: Announcement? = none,
   first_line: Size = 0,  // where the first of these verses comes in its song
   verses: List<Line> = [],
-  after: List<Text> = [],
+  status: Status? = none,
 }
 
 // The lines to print. A blank one sets off each stanza.
@@ -27,7 +49,8 @@ pub fn Reply.rows(self) -> List<Text> {
   }
 
   if not @verses.is_empty() { rows.push("") }
-  rows + @after
+  if @status is some(status) { rows.push(status.row()) }
+  rows
 }
 
 pub fn plaque() -> List<Text> {
