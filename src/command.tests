@@ -55,6 +55,42 @@ test "anything else is said to the meter" {
   expect parse(each("it looks like rain", "say quarter", "say goodbye")) == :say(:plain)
 }
 
+test "every word of denial reverses the next three words, and no more" {
+  denial = each("no", "not", "never", "dont", "cant", "can't", "won’t", "isn't")
+  for gap, filler in ["", "so ", "so very ", "so very very "] {
+    (kind, cruel): (Tone, Tone) = if gap < 3 { (:cruel, :kind) } else { (:kind, :cruel) }
+    expect parse("{denial} {filler}lovely") == :say(kind)
+    expect parse("{denial} {filler}awful") == :say(cruel)
+  }
+}
+
+// These lists are apart from the program's, so that a word that's lost or misfiled is noticed.
+test "each word that the meter knows has its tone" {
+  (tone, words) = each(
+    (
+      Tone.kind,
+      """
+        love adore lovely sweet sweetheart darling dear beautiful handsome gorgeous wonderful good
+        great nice best charming brilliant clever cute bravo thanks thank kiss marry missed favorite
+        favourite
+        """,
+    ),
+    (
+      Tone.cruel,
+      """
+        hate shut stop quiet awful terrible horrible bad worst boring ugly stupid idiot annoying
+        rubbish junk doggerel creep creepy boo ugh suck sucks
+        """,
+    ),
+    (
+      Tone.faithless,
+      "garage garages driveway carport valet hydrant mechanic warden lamppost bollard meters carwash",
+    ),
+    (Tone.sorry, "sorry forgive apologies"),
+  )
+  for word in words.words() { expect (word, parse("say {word}")) == (word, :say(tone)) }
+}
+
 // Each has the tone that it would have if it were said alone.
 table Clause  | words: Str            | tone: Tone {
   no          | "No"                  | :plain

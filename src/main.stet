@@ -101,8 +101,20 @@ fn Session.take_turn(edit self, command: Command) {
   @is_unsaved = false
 }
 
+// The end of the input isn't a departure, so the rest of the song is still owed.
+fn Session.finish(edit self) {
+  claim @meter.has_left == old @meter.has_left or old @meter.song.is_leaving
+  claim @meter.has_left or @meter.song.is_over()
+
+  if not @meter.has_left and not @meter.song.is_over() { @take_turn(:listen(:everything)) }
+}
+
 // Returns the exit code.
 fn play(options: Options) -> u8 {
+  claim if succeeds {
+    after Meter.new(_, _, _) returned _ { Session.finish called }
+  }
+
   file = memory_file(options)
   var input = io.stdin()
   print_all(reply.plaque())
@@ -122,11 +134,7 @@ fn play(options: Options) -> u8 {
     session.take_turn(command.parse(line.utf8_lossy()))
   }
 
-  // The end of the input isn't a departure, so the rest of the song is still owed.
-  if not session.meter.has_left and not session.meter.song.is_over() {
-    session.take_turn(:listen(:everything))
-  }
-
+  session.finish()
   if session.is_unsaved { 1 } else { 0 }
 }
 

@@ -1,5 +1,7 @@
 // These tests run the real main on a simulated machine, and judge what it prints.
-import server/scenarios { becomes_true, read_file, run_command, start_command, write_file }
+import server/scenarios {
+  becomes_true, read_file, run_command, set_disk_fault, move_clock, start_command, write_file,
+}
 import ./driver { Action, Actions, Looks, Mention, Remark }
 import ./details { Detail }
 import ./ear
@@ -316,6 +318,75 @@ test "a song that's paid for is finished even if it can't be saved" with scenari
     result = run_command("--memory missing/m.json", input: "A\nred\nquarter\n")
     expect result.exit_code == 1 and result.stderr.count("can't be remembered") == 1
     expect ear.verse_in(result.stdout).size == 10
+  })
+}
+
+test "a save that fails is made good by a later one" with scenarios {
+  on_a_machine(() => {
+    process = start_command("--memory m.json")
+    set_disk_fault(:full)
+    process.type_text("A\nred\nquarter\n")
+    expect process.wait_for_exit(1s) is none
+    expect process.stderr().count("can't be remembered") == 1
+
+    set_disk_fault(:ok)
+    process.close_input()
+    expect process.wait_for_exit(1s) == 0
+    expect recognition("A").contains("1 earlier visit, $0.25 paid, 10 lines sung")
+  })
+}
+
+test "a memory that's damaged in mid-visit isn't written over" with scenarios {
+  on_a_machine(() => {
+    process = start_command("--memory m.json")
+    process.type_text("A\nred\nquarter\n")
+    expect process.wait_for_exit(1s) is none
+    write_file("m.json", "\{\"visits\": [")
+    process.close_input()
+    expect process.wait_for_exit(1s) == 1
+    expect ear.verse_in(process.stdout()).size == 10
+    expect read_file("m.json") == "\{\"visits\": ["
+  })
+}
+
+test "a memory that an earlier version saved is still read" with scenarios {
+  on_a_machine(() => {
+    write_file(
+      "m.json",
+      `{"visits":[{"arrival":{"id":"1","plate":"abc123","date":"2027-01-05"},"features":["red"],`
+        + `"cents":25,"lines_sung":3,"ending":"broke_off","manner":"kind",`
+        + `"loose_end":{"rhyme":"sigh","word":"sky"}}]}`,
+    )
+    expect recognition("ABC 123") == """
+      The meter remembers you: 1 earlier visit, $0.25 paid, 3 lines sung.
+      Last time, on 2027-01-05, you left in mid-song.
+      It has been saving a rhyme for "sky" ever since.
+      Describe your car, or press Enter if it still has: red paint.
+      """
+  })
+}
+
+test "help, features and quit aren't a plate or a description" with scenarios {
+  on_a_machine(() => {
+    for given_up in ["", "quit\nA\nred\n", "A\n", "A\nquit\nred\n"] {
+      expect run_command("--memory m.json", input: given_up).exit_code == 0
+      expect read_file("m.json") is none
+    }
+
+    typed = "help\nfeatures\n - \nA\nhelp\nfeatures\nred\nhelp\nfeatures\n"
+    printed = run_command("--memory m.json", input: typed).stdout
+    expect printed.count("take your notice back") == 3 and printed.count("knows these words") == 3
+    expect printed.count("The meter takes in: red paint.") == 1
+    expect recognition("A").contains("1 earlier visit, $0.00 paid, 0 lines sung")
+  })
+}
+
+test "without --date, a visit is dated by the clock" with scenarios {
+  on_a_machine(() => {
+    _ = visit(["dime"])
+    expect recognition("ABC 123").contains("Last time, on 2027-03-01,")
+    move_clock(48h)
+    expect ear.verse_in(visit(["dime"]))[0].starts_with("Since Monday I have pined.")
   })
 }
 

@@ -83,6 +83,15 @@ pub fn Meter.respond(edit self, command: Command) -> Reply {
     @song.scheme.rhymes.get(result.first_line + at) == verse.rhyme
   }
 
+  // A song that's under way goes on from its earlier lines, and never starts afresh.
+  claim if not old @song.is_over() {
+    result.verses.is_empty() or result.first_line == old @song.scheme.rhymes.size
+  }
+
+  claim if not old @song.is_over() {
+    @song.scheme.rhymes == old @song.scheme.rhymes + result.verses.map(verse => verse.rhyme)
+  }
+
   // It praises only what it has found in the player's latest description of the car.
   claim every verse in result.verses {
     if verse.praises is some(praised) { @features.has(praised) }
@@ -112,6 +121,17 @@ pub fn Meter.respond(edit self, command: Command) -> Reply {
     result.verses.size + @song.lines_left() == min(lines, old @song.credit)
       and (@has_left or @song.is_leaving)
   }
+
+  // A coin or "stay" takes a notice back, and no command but those and "leave" moves the song's
+  // end.
+  claim if command is :feed(_) | :stay { not @song.is_leaving and not @has_left }
+  claim if command is not :feed(_) | :stay | :leave(_) {
+    result.verses.size + @song.lines_left() == old @song.lines_left()
+      and @song.is_leaving == old @song.is_leaving
+  }
+
+  // The visit never ends for a driver who hasn't asked to go.
+  claim if @has_left { old @song.is_leaving or command is :leave(_) | :drive_off }
 
   // Unless the driver goes without notice, a song that has begun is finished, and says farewell.
   claim if @has_left and command != :drive_off { @song.is_over() }

@@ -23,6 +23,23 @@ test "a coin during the farewell takes the song back to praise" {
   expect topics(song.sing_some(edit muse, 99)) == "praise praise praise jealousy goodbye"
 }
 
+test "kind words win back praise from jealousy, and cruel ones don't" {
+  (mood, rest) = each(
+    (Mood.adored, "praise praise praise praise jealousy goodbye"),
+    (Mood.wounded, "jealousy jealousy jealousy jealousy jealousy goodbye"),
+  )
+  var muse = Muse.new(1), song = Song.new(20)
+  expect topics(song.sing_some(edit muse, 14)).ends_with("praise jealousy jealousy jealousy")
+  song.take_to_heart(mood)
+  expect topics(song.sing_some(edit muse, 99)) == rest
+}
+
+test "a long song's rhymes are rested before they come back" (seed: u64) {
+  var muse = Muse.new(seed), song = Song.new(100)
+  sounds = song.sing_some(edit muse, 100).map(line => ear.sound(line.words))
+  for at in 1..sounds.size by 3 { expect not sounds[..at].last_items(9).has(sounds[at]) }
+}
+
 test "forty lines are all different" (seed: u64) {
   var muse = Muse.new(seed), song = Song.new(40)
   expect Set.of(song.sing_some(edit muse, 40).map(line => line.words)).size == 40

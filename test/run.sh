@@ -23,6 +23,16 @@ expect_verses 5
 expect_text 'Since Tuesday I have pined.'
 [ -f "$HOME/.local/state/serenade/visits.json" ]
 
+# XDG_STATE_HOME has a memory of its own.
+printf 'ABC 123\nred\n' | XDG_STATE_HOME="$PWD/state" "$PROGRAM" > out
+expect_text 'never seen this car'
+[ -f state/serenade/visits.json ]
+
+# Days are local. These zones are 26 hours apart, so they never share a date.
+printf 'FAR\nred\nnickel\n' | TZ=WEST+12 "$PROGRAM" --memory far.json > out
+printf 'FAR\n\nnickel\n' | TZ=EAST-14 "$PROGRAM" --memory far.json > out
+grep -qE '^    (You came just yesterday|Since [A-Za-z]*day)' out || { cat out; exit 1; }
+
 # Eight runs share one memory at the same time.
 for _ in 1 2 3 4 5 6 7 8; do
   printf 'BUSY\nblue\ndime\ndime\n' | "$PROGRAM" --memory shared.json > /dev/null &
