@@ -30,10 +30,17 @@ test "listening" {
   expect parse(each("listen 0", "listen -3")) is :unclear(_)
 }
 
+test "a number can be spelled out" {
+  for at, name in "one two three four five six seven eight nine ten".words().list() {
+    expect parse("{name} dimes") == :feed(List.filled(at + 1, Coin.dime))
+  }
+}
+
 test "a departure gives the meter's notice unless it names another" {
   expect parse(each("leave", "I must go.", "Sorry, I'm leaving now", "bye!", "quit")) == :leave(2)
   expect parse(each("leave 5", "I’ll be leaving in five lines")) == :leave(5)
-  expect parse("drive off") == :drive_off
+  expect parse(each("drive off", "Drive away!")) == :drive_off
+  expect parse(each("stay", "I'll stay", "I’m staying.")) == :stay
   expect parse(each("I'm not leaving", "never leave me", "go away", "leave -1")) is not :leave(_)
 }
 
@@ -45,10 +52,12 @@ test "all that follows \"describe\" is the description" {
 }
 
 test "anything else is said to the meter" {
-  expect parse(each("I love you!", "not bad", "Don't stop", "I like you more than any garage"))
-    == :say(:kind)
+  expect parse(
+    each("I love you!", "not bad", "Don't stop", "I like that", "I like you more than any garage")
+  ) == :say(:kind)
   expect parse(each("Shut up.", "I don't love you", "nice try, idiot")) == :say(:cruel)
-  expect parse(each("I love my garage", "I met another meter")) == :say(:faithless)
+  expect parse(each("I love my garage", "I met another meter", "that other meter"))
+    == :say(:faithless)
   expect parse("I love you more than, say, the garage") == :say(:kind)
   expect parse("Sorry, darling") == :say(:sorry)
   expect parse("Do you love me?") == :say(:curious)

@@ -149,6 +149,24 @@ test "a comma isn't ignored if what follows may be about something else" {
 
 test "figures of speech aren't features" {
   expect found("electric blue, a little rusty, built from scratch") == "blue rust"
+  expect found(each("rust-proof", "rust coloured", "it's up to scratch")) == ""
+  expect found("a van six {each("years", "year", "months", "days")} old") == "van"
+}
+
+// In the opening phrase, any word that isn't known as a part would be taken for the car's make.
+test "no part lends the car its color or its age" {
+  known_parts = """
+    seat seats interior inside upholstery dash dashboard carpet mats wheel wheels tire tires tyre
+    tyres rims hubcaps door doors window windows windshield windscreen mirror mirrors roof top hood
+    bonnet trunk boot bumper bumpers fender light lights headlights plate plates trim flaps horn
+    engine motor transmission gearbox battery brakes locks wipers exhaust stereo speakers trailer
+    owner driver dog
+    """
+  for name in known_parts.words() { expect (name, found("new pink {name}")) == (name, "") }
+
+  trinket = each("badge", "badges", "emblem", "keychain", "keyring", "logo", "toy")
+  expect found("blue, gold Toyota {trinket}") == "blue"
+  expect found("a van {each("with", "has", "featuring", "carrying")} a pink flamingo") == "van"
 }
 
 // The pieces of an everyday description, each with the feature that it states.

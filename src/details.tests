@@ -74,6 +74,13 @@ pub fn sung_of(line: Str) -> List<Detail> {
   heard
 }
 
+test "the program takes no word for a feature but those that are listed here" {
+  for detail in Detail.all {
+    ways = detail.wordings().map(way => way.lower_ascii().replace(" ", "_"))
+    for cue in detail.feature().cues.words() { expect (cue, ways.has(cue)) == (cue, true) }
+  }
+}
+
 test "the tests know every feature, by its own label" {
   expect Detail.all.map(detail => (detail.name, detail.label))
     == Feature.all.map(known => (known.name, known.label))

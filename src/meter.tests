@@ -1,7 +1,8 @@
 // Plays generated visits, and compares what's printed with a model of the spec.
 
-import ./driver { Action, Actions, Looks }
+import ./driver { Action, Actions, Looks, Remark }
 import ./ear
+import ./songbook { Topic }
 import ./witness { Witness }
 
 // The lines that a row plans for, whether it's an announcement or the status in brackets.
@@ -57,6 +58,7 @@ test "any three actions can follow a short song's first stanza" {
     :nickel,
     :enter,
     :listen(1),
+    :listen(5),
     :leave(1),
     :leave(2),
     :leave(4),
@@ -71,4 +73,39 @@ test "any three actions can follow a short song's first stanza" {
       for third in choices { expect_true_visit([coin, first, second, third], seed: 1) }
     }
   }
+}
+
+// The reply to the last of these lines.
+fn reply_after(typed: [Str]) -> Reply {
+  var meter = Meter.new(1, [], time.date(Moment.epoch())), last = Reply {}
+  for line in typed { last = meter.respond(command.parse(line)) }
+  last
+}
+
+fn plan_after(typed: [Str]) -> Text { reply_after(typed).announcement?.plan.summary() else "" }
+
+test "a mood outlasts a coin, and an apology undoes it" {
+  expect plan_after(["dollar", "", "dime"]) == "praise 21, jealousy 14, farewell 3"
+  expect plan_after(["dollar", "shut up", "dime"]) == "praise 7, jealousy 28, farewell 3"
+  expect plan_after(["dollar", "shut up", "sorry"]) == "praise 19, jealousy 12, farewell 3"
+}
+
+test "notice hurries the song on, and never takes it back" {
+  expect plan_after(["dollar", "listen 25", "leave in 5"]) == "jealousy 4, farewell 1"
+}
+
+test "no remark changes a farewell that has begun" {
+  expect plan_after(["dollar", "listen 34", each(Remark.all).typed]) == "farewell 3"
+}
+
+test "the meter rejoices at good news, and grieves at bad" {
+  (said, cry) = each(
+    ("dime", Topic.joy),
+    ("I love you", Topic.joy),
+    ("sorry", Topic.joy),
+    ("leave", Topic.woe),
+    ("shut up", Topic.woe),
+    ("I love my garage", Topic.woe),
+  )
+  expect reply_after(["quarter", said]).verses[0].topic == cry
 }

@@ -27,6 +27,7 @@ test "the wait is told truly" {
     (14, "weeks"),
     (61, "weeks"),
     (62, "months"),
+    (730, "months"),
     (731, "years"),
     (900_000, "years"),
   )
@@ -74,4 +75,14 @@ test "last time means the latest visit" {
   expect openings[0].contains(words)
     and openings[1].contains("kind")
     and openings[2].contains("yesterday")
+}
+
+test "only a happy memory is sung with joy" {
+  for ending in Ending.all {
+    expect Recollection.last_ending(ending).aside().is_glad == (ending == :heard_out)
+  }
+
+  for manner in Manner.all {
+    expect Recollection.last_manner(manner).aside().is_glad == (manner == :kind)
+  }
 }
