@@ -49,7 +49,8 @@
   been described, even if nothing is paid. `help`, `features` and `quit` aren't taken as a plate or a
   description.
 - A new description replaces the old one. After a word of doubt, such as "no" or "wish", the rest of
-  that sentence is ignored, as far as any "but".
+  that sentence is ignored, as far as any "but". "Everything but", "anything but" and "all but" are
+  doubts themselves.
 - In a description, "light" before a color is a shade, and off-white is white. A count of doors or of
   driven wheels describes the car, as does "off-road". Commas between the adjectives that open a
   description change nothing. A part's color isn't the car's, and nor is one that may be a part's, as
@@ -59,5 +60,7 @@
 - The greeting recalls as much as it has room for: how the last visit ended, the driver's last kind
   or cruel words then, the time since, and the number of visits. Days are local calendar days, and
   if the last visit's date is in the future, the time since isn't mentioned.
+  A last visit that was heard out is recalled after the rest. Only a visit's first song recalls.
+- A hanging rhyme waits for one visit. If nothing is paid then, it's forgotten.
 - A memory file that can't be read is left alone, and the program exits with 1 before taking a coin.
   If a save fails, it says so and sings on, and exits with 1 unless a later save succeeds.

@@ -56,31 +56,54 @@ The verse is in src/verse/, one line to a row.
 
 ## What's proved, and what's tested
 
-These are proved for any sequence of commands:
+These are proved for any sequence of commands.
 
+**The song**
 - Every line that's paid for is sung or still owed, and none is sung for free. A song ends with
-  lines owed only if you said that you were leaving.
+  lines owed only if you said that you were leaving. At the end of the input, the meter sings what's
+  still to come.
 - Notice of two lines or more is always taken, and the song is cut to that many lines, or to what's
-  paid for if that's fewer.
+  paid for if that's fewer. After that, only a coin, `stay` or a new notice moves its end.
 - The plan that follows "It plans" adds up to the lines sung in that reply and all that are left
-  after it.
+  after it. The plan in brackets adds up to those that are left. When you go, the lines heard and
+  paid for are counted truly.
 - A stanza's outer lines share a rhyme, and its middle line sets the next stanza's. A finished song
   leaves no rhyme unanswered and ends on a goodbye, and you can leave in mid-song only by driving
   off.
 - A line about a feature is sung only if that feature was found in your latest description.
-- A visit is recorded with the money paid, the lines sung and how it ended. Recording it changes no
-  other visit, a car is credited only with its own, and the facts chosen for the greeting agree with
-  those records.
-- A visit's record says whether your words were kind or cruel, by the latest remark that the meter
-  took as either.
 
-The proofs go by how the songbook files each line. That the words really rhyme, say farewell and
-name no other feature is tested on every line. So is that a line for any car assumes no engine or
-other equipment, though that test goes by lists of words. That there's a line for every topic in
-every rhyme is tested too, and checked as each is sung. Whether they scan isn't tested.
+**The memory**
+- A visit is recorded under your plate, with the money paid, the lines sung, how it ended and any
+  rhyme left hanging. The record says whether your words were kind or cruel, by the latest remark
+  that the meter took as either.
+- A save is tried after every turn. Recording a visit changes no other that was in the file, and no
+  other code writes a file.
+- The meter and the narrator are given all the visits that the file has for your plate, in order,
+  and no other car's.
+- Each memory that's sung is true of those visits: how the latest ended, your words then, the days
+  since, and how many there have been. You're never told that you stayed away on a day when you
+  came.
+- If the latest visit left a rhyme hanging, the first line that you hear takes that rhyme.
 
-These are only tested: reading commands and remarks, printing, the plan in brackets after each turn,
-that a middle line's rhyme is a new one and no word rhymes with itself, the wording of memories, and
-the memory file, including crashes and runs at the same time. So is finding features in a
-description. That goes by keywords and leaves out what's in doubt, but an odd sentence can fool it,
-so the meter says what it found, and `describe` corrects it.
+**Where the proofs stop.** They begin with a command that has been read, and end with a reply that
+has yet to be put into rows and printed. They go by how each line is filed, and not by what its
+words mean. They cover the visits in the memory file, but not writing them out to the disk.
+
+**Checked as it runs.** That there's a line for every topic in every rhyme is checked as each is
+sung, and is tested too.
+
+**Only tested**
+- The words of every line: that they rhyme, say farewell, and speak of their own feature and no
+  other, and that a line for any car assumes no engine or other equipment. These tests go by lists of
+  words. Whether the lines scan isn't tested.
+- All that's printed. Generated visits mix coins, remarks, notice, new descriptions and driving
+  off, and a model checks each row of verse and each of the narrator's notes. It also checks that
+  the song follows its plan, that a middle line's rhyme is a new one, and that no word rhymes with
+  itself.
+- That the memories do get sung, their wording, the hanging word, today's date, and what the
+  narrator says of earlier visits. Generated runs follow three cars through one memory file.
+- Saving, including crashes, a failing disk and runs at the same time.
+- Reading plates, commands and remarks.
+- Finding features in a description. Every word of doubt is tried on every feature. It goes by
+  keywords and leaves out what's in doubt, but an odd sentence can fool it, so the meter says what
+  it found, and `describe` corrects it.
