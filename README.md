@@ -87,7 +87,8 @@ These are proved for any sequence of commands.
 
 **Where the proofs stop.** They begin with a command that has been read, and end with a reply that
 has yet to be put into rows and printed. They go by how each line is filed, and not by what its
-words mean. They cover the visits in the memory file, but not writing them out to the disk.
+words mean. They cover the visits that are read from the memory file, and the list that's to replace
+them, but not `memory.save`, which locks the file, passes on its contents and writes the result.
 
 **Checked as it runs.** That there's a line for every topic in every rhyme is checked as each is
 sung, and is tested too.

@@ -40,6 +40,9 @@ claim before memory.save(_, saved) {
     and saved.arrival.plate == plate
 }
 
+// Every turn goes through the one function that saves it.
+claim never uses Meter.respond except [Session.take_turn]
+
 fn memory_file(options: Options) -> Path {
   if options.memory is some(named) { return named.path() }
   folder = settings.path("XDG_STATE_HOME/serenade")
@@ -86,7 +89,8 @@ type Session { meter: Meter, arrival: Arrival, file: Path, is_unsaved: Bool = fa
 
 // A failure to save doesn't stop a song that's been paid for. The next turn tries again.
 fn Session.take_turn(edit self, command: Command) {
-  claim Meter.respond.calls.size == 1 and memory.save called
+  claim Meter.respond.calls.size == 1
+  claim after Meter.respond(_, _) returned _ { Meter.visit called and memory.save called }
 
   print_all(@meter.respond(command).rows())
   memory.save(@file, @meter.visit(@arrival)) catch e {
