@@ -72,6 +72,17 @@ test "notice can be taken back, and never buys extra lines" with scenarios {
   })
 }
 
+test "a question or a musing doesn't end the song, or pay for more" with scenarios {
+  said = each("Must I go?", "Farewell? Never!", "Farewell is such a sad word", "is it a dollar?")
+  on_a_machine(() => { expect ear.verse_in(visit(["quarter", said])).size == 10 })
+}
+
+test "a goodbye gives the notice that it names" with scenarios {
+  on_a_machine(() => {
+    expect ear.verse_in(visit(["dollar", "goodbye in 7 lines"])).size == 10
+  })
+}
+
 test "the plan for a driver who stays covers the lines sung with it" with scenarios {
   (coins, notice, plan, lines) = each(
     ("quarter", "leave in 5", "praise 2, jealousy 1, farewell 1", 4),
