@@ -24,6 +24,9 @@ pub type Span = stanza | lines(Size) | everything
 const most_in_a_handful = 99
 
 pub fn parse(line: Str) -> Command {
+  // What can't be taken back is never done on a question.
+  claim if line.has('?') { result is not :feed(_) | :leave(_) | :drive_off }
+
   words = split_words(line)
   match words.map(word => word[..]) {
     [] | ["listen"] | ["wait"] | ["more"] | ["go", "on"] => :listen(:stanza)

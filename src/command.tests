@@ -44,6 +44,28 @@ test "a departure gives the meter's notice unless it names another" {
   expect parse(each("I'm not leaving", "never leave me", "go away", "leave -1")) is not :leave(_)
 }
 
+const ways_to_go: List<Text> = [
+  "leave", "I must go", "I'm leaving", "bye", "Goodbye", "Goodbye, my love,", "farewell", "Adieu",
+]
+
+test "however a departure is worded, it gives the notice that it names or none" (lines: u8) {
+  for way in ways_to_go {
+    for delay in ["{lines}", "in {lines}", "after {lines} lines"] {
+      expect (way, parse("{way} {delay}")) == (way, :leave(lines))
+    }
+
+    for delay in ["in {lines} minutes", "in twenty lines", "in five or so", "in -3"] {
+      expect (way, delay, parse("{way} {delay}") is :leave(_)) == (way, delay, false)
+    }
+  }
+}
+
+test "to talk about a farewell isn't to say it" {
+  word = each("bye", "Goodbye", "farewell", "adieu")
+  expect parse("{word} {each("is", "isn't", "was", "means")} the end") is :say(_)
+  expect parse("{word}{each("", ", little one", " and don't cry", ". It is late")}") == :leave(2)
+}
+
 test "all that follows \"describe\" is the description" {
   verb = each("describe ", "Describe: ", "describe,", "describe, ", "describe. ", "... DESCRIBE,")
   expect parse("{verb}red Zastava") == :describe([:red])
