@@ -41,6 +41,9 @@
 - More time or kind words take the song back to praise. Cruel words or talk of a rival give more of
   it to jealousy. Once the farewell has begun, only more time changes the course.
 - Notice of less than two lines is refused, unless the song would be over by then anyway.
+- A line with a question mark never pays or leaves. A remark that ends with one is neither kind nor
+  cruel.
+- A goodbye gives two lines' notice, unless it says when, as in "goodbye in 5 lines".
 - A coin takes back a notice. A coin after the song has ended starts a new song.
 - Lines that weren't sung aren't refunded or carried over to the next visit.
 - One command feeds at most 99 coins. Any number of commands can.

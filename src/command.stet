@@ -27,6 +27,14 @@ pub fn parse(line: Str) -> Command {
   // What can't be taken back is never done on a question.
   claim if line.has('?') { result is not :feed(_) | :leave(_) | :drive_off }
 
+  match as_statement(line) {
+    :feed(_) if line.has('?') => which_coin()
+    :leave(_) | :drive_off if line.has('?') => :say(remark.tone_of(line))
+    command => command
+  }
+}
+
+fn as_statement(line: Str) -> Command {
   words = split_words(line)
   match words.map(word => word[..]) {
     [] | ["listen"] | ["wait"] | ["more"] | ["go", "on"] => :listen(:stanza)
@@ -75,14 +83,35 @@ fn parse_departure(words: [Text]) -> Command? {
   rest =
     words[verb + 1..].map(word => word[..]).filter(word => not is_in(words_after_leaving, word))
   match (words[verb][..], rest) {
-    ("bye" | "goodbye" | "farewell" | "adieu", _) => :leave(scheme.notice)
+    ("bye" | "goodbye" | "farewell" | "adieu", _) => parse_goodbye(words[verb + 1..], rest)
     ("leave" | "leaving" | "go" | "going" | "quit" | "exit", []) => :leave(scheme.notice)
     ("leave" | "leaving" | "go" | "going", [count]) if parse_count(count) is some(lines) =>
       :leave(lines)
-    ("leave" | "leaving", _) =>
-      :unclear("Leaving when? Try \"leave\", or \"leave in 5\" for five more lines.")
+    ("leave" | "leaving", _) => leaving_when()
     else => none
   }
+}
+
+// Any words may follow a goodbye, but it's not for now if they say when. The `gist` is those words
+// without the `words_after_leaving`.
+fn parse_goodbye(words: [Text], gist: [Str]) -> Command? {
+  if words.first() is some("is" | "isn't" | "was" | "means") { return none }
+  if not names_a_delay(words) { return :leave(scheme.notice) }
+  if gist is [count] and parse_count(count) is some(lines) { :leave(lines) } else { leaving_when() }
+}
+
+// As "5", "in five" and "twenty lines" do, and "little one" doesn't.
+fn names_a_delay(words: [Text]) -> Bool {
+  for at, word in words {
+    if word is "line" | "lines" or word.to_int() is not none { return true }
+    if words[..at].last() is some("in" | "after") and parse_count(word) is not none { return true }
+  }
+
+  false
+}
+
+fn leaving_when() -> Command {
+  :unclear("Leaving when? Try \"leave\", or \"leave in 5\" for five more lines.")
 }
 
 const words_around_coins = """
