@@ -440,6 +440,22 @@ test "a remark is remembered as it was meant, whatever was denied before it" wit
   })
 }
 
+test "a denial isn't remembered as its opposite" with scenarios {
+  (said, manner) = each(
+    ("I cannot love you", some("cruel")),
+    ("that isnt good", some("cruel")),
+    ("it isnt bad", some("kind")),
+    ("What's not to like? It is lovely.", some("kind")),
+    ("I'm not sorry", none),
+    ("I will never forgive you", none),
+  )
+  on_a_machine(() => {
+    _ = visit(["quarter", said])
+    recalled = visit(["dollar"]).cut_text("Last time your words were ").1
+    expect (said, recalled?.split_in(ascii_set(".!")).first()) == (said, manner)
+  })
+}
+
 test "a rhyme that's left hanging is answered on the next visit" with scenarios {
   (heard, hanging_line) = each((1, none), (2, some(4)), (3, some(4)))
   on_a_machine(() => {
