@@ -1,3 +1,5 @@
+import ./doubts
+
 test "coins can be named in plain words" {
   expect parse("quarter") == :feed([:quarter])
   expect parse("  Here's another DIME! ") == :feed([:dime])
@@ -87,7 +89,7 @@ test "anything else is said to the meter" {
 }
 
 test "every word of denial reverses the next three words, and no more" {
-  denial = each("no", "not", "never", "dont", "cant", "can't", "won’t", "isn't")
+  denial = each(doubts.denials)
   for gap, filler in ["", "so ", "so very ", "so very very "] {
     (kind, cruel): (Tone, Tone) = if gap < 3 { (:cruel, :kind) } else { (:kind, :cruel) }
     expect parse("{denial} {filler}lovely") == :say(kind)
@@ -119,7 +121,18 @@ test "each word that the meter knows has its tone" {
     ),
     (Tone.sorry, "sorry forgive apologies"),
   )
-  for word in words.words() { expect (word, parse("say {word}")) == (word, :say(tone)) }
+  when_denied: Tone = match tone {
+    :kind => :cruel
+    :cruel => :kind
+    else => :plain
+  }
+
+  for word in words.words() {
+    expect (word, parse("say {word}")) == (word, :say(tone))
+    for denial in doubts.denials {
+      expect (denial, word, parse("{denial} {word}")) == (denial, word, :say(when_denied))
+    }
+  }
 }
 
 // Each has the tone that it would have if it were said alone.
@@ -130,6 +143,10 @@ table Clause  | words: Str            | tone: Tone {
   dont_worry  | "don’t worry"         | :plain
   why_not     | "why not"             | :plain
   no_garage   | "I have no garage"    | :plain
+  not_to_like | "what's not to like"  | :plain
+  you_sing    | "you sing"            | :plain
+  the_other   | "take the other"      | :plain
+  meter       | "meter of mine"       | :plain
   love        | "I love you"          | :kind
   like        | "I like it"           | :kind
   not_bad     | "not bad"             | :kind

@@ -12,6 +12,12 @@ const denied = """
   it wont take */it didnt come */it wasnt */they werent *
   """
 
+const auxiliaries = "ai are ca could did do does had has have is must need should was were wo would"
+
+// A driver may leave out the apostrophe, or type a curly one.
+pub const denials: List<Text> = ["no", "not", "never", "cannot"].map(word => copy word)
+  + auxiliaries.words().list().flat_map(verb => ["{verb}n't", "{verb}n’t", "{verb}nt"])
+
 const gone = """
   the * is missing/the * is absent/the * is gone/it lost its */* stolen/* removed/* repaired
   * fixed/the * fell/the * came off/I sold the */it was */they were */it had */once */formerly *
@@ -32,4 +38,6 @@ const another_cars = """
 
 pub const forms: List<Text> = [denied, gone, wished_for, another_cars].flat_map(
   group => group.split_in(ascii_set("/\n")).map(form => copy form)
-) + ["w/o *"]
+)
+  + ["w/o *"]
+  + denials.map(denial => "it {denial} *")
