@@ -37,7 +37,8 @@
 - A coin, a remark or a change of plans makes the meter sing to the end of a stanza. Its first line
   answers what happened, and is one of the lines paid for. If only one is left, that's the goodbye.
 - In a remark, a denial covers the next three words, and reaches no further than the next comma,
-  period, semicolon, colon, exclamation mark or question mark.
+  period, semicolon, colon, exclamation mark or question mark. An apology or a rival that's denied
+  counts for nothing.
 - More time or kind words take the song back to praise. Cruel words or talk of a rival give more of
   it to jealousy. Once the farewell has begun, only more time changes the course.
 - Notice of less than two lines is refused, unless the song would be over by then anyway.

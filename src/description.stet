@@ -1,7 +1,7 @@
 // Finds a car's features in the player's description of it. Praising something that isn't there is
 // worse than missing something that is, so whatever is in doubt is left out.
 import ./feature { Feature, Scope }
-import ./wording { is_in }
+import ./wording { is_denial, is_in }
 
 // In the order that they're mentioned.
 pub fn features_in(description: Str) -> List<Feature> {
@@ -240,17 +240,16 @@ const leading_doubts = """
   fake faux imitation like unlike than beside next behind near instead towing
   """
 
-// These cast doubt on their own phrase too, as in "the radio was stolen".
+// These and the other denials cast doubt on their own phrase too, as in "the radio was stolen".
 const wider_doubts = """
-  not never none nothing nowhere hardly barely scarcely free missing absent
-  isnt arent aint wasnt werent doesnt dont didnt hasnt havent cannot cant wont
+  none nothing nowhere hardly barely scarcely free missing absent
   gone lost stolen removed repaired fixed fell off sold was were had once formerly previously
   wish wishes wishing want wants wanted wanting need needs needed needing hope hoping
   would i'd will could should might if maybe perhaps someday soon
   """
 
 fn casts_doubt(word: Str) -> Bool {
-  is_in(leading_doubts, word) or is_in(wider_doubts, word) or word.ends_with("n't")
+  is_in(leading_doubts, word) or is_in(wider_doubts, word) or is_denial(word)
 }
 
 // The start of a sentence, up to where any doubt begins.

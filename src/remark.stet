@@ -2,7 +2,7 @@
 import ./aside { Occasion }
 import ./course { Mood }
 import ./visit { Manner }
-import ./wording { is_in, split_words }
+import ./wording { is_denial, is_in, split_words }
 
 pub table Tone | mood: Mood? | manner: Manner? | occasion: Occasion | reaction: Str {
   kind         | :adored     | :kind           | :flattery          | "The meter blushes."
@@ -27,40 +27,37 @@ const rivals = """
   garage garages driveway carport valet hydrant mechanic warden lamppost bollard meters carwash
   """
 
-const negations = "no not never dont cant"
+const apologies = "sorry forgive apologies"
 
 const clause_ends = ascii_set(",.;:!?")
-
-// Says of each word whether it's denied. A denial covers the next three words of its own clause.
-fn denials(clause: [Text]) -> List<Bool> {
-  List.filled_by(clause.size, at => {
-    clause[..at].last_items(3).any(earlier => is_in(negations, earlier) or earlier.ends_with("n't"))
-  })
-}
 
 pub fn tone_of(line: Str) -> Tone {
   if line.trim().ends_with("?") { return :curious }
 
-  clauses = line.split_in(clause_ends).map(clause => split_words(clause))
-  words = clauses.flat_map(clause => clause)
-  denied = clauses.flat_map(clause => denials(clause))
-  var is_kind = false, is_cruel = false, has_rival = false
-  for at, word in words {
-    before = words[..at].last_items(3)
-    is_denied = denied[at]
-    is_praise = is_in(kind_words, word)
-      or (word == "like" and words.get(at + 1) is some("you" | "it" | "that"))
-    if is_praise or is_in(cruel_words, word) {
-      if is_praise != is_denied { is_kind = true } else { is_cruel = true }
-    }
+  var is_kind = false, is_cruel = false, has_rival = false, is_sorry = false
+  var earlier = List<Text>()  // in any clause, for "more than, say, the garage"
+  for clause in line.split_in(clause_ends) {
+    words = split_words(clause)
+    for at, word in words {
+      // A denial covers the next three words of its own clause.
+      before = words[..at].last_items(3)
+      is_denied = before.any(each => is_denial(each))
+      is_praise = is_in(kind_words, word)
+        or (word == "like" and words.get(at + 1) is some("you" | "it" | "that"))
+      if is_praise or is_in(cruel_words, word) {
+        if is_praise != is_denied { is_kind = true } else { is_cruel = true }
+      }
 
-    is_rival =
-      is_in(rivals, word) or (word == "meter" and before.last() is some("other" | "another"))
-    if is_rival and not is_denied and not before.has("than") { has_rival = true }
+      is_rival =
+        is_in(rivals, word) or (word == "meter" and before.last() is some("other" | "another"))
+      if is_rival and not is_denied and not earlier.last_items(3).has("than") { has_rival = true }
+      if is_in(apologies, word) and not is_denied { is_sorry = true }
+      earlier.push(word)
+    }
   }
 
   if is_cruel { return :cruel }
   if has_rival { return :faithless }
-  if words.any(word => word is "sorry" | "forgive" | "apologies") { return :sorry }
+  if is_sorry { return :sorry }
   if is_kind { :kind } else { :plain }
 }
