@@ -142,6 +142,26 @@ test "everyday descriptions keep their color, and a part's isn't the car's" with
   })
 }
 
+test "a denial is heard through quotes, brackets and a phone's punctuation" with scenarios {
+  car = each(
+    "a red van, “no rust or dents”",
+    "a red van [no rust or dents]",
+    "a red van with *no* rust",
+    "a red van…no rust",
+    "a red van, isn´t rusty",
+  )
+  on_a_machine(() => {
+    expect visit([], car).lines().has("The meter takes in: red paint, a van's build.")
+  })
+}
+
+test "a dash or a phone's ellipsis ends a denial" with scenarios {
+  said = each("Don't worry… I love you", "Don't worry—I love you", "No - I love you")
+  on_a_machine(() => {
+    expect visit(["quarter", said]).contains("The meter blushes.")
+  })
+}
+
 test "an electric car isn't praised for an engine" with scenarios {
   (car, coin) = each(("an electric car", "quarter"), ("a white electric car", "dollar"))
   on_a_machine(() => {
