@@ -1,4 +1,5 @@
 import ./doubts
+import ./typing { Style }
 
 test "coins can be named in plain words" {
   expect parse("quarter") == :feed([:quarter])
@@ -166,6 +167,11 @@ table Mark    | typed: Str {
   exclamation | "!"
   question    | "?"
   ellipsis    | "..."
+  typeset     | "…"
+  long_dash   | "—"
+  short_dash  | " – "
+  hyphen      | " - "
+  two_hyphens | "--"
   end_quote   | ".\""
 }
 
@@ -200,6 +206,13 @@ test "no mark lets one clause change the next" {
         expect (line, parse(line)) == (line, :say(tone_of_all([first, second])))
       }
     }
+  }
+}
+
+test "a line means the same in any style of typing" (style: Style, clause: Clause) {
+  expect parse(style.retype(clause.words)) == :say(clause.tone)
+  for line in ["here's 2 dimes", "-1 dimes", "I'm leaving in 5", "describe an off-white van"] {
+    expect (line, parse(style.retype(line))) == (line, parse(line))
   }
 }
 

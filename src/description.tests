@@ -1,5 +1,7 @@
+import unicode
 import ./details { Detail }
 import ./doubts
+import ./typing { Apostrophe, Style }
 
 fn found(description: Str) -> Text { features_in(description).map(named => named.name).join(" ") }
 
@@ -68,6 +70,28 @@ test "a doubt covers a list, and ends with its sentence or a \"but\"" {
   expect found("a van with no rust, chrome or fins {each("but", "though", "although")} it has dice")
     == "van dice"
   expect found("a van with no rust{each(".", ";", "!")} it has dice") == "van dice"
+}
+
+test "a description means the same in any style of typing" (style: Style, detail: Detail) {
+  for way in detail.wordings() {
+    expect (way, found(style.retype(way))) == (way, detail.name)
+    for form in doubts.forms {
+      doubted = style.retype(form.replace("*", "{way} or chrome or fins"))
+      expect (doubted, found(doubted)) == (doubted, "")
+    }
+  }
+}
+
+test "no mark or symbol hides a doubt by touching it" {
+  for code in 0x21..0x2800 {
+    mark = Char.of(u32(code)) else continue
+    if not unicode.is_punctuation_or_symbol(mark) { continue }
+
+    // Between two letters, an apostrophe is part of the word.
+    gap = if Apostrophe.all.any(kind => kind.typed == "{mark}") { " " } else { "" }
+    description = "a van{gap}{mark}no rust"
+    expect (description, features_in(description).has(:rust)) == (description, false)
+  }
 }
 
 test "two colors with a slash between them aren't a doubt" {
