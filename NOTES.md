@@ -1,8 +1,9 @@
 # Notes
 
 ## Open questions about the spec
-- **Does a question mark end a denial?** The owner's list of marks leaves it out, but a denial must
-  never reverse the next clause. So it does, and "Why not? I love you" is kind.
+- **Does a question mark or a dash end a denial?** The owner's list of marks leaves them out, but a
+  denial must never reverse the next clause. So they do, and "Why not? I love you" and "No - I love
+  you" are kind.
 - **What if a comma in a description might not be between the car's adjectives?** "Big, red Rambler"
   has the shape of "blue, new clutch", and "a zippy, red Rambler" that of "a Rambler, pink flamingo".
   What's in doubt is left out, so those two lose their color. The commas are ignored if the meter
@@ -37,8 +38,10 @@
 - A coin, a remark or a change of plans makes the meter sing to the end of a stanza. Its first line
   answers what happened, and is one of the lines paid for. If only one is left, that's the goodbye.
 - In a remark, a denial covers the next three words, and reaches no further than the next comma,
-  period, semicolon, colon, exclamation mark or question mark. An apology or a rival that's denied
-  counts for nothing.
+  period, semicolon, colon, exclamation mark, question mark or dash. An apology or a rival that's
+  denied counts for nothing.
+- Quotes, brackets and *emphasis* change nothing in what's typed, and nor does the style of a space,
+  a hyphen, an apostrophe or an ellipsis.
 - More time or kind words take the song back to praise. Cruel words or talk of a rival give more of
   it to jealousy. Once the farewell has begun, only more time changes the course.
 - Notice of less than two lines is refused, unless the song would be over by then anyway.

@@ -4,7 +4,7 @@ import ./description
 import ./feature { Feature }
 import ./remark { Tone }
 import ./scheme
-import ./wording { is_in, split_words }
+import ./wording { in_plain_type, is_in, split_words }
 
 pub type Command =
   | describe(List<Feature>)
@@ -51,12 +51,12 @@ fn as_statement(line: Str) -> Command {
   }
 }
 
-const after_a_verb = ascii_set(" \t.,;:!?")
+const after_a_verb = ascii_set(" .,;:!?")
 
 // A comma may join the command to the description's first word, as in "describe,no rust".
 fn description_in(line: Str) -> Text {
-  lower = line.lower_ascii()
-  rest = lower.cut_text("describe").1 else panic("the line begins with that word")
+  plain = in_plain_type(line)
+  rest = plain.cut_text("describe").1 else panic("the line begins with that word")
   rest[rest.bytes.skip(0, after_a_verb)..]
 }
 

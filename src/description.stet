@@ -1,7 +1,7 @@
 // Finds a car's features in the player's description of it. Praising something that isn't there is
 // worse than missing something that is, so whatever is in doubt is left out.
 import ./feature { Feature, Scope }
-import ./wording { is_denial, is_in }
+import ./wording { in_plain_type, is_denial, is_in }
 
 // In the order that they're mentioned.
 pub fn features_in(description: Str) -> List<Feature> {
@@ -76,7 +76,7 @@ const hyphenated: List<(Text, Text)> = [
 
 // A comma counts as a word. A question states nothing, so it's left out.
 fn sentences(description: Str) -> List<List<Text>> {
-  var lower = description.lower_ascii().replace("’", "'")
+  var lower = in_plain_type(description)
   for (compound, meaning) in hyphenated { lower = lower.replace(compound, meaning) }
 
   var spaced = ""
@@ -85,7 +85,7 @@ fn sentences(description: Str) -> List<List<Text>> {
       '.' | ';' | '!' => spaced.add(" . ")
       '?' => spaced.add(" ? . ")
       ',' | '&' => spaced.add(" , ")
-      '-' | '–' | '—' | ':' | '/' | '(' | ')' | '"' => spaced.add(" ")
+      '-' | ':' | '/' => spaced.add(" ")
       else => spaced.push_char(letter)
     }
   }

@@ -2,7 +2,7 @@
 import ./aside { Occasion }
 import ./course { Mood }
 import ./visit { Manner }
-import ./wording { is_denial, is_in, split_words }
+import ./wording { in_plain_type, is_denial, is_in, split_words }
 
 pub table Tone | mood: Mood? | manner: Manner? | occasion: Occasion | reaction: Str {
   kind         | :adored     | :kind           | :flattery          | "The meter blushes."
@@ -32,11 +32,13 @@ const apologies = "sorry forgive apologies"
 const clause_ends = ascii_set(",.;:!?")
 
 pub fn tone_of(line: Str) -> Tone {
-  if line.trim().ends_with("?") { return :curious }
+  // A dash ends a clause as a comma does.
+  plain = in_plain_type(line).replace("--", ",").replace("- ", ",")
+  if plain.trim().ends_with("?") { return :curious }
 
   var is_kind = false, is_cruel = false, has_rival = false, is_sorry = false
   var earlier = List<Text>()  // in any clause, for "more than, say, the garage"
-  for clause in line.split_in(clause_ends) {
+  for clause in plain.split_in(clause_ends) {
     words = split_words(clause)
     for at, word in words {
       // A denial covers the next three words of its own clause.

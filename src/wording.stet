@@ -1,4 +1,5 @@
 // For the modules that read what the player types.
+import unicode
 
 // Says whether the word is one of those in the list, which has spaces between them.
 pub fn is_in(list: Str, word: Str) -> Bool { list.words().has(word) }
@@ -10,10 +11,43 @@ const denials = """
 
 pub fn is_denial(word: Str) -> Bool { is_in(denials, word) or word.ends_with("n't") }
 
-const marks = ascii_set(".,;:!?\"()")
+// The line in lower case, with one way to write each mark. Quotes, brackets and emphasis are
+// dropped, and a symbol is set apart, so that neither can hide the word that it touches.
+pub fn in_plain_type(line: Str) -> Text {
+  letters =
+    line.lower_ascii().char_list().filter(letter => not unicode.is_default_ignorable(letter))
+  var plain = ""
+  for at, letter in letters {
+    match letter {
+      '\'' | '’' | '‘' | '´' | '`' | 'ʼ' =>
+        plain.add(if is_inside_word(letters, at) { "'" } else { " " })
+      '.' | ',' | ';' | ':' | '!' | '?' => plain.push_char(letter)
+      '-' | '\u{2010}' | '\u{2011}' | '\u{2212}' => plain.add("-")
+      '–' | '—' | '―' => plain.add(" - ")
+      '…' => plain.add("...")
+      _ if letter.is_space() or is_wrapper(letter) => plain.add(" ")
+      _ if unicode.is_punctuation_or_symbol(letter) => plain.add(" {letter} ")
+      else => plain.push_char(letter)
+    }
+  }
+
+  plain
+}
+
+fn is_inside_word(letters: [Char], at: Size) -> Bool {
+  [at - 1, at + 1].all(side => letters.get(side) is some('a'..='z' | '0'..='9'))
+}
+
+fn is_wrapper(mark: Char) -> Bool {
+  mark is '"' | '*' | '_'
+    or unicode.category(mark) is :open_punctuation | :close_punctuation | :initial_punctuation
+      | :final_punctuation
+}
+
+const marks = ascii_set(".;:!?")
 
 // The line's words in lower case, without the punctuation around them.
 pub fn split_words(line: Str) -> List<Text> {
-  lower = line.lower_ascii().replace("’", "'").replace(",", " ")
-  lower.words().map(word => copy word.trim_chars(marks)).filter(word => not word.is_empty())
+  plain = in_plain_type(line).replace(",", " ")
+  plain.words().map(word => copy word.trim_chars(marks)).filter(word => not word.is_empty())
 }
