@@ -142,6 +142,11 @@ test "everyday descriptions keep their color, and a part's isn't the car's" with
   })
 }
 
+// What the meter says that it found in a description.
+fn seen_in(car: Str) -> Text {
+  (visit([], car).cut_text("The meter takes in: ").1 else return "").cut('.').0
+}
+
 test "a denial is heard through quotes, brackets and a phone's punctuation" with scenarios {
   car = each(
     "a red van, “no rust or dents”",
@@ -150,9 +155,7 @@ test "a denial is heard through quotes, brackets and a phone's punctuation" with
     "a red van…no rust",
     "a red van, isn´t rusty",
   )
-  on_a_machine(() => {
-    expect visit([], car).lines().has("The meter takes in: red paint, a van's build.")
-  })
+  on_a_machine(() => { expect seen_in(car) == "red paint, a van's build" })
 }
 
 test "a dash or a phone's ellipsis ends a denial" with scenarios {
@@ -160,6 +163,19 @@ test "a dash or a phone's ellipsis ends a denial" with scenarios {
   on_a_machine(() => {
     expect visit(["quarter", said]).contains("The meter blushes.")
   })
+}
+
+test "a doubt covers all that it's about" with scenarios {
+  car = each(
+    "a red van, not the 2.0 diesel",
+    "a red van with no extras, e.g. a sunroof",
+    "a red van with no rust... or dents",
+    "a red van. I want a small but shiny convertible",
+    "a red van. The radio, spoiler and sunroof are missing",
+    "a red van, rust, dent and scratch free",
+    "a red van, radio & dice stolen",
+  )
+  on_a_machine(() => { expect seen_in(car) == "red paint, a van's build" })
 }
 
 test "an electric car isn't praised for an engine" with scenarios {
