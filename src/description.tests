@@ -72,6 +72,64 @@ test "a doubt covers a list, and ends with its sentence or a \"but\"" {
   expect found("a van with no rust{each(".", ";", "!")} it has dice") == "van dice"
 }
 
+test "no period or \"but\" within what's doubted ends the doubt" {
+  thing = each(
+    "2.0 diesel",
+    "1.25 in. hitch",
+    "A.M. radio",
+    "extras e.g. dice",
+    "extras incl. dice",
+    "chrome... or fins",
+    "a small but shiny convertible",
+    "the very old but classic 4x4",
+  )
+  for form in doubts.forms {
+    description = "a red van. {form.replace("*", thing)}. It has rust"
+
+    // A pause sets off what comes before it, as a comma does.
+    if thing.contains("...") and not form.ends_with("*") { continue }
+    expect (description, found(description)) == (description, "red van rust")
+  }
+}
+
+test "what isn't doubted is kept across the same periods" {
+  expect found("a red 2.0 diesel with a 1.25 in. hitch and an A.M. radio")
+    == "red diesel hitch radio"
+  expect found("a small but shiny red Zastava... dice") == "small shine red dice"
+  expect found("not the 2.0. It has dice") == "dice"
+  expect found("a red van with no rust. Or dents. It has dice") == "red van dice"
+}
+
+table Part | words: Str {
+  radio    | "the radio"
+  dice     | "fuzzy dice"
+  rack     | "my old roof rack"
+  rust     | "rust"
+  hubcaps  | "two hubcaps"
+  jack     | "the jack"
+}
+
+type Parts = List<Part> where 1 <= it.size <= 4
+
+test "a doubt covers the whole list that it comes before or after" (first: Parts, last: Part) {
+  joint = each(" and ", ", and ", " & ", " or ")
+  list = "{first.map(item => item.words).join(", ")}{joint}{last.words}"
+  for form in doubts.forms {
+    description = "a red van, {form.replace("*", list)}"
+
+    // A question is left out whole.
+    expected = if form.ends_with("?") { "" } else { "red van" }
+    expect (description, found(description)) == (description, expected)
+  }
+}
+
+test "a doubt after a list leaves what isn't in the list" {
+  expect found("a red van, dented, and the radio was stolen") == "red van dent"
+  expect found("a red van with dice, and the radio was stolen") == "red van dice"
+  expect found("a red van, dice, sunroof, radio missing") == "red van dice sunroof"
+  expect found("a red van, dice, sunroof and no radio") == "red van dice sunroof"
+}
+
 test "a description means the same in any style of typing" (style: Style, detail: Detail) {
   for way in detail.wordings() {
     expect (way, found(style.retype(way))) == (way, detail.name)
