@@ -57,7 +57,9 @@
   description.
 - A new description replaces the old one. After a word of doubt, such as "no" or "wish", the rest of
   that sentence is ignored, as far as any "but". "Everything but", "anything but" and "all but" are
-  doubts themselves.
+  doubts themselves. An ellipsis, the period in "2.0" or "e.g." and the "but" in "a small but shiny
+  van" don't end a doubt. One that follows a list, as in "the radio, dice and spoiler are missing",
+  covers all of it.
 - In a description, "light" before a color is a shade, and off-white is white. A count of doors or of
   driven wheels describes the car, as does "off-road". Commas between the adjectives that open a
   description change nothing. A part's color isn't the car's, and nor is one that may be a part's, as

@@ -46,6 +46,7 @@ const idioms: List<(Text, Text)> = [
   ("no more", "not"),
   ("used to", "was"),
   ("and not", ", not"),
+  (". or", ", or"),
   ("rust colored", "colored"),
   ("rust coloured", "colored"),
   ("rust proof", "proof"),
@@ -79,24 +80,43 @@ fn sentences(description: Str) -> List<List<Text>> {
   var lower = in_plain_type(description)
   for (compound, meaning) in hyphenated { lower = lower.replace(compound, meaning) }
 
+  // An ellipsis is only a pause.
+  letters = lower.replace("...", ",").replace("..", ",").char_list()
   var spaced = ""
-  for letter in lower.chars {
+  for at, letter in letters {
     match letter {
-      '.' | ';' | '!' => spaced.add(" . ")
+      '.' if [at - 1, at + 1].all(side => letters.get(side) is some('0'..='9')) => spaced.add("_")
+      ';' | '!' => spaced.add(" . ")
       '?' => spaced.add(" ? . ")
-      ',' | '&' => spaced.add(" , ")
+      ',' => spaced.add(" , ")
+      '&' => spaced.add(" and ")
       '-' | ':' | '/' => spaced.add(" ")
       else => spaced.push_char(letter)
     }
   }
 
-  var plain = " {spaced.words().list().join(" ")} "
+  var plain = " {with_full_stops_apart(spaced.words().list()).join(" ")} "
   for (idiom, meaning) in idioms { plain = plain.replace(" {idiom} ", " {meaning} ") }
 
   read_compounds(plain.words().list())
     .split_where(word => word is "." | "but" | "though" | "although")
     .filter(sentence => not sentence.has("?"))
     .map(sentence => copy sentence)
+}
+
+const abbreviations = "approx. esp. incl. vs."
+
+// Makes a word of each period, but for those in "e.g.", "incl." and "2 in.", which end no sentence.
+fn with_full_stops_apart(words: [Str]) -> List<Text> {
+  var parted = List<Text>()
+  for at, word in words {
+    is_initials = word.count(".") > 1 and word.split('.').all(piece => piece.size <= 1)
+    is_inches = word == "in." and at > 0 and words[at - 1].bytes.any(byte => byte.is_digit())
+    period = if is_initials or is_inches or is_in(abbreviations, word) { "" } else { " . " }
+    for piece in word.replace(".", period).words() { parted.push(piece) }
+  }
+
+  parted
 }
 
 // Makes one word of each phrase that describes the car, though it seems to name a part or a doubt.
@@ -130,6 +150,7 @@ fn compound(before: [Str], words: [Str]) -> (Str, Int)? {
       ("n_doors", 2)
     [count, "wheel", "drive", ..] if is_in(counts, count) or count is "all" | "front" | "rear" =>
       ("n_wheel_drive", 3)
+    ["but", next, ..] if can_describe(next) and awaits_noun(before) => ("very", 1)
     ["2wd" | "4wd" | "awd", ..] => ("n_wheel_drive", 1)
     else => none
   }
@@ -137,11 +158,19 @@ fn compound(before: [Str], words: [Str]) -> (Str, Int)? {
 
 fn is_color(word: Str) -> Bool { cues.get(word)?.scope == :paint }
 
+fn is_shape(word: Str) -> Bool { cues.get(word)?.scope == :shape }
+
 fn can_open(word: Str) -> Bool { is_in(articles, word) or word == "," or can_describe(word) }
 
 // It looks backward, so that a long description isn't read again for each "light".
 fn is_in_opening(before: [Str]) -> Bool {
   before.find_last_where(word => not can_open(word)) is none
+}
+
+// As "I want a small" does, so the "but" in "a small but shiny van" begins nothing new.
+fn awaits_noun(before: [Str]) -> Bool {
+  article = before.find_last_where(word => not can_describe(word)) else return false
+  is_in(articles, before[article]) and needs_noun(before[article + 1..].map(word => copy word))
 }
 
 fn can_precede_adjective(word: Str) -> Bool { word == "." or can_open(word) or is_plain_word(word) }
@@ -186,7 +215,7 @@ fn needs_noun(run: [Text]) -> Bool {
 // As "Dodge Ram" and "delivery van" do, and "Honda engine" doesn't.
 fn names_a_car(words: [Text]) -> Bool {
   last = words.last() else return false
-  is_body = cues.get(last)?.scope == :shape or last is "coupe" | "truck"
+  is_body = is_shape(last) or last is "coupe" | "truck"
   (is_make(words[0]) or is_body) and not words.any(word => is_part(word) or is_in(trinkets, word))
 }
 
@@ -257,7 +286,35 @@ fn certain_part(sentence: [Text]) -> [Text] {
   doubt = sentence.find_where(word => casts_doubt(word)) else return sentence
   has_object = sentence.get(doubt + 1) is some(next) and next != ","
   if has_object and is_in(leading_doubts, sentence[doubt]) { return sentence[..doubt] }
-  sentence[..sentence[..doubt].find_last_where(word => word is "," | "with") else 0]
+  sentence[..start_of_doubted(sentence[..doubt])]
+}
+
+// Given the words before a doubt, finds the phrase that it's about, or the whole of a list such as
+// "the radio, the dice and the spoiler".
+fn start_of_doubted(words: [Text]) -> Int {
+  var start = start_of_last_item(words)
+  last = words[start..]
+  if not last.any(word => word is "and" | "or") or last.any(word => word is "i" | "it" | "it's") {
+    return start
+  }
+
+  var at = start
+  while at > 0 and words[at] == "," {
+    end = at
+    at = start_of_last_item(words[..end])
+    item = words[at..end]
+
+    // "A van with dice, and the radio was stolen" has no list.
+    is_apart = words[at] == "with" and words[end + 1] == "and"
+    if is_apart or item.any(word => word == "has" or is_make(word) or is_shape(word)) { break }
+    if item.any(word => is_part(word)) { start = at }
+  }
+
+  start
+}
+
+fn start_of_last_item(words: [Text]) -> Int {
+  words.find_last_where(word => word is "," | "with") else 0
 }
 
 const parts = """
