@@ -178,6 +178,22 @@ test "a doubt covers all that it's about" with scenarios {
   on_a_machine(() => { expect seen_in(car) == "red paint, a van's build" })
 }
 
+test "a word that's only near a feature isn't praised as one" with scenarios {
+  car = each(
+    "a red van with 0 dents",
+    "a red ex-diesel van",
+    "a red van, scratch-resistant, with vegan leather",
+    "a two-week-old red van",
+    "a rust-red van",
+    "a red van, I got rid of the rust",
+    "a red van, I'll add a spoiler",
+    "a red van with every extra apart from a sunroof",
+    "a red van parked by a blue sedan",
+    "a red van. My other car is a convertible",
+  )
+  on_a_machine(() => { expect seen_in(car) == "red paint, a van's build" })
+}
+
 test "an electric car isn't praised for an engine" with scenarios {
   (car, coin) = each(("an electric car", "quarter"), ("a white electric car", "dollar"))
   on_a_machine(() => {
