@@ -130,6 +130,45 @@ test "a doubt after a list leaves what isn't in the list" {
   expect found("a red van, dice, sunroof and no radio") == "red van dice sunroof"
 }
 
+test "a prefix or a suffix undoes its own word, and no other" {
+  for affix in doubts.affixes {
+    for named in Feature.all {
+      for cue in named.cues.words() {
+        description = "a car, {affix.replace("*", cue.replace("_", " "))}, with dice"
+        expect (description, found(description)) == (description, "dice")
+      }
+    }
+  }
+}
+
+test "an age isn't old age, and rust isn't a shade" {
+  for unit in "hour day week wk month mo year yr".words() {
+    for age in ["{unit}-old", "two {unit}s old", "3-{unit}-old"] {
+      expect (age, found("a {age} red van")) == (age, "red van")
+    }
+  }
+
+  for color in Detail.all.filter(detail => detail.feature().scope == :paint) {
+    expect found("a rust{each("-", " ")}{color.name} van") == "{color.name} van"
+  }
+}
+
+test "what only looks like a doubt takes nothing away" {
+  expect found(
+    each(
+      "a red 2.0 diesel",
+      "a red Civic EX diesel",
+      "a red Civic EX-L diesel",
+      "an ex-police red diesel",
+      "a red flex-diesel",
+      "a red car, 0-60 in a week, diesel",
+      "a red car, 0 to 60 in a week, diesel",
+      "a red diesel, like my dad's",
+      "a red car as well as a diesel",
+    )
+  ) == "red diesel"
+}
+
 test "a description means the same in any style of typing" (style: Style, detail: Detail) {
   for way in detail.wordings() {
     expect (way, found(style.retype(way))) == (way, detail.name)
