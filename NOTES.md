@@ -60,6 +60,8 @@
   doubts themselves. An ellipsis, the period in "2.0" or "e.g." and the "but" in "a small but shiny
   van" don't end a doubt. One that follows a list, as in "the radio, dice and spoiler are missing",
   covers all of it.
+- A prefix or a suffix, as in "ex-diesel" or "scratch-resistant", undoes just its own word. "Two
+  weeks old" isn't age, and "rust-red" isn't rust.
 - In a description, "light" before a color is a shade, and off-white is white. A count of doors or of
   driven wheels describes the car, as does "off-road". Commas between the adjectives that open a
   description change nothing. A part's color isn't the car's, and nor is one that may be a part's, as

@@ -42,6 +42,17 @@ const idioms: List<(Text, Text)> = [
   ("anything but", "except"),
   ("all but", "except"),
   ("far from", "except"),
+  ("apart from", "except"),
+  ("aside from", "except"),
+  ("opposed to", "except"),
+  ("took out", "minus"),
+  ("going to", "i'll"),
+  ("dream of", "i'll"),
+  ("parked by", "beside"),
+  ("front of", "beside"),
+  ("size of", "like"),
+  ("other car", "unlike"),
+  ("another car", "unlike"),
   ("no longer", "not"),
   ("no more", "not"),
   ("used to", "was"),
@@ -49,11 +60,6 @@ const idioms: List<(Text, Text)> = [
   (". or", ", or"),
   ("rust colored", "colored"),
   ("rust coloured", "colored"),
-  ("rust proof", "proof"),
-  ("years old", "years"),
-  ("year old", "years"),
-  ("months old", "months"),
-  ("days old", "days"),
   ("roof rack", "roof_rack"),
   ("sun roof", "sun_roof"),
   ("soft top", "soft_top"),
@@ -73,6 +79,8 @@ const hyphenated: List<(Text, Text)> = [
   ("off-road", "off_road"),
   ("one-door", "n_door"),
   ("1-door", "n_door"),
+  ("ex-", "ex_ "),  // unlike "Civic EX"
+  ("-like", " look"),
 ]
 
 // A comma counts as a word. A question states nothing, so it's left out.
@@ -119,7 +127,7 @@ fn with_full_stops_apart(words: [Str]) -> List<Text> {
   parted
 }
 
-// Makes one word of each phrase that describes the car, though it seems to name a part or a doubt.
+// Makes one word of each phrase whose meaning depends on the words around it.
 fn read_compounds(words: [Str]) -> List<Text> {
   var meanings = List<Text>(), at = 0
   while at < words.size {
@@ -134,6 +142,11 @@ fn read_compounds(words: [Str]) -> List<Text> {
 const counts = "two three four five six seven eight 2 3 4 5 6 7 8"
 const kinds_of_light = "brake dome fog head tail warning"
 const bits_of_a_door = "handle handles knobs panel panels pockets"
+const units_of_age = "hour day week wk month mo year yr"
+
+// These undo the one word beside them, as in "ex-diesel" and "scratch-resistant".
+const prefixes = "anti de ex_ former un"
+const suffixes = "delete effect look proof proofed proofing protection resistant"
 
 // What the first few of these words mean together, and how many they are.
 fn compound(before: [Str], words: [Str]) -> (Str, Int)? {
@@ -151,6 +164,12 @@ fn compound(before: [Str], words: [Str]) -> (Str, Int)? {
     [count, "wheel", "drive", ..] if is_in(counts, count) or count is "all" | "front" | "rear" =>
       ("n_wheel_drive", 3)
     ["but", next, ..] if can_describe(next) and awaits_noun(before) => ("very", 1)
+    ["0", next, ..] if next == "to" or next.to_int() is not none => ("0_to", 1)  // as in "0-60"
+    ["as", quality, "as", ..] if quality != "well" => ("like", 3)
+    [unit, "old", ..] if is_in(units_of_age, unit.trim_suffix("s")) => ("years", 2)
+    ["rust", color, ..] if is_color(color) => ("dark", 1)
+    [prefix, cue, ..] if is_in(prefixes, prefix) and cues.has(cue) => ("other", 2)
+    [cue, suffix, ..] if is_in(suffixes, suffix) and cues.has(cue) => ("other", 2)
     ["2wd" | "4wd" | "awd", ..] => ("n_wheel_drive", 1)
     else => none
   }
@@ -265,13 +284,14 @@ fn needs_subject(word: Str) -> Bool { cues.get(word)?.scope is some(:paint | :wh
 
 // These cast doubt on what follows, as in "a red car without rust or dents".
 const leading_doubts = """
-  no without lack lacked lacking lacks devoid minus except excluding sans zero non neither nor
-  fake faux imitation like unlike than beside next behind near instead towing
+  no without lack lacked lacking lacks devoid minus except excluding sans zero 0 non neither nor
+  fake faux imitation synthetic vegan rid stole traded originally i'll plan planning
+  like unlike than beside alongside between next behind near instead towing pulling hauling
   """
 
 // These and the other denials cast doubt on their own phrase too, as in "the radio was stolen".
 const wider_doubts = """
-  none nothing nowhere hardly barely scarcely free missing absent
+  none nil nope nothing nowhere hardly barely scarcely free missing absent
   gone lost stolen removed repaired fixed fell off sold was were had once formerly previously
   wish wishes wishing want wants wanted wanting need needs needed needing hope hoping
   would i'd will could should might if maybe perhaps someday soon

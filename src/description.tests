@@ -148,8 +148,9 @@ test "an age isn't old age, and rust isn't a shade" {
     }
   }
 
+  joint = each("-", " ")
   for color in Detail.all.filter(detail => detail.feature().scope == :paint) {
-    expect found("a rust{each("-", " ")}{color.name} van") == "{color.name} van"
+    expect found("a rust{joint}{color.name} van") == "{color.name} van"
   }
 }
 
