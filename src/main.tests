@@ -194,6 +194,19 @@ test "a word that's only near a feature isn't praised as one" with scenarios {
   on_a_machine(() => { expect seen_in(car) == "red paint, a van's build" })
 }
 
+test "what's said of a part isn't the car's, however the part is joined on" with scenarios {
+  car = each(
+    "a red van w/ blue lettering",
+    "a red van - blue lettering",
+    "a red van (blue lettering)",
+    "a red van w/ a new clutch",
+    "a red van whose clutch is new",
+    "a red van full of pink roses",
+    "a black-roofed red van",
+  )
+  on_a_machine(() => { expect seen_in(car) == "red paint, a van's build" })
+}
+
 test "an electric car isn't praised for an engine" with scenarios {
   (car, coin) = each(("an electric car", "quarter"), ("a white electric car", "dollar"))
   on_a_machine(() => {
