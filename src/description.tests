@@ -358,6 +358,41 @@ test "a description gives all that it says of the car, and no more" (
   expect_understood(each("", "a", "It's my"), adjectives, name, sequel)
 }
 
+test "once the car is named, no joint lets a part lend it an adjective" (
+  adjectives: Adjectives,
+  name: Name,
+) {
+  car = "a white {adjectives.map(each => each.0.words).join(" ")} {name.words}"
+  for joint in [
+    " ", " - ", ": ", " (", " / ", " + ", " w/ ", " sporting a ", " full of ", " whose ",
+  ] {
+    for extra in ["pink lettering", "new clutch", "huge pink flamingo", "pink-striped seats"] {
+      described = "{car}{joint}{extra}"
+      expect (described, features_in(described).filter(named => named != :stripes))
+        == (described, features_in(car))
+    }
+  }
+}
+
+test "an adjective can be joined to its part, or follow it" {
+  for kind in ["roofed", "topped", "seated", "wheeled", "trimmed", "rimmed", "striped"] {
+    expect (kind, features_in("a pink-{kind} blue van").has(:pink)) == (kind, false)
+    expect (kind, features_in("a pink-{kind} blue van").has(:blue)) == (kind, true)
+  }
+
+  expect found("a blue van {each("whose", "w/ a", "w/")} clutch {each("is", "that's")} new")
+    == "blue van"
+}
+
+test "an adjective can follow the car's name" {
+  expect found(each("Toyota Yaris blue", "my car is a blue Zastava", "Ford - blue Escort"))
+    == "blue"
+  expect found(each("a van that is blue", "van blue 2005", "a van (blue)", "van blue automatic"))
+    == "van blue"
+  expect found("a red Toyota Yaris diesel manual") == "red diesel manual"
+  expect found("a van - leather black") == "van leather"
+}
+
 test "any two adjectives can open a description, with a comma or without" {
   for first in Adjective.all {
     for second in Adjective.all {
