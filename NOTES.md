@@ -65,7 +65,7 @@
 - In a description, "light" before a color is a shade, and off-white is white. A count of doors or of
   driven wheels describes the car, as does "off-road". Commas between the adjectives that open a
   description change nothing. A part's color isn't the car's, and nor is one that may be a part's, as
-  in "a blue van, two doors, red".
+  in "a blue van, two doors, red" or "a red striped van".
 - A visit is saved after each turn, so one that's interrupted is remembered as left in mid-song. So
   is one that's still being sung in another terminal.
 - The greeting recalls as much as it has room for: how the last visit ended, the driver's last kind

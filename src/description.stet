@@ -9,7 +9,9 @@ pub fn features_in(description: Str) -> List<Feature> {
   for number, sentence in sentences(description) {
     var is_opening = number == 0, is_on_parts = false
     certain = certain_part(sentence)
-    for phrase in phrases(if is_opening { without_opening_commas(certain) } else { certain }) {
+    for phrase in phrases(
+      if is_opening { with_name_closed(without_opening_commas(certain)) } else { certain }
+    ) {
       // In "a van with big, shiny wheels", the phrase "big" is waiting for its noun.
       if phrase.any(word => is_in(part_leads, word) or is_in(parts, word)) { is_on_parts = true }
 
@@ -38,6 +40,7 @@ const idioms: List<(Text, Text)> = [
   ("does not have", "without"),
   ("free of", "without"),
   ("w o", "without"),  // typed as "w/o"
+  ("w", "with"),
   ("everything but", "except"),
   ("anything but", "except"),
   ("all but", "except"),
@@ -143,6 +146,7 @@ const counts = "two three four five six seven eight 2 3 4 5 6 7 8"
 const kinds_of_light = "brake dome fog head tail warning"
 const bits_of_a_door = "handle handles knobs panel panels pockets"
 const units_of_age = "hour day week wk month mo year yr"
+const having_a_part = "rimmed roofed seated topped trimmed wheeled"
 
 // These undo the one word beside them, as in "ex-diesel" and "scratch-resistant".
 const prefixes = "anti de ex_ former un"
@@ -170,6 +174,8 @@ fn compound(before: [Str], words: [Str]) -> (Str, Int)? {
     ["rust", color, ..] if is_color(color) => ("dark", 1)
     [prefix, cue, ..] if is_in(prefixes, prefix) and cues.has(cue) => ("other", 2)
     [cue, suffix, ..] if is_in(suffixes, suffix) and cues.has(cue) => ("other", 2)
+    [cue, part, ..] if is_in(having_a_part, part) and needs_subject(cue) => ("other", 2)
+    [color, "striped", ..] if is_color(color) => ("striped", 2)
     ["2wd" | "4wd" | "awd", ..] => ("n_wheel_drive", 1)
     else => none
   }
@@ -211,6 +217,28 @@ fn without_opening_commas(sentence: [Text]) -> List<Text> {
   is_awaited = article is not none and runs[..runs.size - 1].all(run => needs_noun(run))
   if not is_awaited and not names_a_car(name) { return sentence }
   sentence[..noun].filter(word => word != ",") + sentence[noun..]
+}
+
+// Reads "a red van - blue lettering" as "a red van, blue lettering". Once the car is named, a word
+// after another adjective can't be taken for its model.
+fn with_name_closed(sentence: [Text]) -> List<Text> {
+  var is_described = false, is_named = false
+  for at, word in phrases(sentence)[0] {
+    if is_part(word) { break }
+    if is_named and (needs_subject(word) or is_adjective(word)) {
+      return sentence[..at] + [copy ","] + sentence[at..]
+    }
+
+    if needs_subject(word) { is_described = true }
+
+    // "My car is a blue Zastava" has yet to name it at "car".
+    is_body = is_shape(word) and not can_describe(word)
+    if is_body or (is_described and (is_make(word) or word is "car" | "coupe" | "truck")) {
+      is_named = true
+    }
+  }
+
+  sentence
 }
 
 // Where a list of adjectives ends. An unknown word may be one more, unless it follows an adjective
@@ -260,7 +288,7 @@ fn is_known(word: Str) -> Bool {
   cues.has(word) or is_plain_word(word) or is_part(word) or is_make(word)
 }
 
-const part_leads = "with has featuring carrying"
+const part_leads = "with has featuring carrying whose"
 const joints = ", and plus from on under at for"
 
 // Each phrase but the first begins with the word that joins it on.
@@ -347,7 +375,7 @@ const parts = """
 
 const plain_words = """
   a an the my it it's its is she's he's all bit of in still covered car auto automobile vehicle truck
-  coupe body paint paintwork job color colour
+  coupe automatic body paint paintwork job color colour finish livery
   """
 
 const articles = "a an the my our this"
@@ -386,6 +414,7 @@ fn is_plain_word(word: Str) -> Bool {
     or is_in(everyday_makes, word)
     or is_in(joints, word)
     or is_in(part_leads, word)
+    or word.to_int() is some(1900..=2099)
 }
 
 // What a word such as "red" or "new" describes.

@@ -389,6 +389,7 @@ test "an adjective can follow the car's name" {
     == "blue"
   expect found(each("a van that is blue", "van blue 2005", "a van (blue)", "van blue automatic"))
     == "van blue"
+  expect found("a van in blue {each("livery", "finish")}") == "van blue"
   expect found("a red Toyota Yaris diesel manual") == "red diesel manual"
   expect found("a van - leather black") == "van leather"
 }
