@@ -457,6 +457,15 @@ test "help, features and quit aren't a plate or a description" with scenarios {
   })
 }
 
+test "\"Quit\" at the description's prompt doesn't make the meter forget the car" with scenarios {
+  on_a_machine(() => {
+    _ = visit(["dime"])
+    before = recognition("ABC 123")
+    _ = visit([], car: "Quit")
+    expect recognition("ABC 123") == before
+  })
+}
+
 test "without --date, a visit is dated by the clock" with scenarios {
   on_a_machine(() => {
     _ = visit(["dime"])
