@@ -443,13 +443,19 @@ test "a memory that an earlier version saved is still read" with scenarios {
 }
 
 test "help, features and quit aren't a plate or a description" with scenarios {
+  (help, features, quit) = each(
+    ("help", "features", "quit"),
+    ("Help", "Features", "Quit"),
+    ("HELP!", " FEATURES? ", "QUIT."),
+    ("\"help\"", "“features”", "'quit'"),
+  )
   on_a_machine(() => {
-    for given_up in ["", "quit\nA\nred\n", "A\n", "A\nquit\nred\n"] {
+    for given_up in ["", "{quit}\nA\nred\n", "A\n", "A\n{quit}\nred\n"] {
       expect run_command("--memory m.json", input: given_up).exit_code == 0
       expect read_file("m.json") is none
     }
 
-    typed = "help\nfeatures\n - \nA\nhelp\nfeatures\nred\nhelp\nfeatures\n"
+    typed = "{help}\n{features}\n - \nA\n{help}\n{features}\nred\n{help}\n{features}\n"
     printed = run_command("--memory m.json", input: typed).stdout
     expect printed.count("take your notice back") == 3 and printed.count("knows these words") == 3
     expect printed.count("The meter takes in: red paint.") == 1
