@@ -13,6 +13,7 @@ import ./memory
 import ./meter { Meter }
 import ./reply
 import ./visit { Arrival, Plate, Visit }
+import ./wording
 
 // A parking meter serenades your car. Type "help" once you've parked.
 data Options {
@@ -63,10 +64,10 @@ fn ask(edit input: io.Reader, question: Str) -> Text? {
   loop {
     Console.print(question)
     answer = (try input.read_line()).utf8_lossy()
-    match answer.trim() {
-      "help" => print_all(reply.help())
-      "features" => print_all(reply.known_features())
-      "quit" => return none
+    match wording.split_words(answer) {
+      ["help"] => print_all(reply.help())
+      ["features"] => print_all(reply.known_features())
+      ["quit"] => return none
       else => return answer
     }
   }
