@@ -258,6 +258,15 @@ test "each car's own visits are remembered" with scenarios {
   })
 }
 
+test "a plate is known with a phone's dash or a pasted space" with scenarios {
+  on_a_machine(() => {
+    _ = visit(["dime"])
+    for plate in ["ABC–123", "ABC\u{2011}123", "ABC\u{a0}123"] {
+      expect (plate, recognition(plate).contains("1 earlier visit, $0.10")) == (plate, true)
+    }
+  })
+}
+
 // Each car's plate can be typed in three ways, and is nearly another's.
 table Car  | plates: Str {
   first    | "ABC 123/abc-123/ A b C 1-2-3"

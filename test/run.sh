@@ -53,6 +53,13 @@ grep '^    ' out | tail -n 1 | grep -qiE 'farewell|goodbye|adieu'
 printf 'X\n\377\376\ndime\n\377\n' | "$PROGRAM" --memory odd.json > out
 expect_verses 4
 
+# A terminal that's set to Latin-1 has two plates here, with an umlaut on the A and on the O.
+printf '\304 1\nred\n' | "$PROGRAM" --memory latin.json > out
+printf '\326 1\n' | "$PROGRAM" --memory latin.json > out
+expect_text 'never seen this car'
+printf '\303\244 1\n' | "$PROGRAM" --memory latin.json > out
+expect_text '1 earlier visit'
+
 # A very long description is read in one go.
 {
   printf 'LONG\na '
