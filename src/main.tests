@@ -451,6 +451,18 @@ test "a memory that an earlier version saved is still read" with scenarios {
   })
 }
 
+test "a plate that an earlier version saved with its dash is still that car's" with scenarios {
+  on_a_machine(() => {
+    write_file(
+      "m.json",
+      `{"visits":[{"arrival":{"id":"1","plate":"abc–123","date":"2027-01-05"},"features":[],`
+        + `"cents":5,"lines_sung":2,"ending":"heard_out"}]}`,
+    )
+    for plate in ["ABC–123", "abc123"] { expect recognition(plate).contains("1 earlier visit") }
+    expect recognition("abc12").starts_with("The meter has never seen this car")
+  })
+}
+
 test "help, features and quit aren't a plate or a description" with scenarios {
   (help, features, quit) = each(
     ("help", "features", "quit"),
