@@ -52,9 +52,10 @@
 - Lines that weren't sung aren't refunded or carried over to the next visit.
 - One command feeds at most 99 coins. Any number of commands can.
 - The end of the input isn't a departure: the meter sings what it owes, up to any notice given.
-- A car is known by its plate, ignoring case, spaces and hyphens. A visit counts once the car has
-  been described, even if nothing is paid. `help`, `features` and `quit` aren't taken as a plate or a
-  description, in any case. A plate that spells one can be typed with a hyphen, as in `HE-LP`.
+- A car is known by its plate, ignoring case and every kind of space and dash. A line that isn't
+  UTF-8 is read as Latin-1. A visit counts once the car has been described, even if nothing is paid.
+- `help`, `features` and `quit` aren't taken as a plate or a description, even in capitals. A plate
+  that spells one can be typed with a hyphen, as in `HE-LP`.
 - A new description replaces the old one. After a word of doubt, such as "no" or "wish", the rest of
   that sentence is ignored, as far as any "but". "Everything but", "anything but" and "all but" are
   doubts themselves. An ellipsis, the period in "2.0" or "e.g." and the "but" in "a small but shiny

@@ -59,11 +59,14 @@ fn print_all(rows: [Text]) {
   for row in rows { Console.print(row) }
 }
 
+// What isn't UTF-8 is read as Latin-1, which keeps plates with different bytes apart.
+fn decode(line: [u8]) -> Text { line.utf8() else line.map(byte => "{Char(byte)}").join("") }
+
 // Returns none if the player gives up instead of answering.
 fn ask(edit input: io.Reader, question: Str) -> Text? {
   loop {
     Console.print(question)
-    answer = (try input.read_line()).utf8_lossy()
+    answer = decode(try input.read_line())
     match wording.split_words(answer) {
       ["help"] => print_all(reply.help())
       ["features"] => print_all(reply.known_features())
@@ -136,7 +139,7 @@ fn play(options: Options) -> u8 {
   var session = Session { meter, arrival, file }
   session.take_turn(:describe(features))
   while not session.meter.has_left and input.read_line() is some(line) {
-    session.take_turn(command.parse(line.utf8_lossy()))
+    session.take_turn(command.parse(decode(line)))
   }
 
   session.finish()

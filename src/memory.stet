@@ -10,13 +10,13 @@ Ledger is Json { is_saved = true }
 
 fn Ledger.visits_by(self, plate: Plate) -> List<Visit> {
   // A car is credited with all of its own visits, and nobody else's.
-  claim every found in result { found.arrival.plate == plate and @visits.has(found) }
-  claim result.size == @visits.count(each => each.arrival.plate == plate)
+  claim every found in result { found.arrival.is_by(plate) and @visits.has(found) }
+  claim result.size == @visits.count(each => each.arrival.is_by(plate))
 
   // They stay in order, so "last time" is the latest.
-  claim result == @visits.filter(each => each.arrival.plate == plate)
+  claim result == @visits.filter(each => each.arrival.is_by(plate))
 
-  @visits.filter(each => each.arrival.plate == plate)
+  @visits.filter(each => each.arrival.is_by(plate))
 }
 
 // A visit is recorded again after each turn, so that it's remembered however the program ends.

@@ -8,7 +8,14 @@ import ./songbook { LooseEnd }
 pub type Plate = Text where it.size > 0
 
 pub fn read_plate(typed: Str) -> Plate? {
-  Plate.of(unicode.name_key(typed.replace("-", " ").words().list().join("")))
+  Plate.of(unicode.name_key(unicode.split_where(typed, letter => is_spacing(letter)).join("")))
+}
+
+fn is_spacing(letter: Char) -> Bool {
+  letter.is_space()
+    or unicode.category(letter) == :dash_punctuation
+    or letter == '\u{2212}'  // a minus sign
+    or unicode.is_default_ignorable(letter)
 }
 
 pub table Ending | account: Str {
@@ -22,6 +29,9 @@ pub type Manner = kind | cruel
 
 // Who came, and when.
 pub data Arrival { id: Text, plate: Plate, date: time.Date }
+
+// A plate that an earlier version saved may still have a dash in it, so it's read again.
+pub fn Arrival.is_by(self, plate: Plate) -> Bool { @plate == plate or read_plate(@plate) == plate }
 
 pub data Visit {
   arrival: Arrival,
