@@ -66,7 +66,8 @@ test "however a departure is worded, it gives the notice that it names or none" 
 test "to talk about a farewell isn't to say it" {
   word = each("bye", "Goodbye", "farewell", "adieu")
   expect parse("{word} {each("is", "isn't", "was", "means")} the end") is :say(_)
-  expect parse("{word}{each("", ", little one", " and don't cry", ". It is late")}") == :leave(2)
+  expect parse("{word}{each("", ", little one", " and don't cry", ". It is late", " <3")}")
+    == :leave(2)
 }
 
 test "all that follows \"describe\" is the description" {

@@ -219,8 +219,8 @@ fn without_opening_commas(sentence: [Text]) -> List<Text> {
   sentence[..noun].filter(word => word != ",") + sentence[noun..]
 }
 
-// Reads "a red van - blue lettering" as "a red van, blue lettering". Once the car is named, a word
-// after another adjective can't be taken for its model.
+// Reads "a red van - blue lettering" as "a red van, blue lettering". Once the car is named, the
+// next adjective begins a new phrase, where an unknown word isn't taken for the car's model.
 fn with_name_closed(sentence: [Text]) -> List<Text> {
   var is_described = false, is_named = false
   for at, word in phrases(sentence)[0] {

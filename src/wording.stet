@@ -14,8 +14,8 @@ pub fn is_denial(word: Str) -> Bool { is_in(denials, word) or word.ends_with("n'
 // The line in lower case, with one way to write each mark. Quotes, brackets and emphasis are
 // dropped, and a symbol is set apart, so that neither can hide the word that it touches.
 pub fn in_plain_type(line: Str) -> Text {
-  letters =
-    line.lower_ascii().char_list().filter(letter => not unicode.is_default_ignorable(letter))
+  lower = line.lower_ascii().replace("<3", "♥")  // Set apart, its 3 would be a number.
+  letters = lower.char_list().filter(letter => not unicode.is_default_ignorable(letter))
   var plain = ""
   for at, letter in letters {
     match letter {
