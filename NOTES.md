@@ -5,14 +5,31 @@
   denial must never reverse the next clause. So they do, and "Why not? I love you" and "No - I love
   you" are kind.
 - **What if a comma in a description might not be between the car's adjectives?** "Big, red Rambler"
-  has the shape of "blue, new clutch", and "a zippy, red Rambler" that of "a Rambler, pink flamingo".
-  What's in doubt is left out, so those two lose their color. The commas are ignored if the meter
-  knows the make or the kind of car that follows them, or if it knows the adjectives and they follow
-  a word such as "a" or "my".
+  has the shape of "blue, new clutch", and "a zippy, red Rambler" that of "a Rambler, pink
+  flamingo". What's in doubt is left out, so those two lose their color. The commas are ignored if
+  the meter knows the make or the kind of car that follows them, or if it knows the adjectives and
+  they follow a word such as "a" or "my".
 - **Which visit was "last time", if the dates are out of order?** That can happen with `--date` or a
   wrong clock. It's the one that began last, whatever its date. If another visit is dated between
   that one and today, the time since isn't mentioned, since "For years you stayed away" would be
   false.
+- **How strict should the reading of a description be?** Keywords can still break rule 5. "A 1975
+  Chrysler New Yorker" is praised as new, "a black Silver Shadow" as silver, "a sedan, my wife
+  drives a van" as a van, and "I sanded away the rust" for its rust. They also miss things: "a red
+  sedan that needs a wash" gives nothing. Asking the driver to confirm what was found would close
+  this, at the cost of one more prompt. For now the meter says what it found, and `describe`
+  corrects it.
+- **Should a hanging rhyme outlast a visit that pays nothing?** It doesn't, even though the narrator
+  has just said that the meter is saving it. It could wait for the next song.
+- **Should a greeting count a visit that began after the plate was typed?** That takes two
+  terminals. Both visits are saved, but the memory is read only once, so both can be greeted as the
+  first.
+- **Should more wordings count as leaving or staying?** "I'm going to leave", "I will stay" and
+  "drive off now" are taken as remarks, so each uses up a stanza and changes no notice.
+- **Can spaces and hyphens tell plates apart?** They're ignored, so M-AB 123 and MA-B 123 share one
+  memory, though in Germany they're two cars.
+- **Is an empty memory file a new one?** It's refused as damaged, so `--memory "$(mktemp)"` fails.
+  Taking it as new would hide a file that had been emptied by mistake.
 
 ## Rules that must always hold
 1. I hear exactly the lines that I paid for, unless I leave early.
@@ -60,19 +77,18 @@
   that sentence is ignored, as far as any "but". "Everything but", "anything but" and "all but" are
   doubts themselves. An ellipsis, the period in "2.0" or "e.g." and the "but" in "a small but shiny
   van" don't end a doubt. One that follows a list, as in "the radio, dice and spoiler are missing",
-  covers all of it.
+  covers all of it. A doubt such as "never", "was" or "needs" also covers the phrase that it's in.
 - A prefix or a suffix, as in "ex-diesel" or "scratch-resistant", undoes just its own word. "Two
   weeks old" isn't age, and "rust-red" isn't rust.
-- In a description, "light" before a color is a shade, and off-white is white. A count of doors or of
-  driven wheels describes the car, as does "off-road". Commas between the adjectives that open a
-  description change nothing. A part's color isn't the car's, and nor is one that may be a part's, as
-  in "a blue van, two doors, red" or "a red striped van".
+- In a description, "light" before a color is a shade, and off-white is white. A count of doors or
+  of driven wheels describes the car, as does "off-road". Commas between the adjectives that open a
+  description change nothing. A part's color isn't the car's, and nor is one that may be a part's,
+  as in "a blue van, two doors, red" or "a red striped van".
 - A visit is saved after each turn, so one that's interrupted is remembered as left in mid-song. So
   is one that's still being sung in another terminal.
 - The greeting recalls as much as it has room for: how the last visit ended, the driver's last kind
   or cruel words then, the time since, and the number of visits. Days are local calendar days, and
   if the last visit's date is in the future, the time since isn't mentioned.
   A last visit that was heard out is recalled after the rest. Only a visit's first song recalls.
-- A hanging rhyme waits for one visit. If nothing is paid then, it's forgotten.
 - A memory file that can't be read is left alone, and the program exits with 1 before taking a coin.
   If a save fails, it says so and sings on, and exits with 1 unless a later save succeeds.

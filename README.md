@@ -14,9 +14,9 @@ It asks for your license plate and a description of the car. Then:
 | `quarter`, `2 dimes and a nickel` | feed it. A nickel buys 2 lines, a dime 4, a quarter 10 and a dollar 40 |
 | Enter, `listen 5`, `listen all` | hear the next stanza, or that many lines |
 | `you're so sweet`, `I prefer the garage` | answer back, in any words. `say` goes before words that are a command |
-| `leave`, `leave in 7` | give the two lines' notice that it asks for, or more |
+| `leave`, `leave in 7`, `goodbye` | give the two lines' notice that it asks for, or more |
 | `stay` | take your notice back |
-| `drive off` | go at once. A rhyme that you leave hanging is answered on your next visit |
+| `drive off` | go at once. A rhyme that you leave hanging is answered on your next visit, if you pay |
 | `describe a red van`, `features`, `help` | describe the car afresh, or see what the meter knows |
 
 Remarks are read by keywords, and can be misread. A denial stops at the end of its clause, so "I
@@ -70,6 +70,7 @@ These are proved for any sequence of commands.
 - A stanza's outer lines share a rhyme, and its middle line sets the next stanza's. A finished song
   leaves no rhyme unanswered and ends on a goodbye, and you can leave in mid-song only by driving
   off.
+- A line that you type with a question mark is never read as a coin or a departure.
 - A line about a feature is sung only if that feature was found in your latest description.
 
 **The memory**
@@ -85,26 +86,29 @@ These are proved for any sequence of commands.
   came.
 - If the latest visit left a rhyme hanging, the first line that you hear takes that rhyme.
 
-**Where the proofs stop.** They begin with a command that has been read, and end with a reply that
-has yet to be put into rows and printed. They go by how each line is filed, and not by what its
-words mean. They cover the visits that are read from the memory file, and the list that's to replace
-them, but not `memory.save`, which locks the file, passes on its contents and writes the result.
+**Where the proofs stop.** But for the question mark, they begin with a command that has been read,
+and they end with a reply that has yet to be put into rows and printed. They go by how each line is
+filed, and not by what its words mean. They cover the visits that are read from the memory file, and
+the list that's to replace them, but not `memory.save`, which locks the file, passes on its contents
+and writes the result.
 
 **Checked as it runs.** That there's a line for every topic in every rhyme is checked as each is
 sung, and is tested too.
 
 **Only tested**
 - The words of every line: that they rhyme, say farewell, and speak of their own feature and no
-  other, and that a line for any car assumes no engine or other equipment. These tests go by lists of
-  words. Whether the lines scan isn't tested.
+  other, and that a line for any car assumes no engine or other equipment. These tests go by lists
+  of words. Whether the lines scan isn't tested.
 - All that's printed. Generated visits mix coins, remarks, notice, new descriptions and driving
   off, and a model checks each row of verse and each of the narrator's notes. It also checks that
   the song follows its plan, that a middle line's rhyme is a new one, and that no word rhymes with
   itself.
+- That a coin, a remark or a notice changes how the plan is shared among praise, jealousy and the
+  rest. Only its total is proved.
 - That the memories do get sung, their wording, the hanging word, today's date, and what the
   narrator says of earlier visits. Generated runs follow three cars through one memory file.
 - Saving, including crashes, a failing disk and runs at the same time.
-- Reading plates, commands and remarks.
-- Finding features in a description. Every word of doubt is tried on every feature. It goes by
-  keywords and leaves out what's in doubt, but an odd sentence can fool it, so the meter says what
-  it found, and `describe` corrects it.
+- Reading plates, commands and remarks, and whether two plates are the same car's.
+- Finding features in a description. Every word of doubt that it knows is tried on every
+  feature. It goes by keywords and leaves out what's in doubt, but a model's name or an odd sentence
+  can fool it, so the meter says what it found, and `describe` corrects it.
