@@ -1,18 +1,6 @@
 # Notes
 
 ## Open questions about the spec
-- **Does a question mark or a dash end a denial?** The owner's list of marks leaves them out, but a
-  denial must never reverse the next clause. So they do, and "Why not? I love you" and "No - I love
-  you" are kind.
-- **What if a comma in a description might not be between the car's adjectives?** "Big, red Rambler"
-  has the shape of "blue, new clutch", and "a zippy, red Rambler" that of "a Rambler, pink
-  flamingo". What's in doubt is left out, so those two lose their color. The commas are ignored if
-  the meter knows the make or the kind of car that follows them, or if it knows the adjectives and
-  they follow a word such as "a" or "my".
-- **Which visit was "last time", if the dates are out of order?** That can happen with `--date` or a
-  wrong clock. It's the one that began last, whatever its date. If another visit is dated between
-  that one and today, the time since isn't mentioned, since "For years you stayed away" would be
-  false.
 - **How strict should the reading of a description be?** Keywords can still break rule 5. "A 1975
   Chrysler New Yorker" is praised as new, "a black Silver Shadow" as silver, "a sedan, my wife
   drives a van" as a van, and "I sanded away the rust" for its rust. They also miss things: "a red
@@ -21,15 +9,8 @@
   corrects it.
 - **Should a hanging rhyme outlast a visit that pays nothing?** It doesn't, even though the narrator
   has just said that the meter is saving it. It could wait for the next song.
-- **Should a greeting count a visit that began after the plate was typed?** That takes two
-  terminals. Both visits are saved, but the memory is read only once, so both can be greeted as the
-  first.
 - **Should more wordings count as leaving or staying?** "I'm going to leave", "I will stay" and
   "drive off now" are taken as remarks, so each uses up a stanza and changes no notice.
-- **Can spaces and hyphens tell plates apart?** They're ignored, so M-AB 123 and MA-B 123 share one
-  memory, though in Germany they're two cars.
-- **Is an empty memory file a new one?** It's refused as damaged, so `--memory "$(mktemp)"` fails.
-  Taking it as new would hide a file that had been emptied by mistake.
 
 ## Rules that must always hold
 1. I hear exactly the lines that I paid for, unless I leave early.
@@ -45,6 +26,10 @@
    reverses the next.
 8. Every plan that it announces adds up to the lines that I'll hear if I do nothing more, including
    those sung in the same reply.
+9. If I list my car's features in the meter's own words, it takes in exactly those.
+10. A rhyme that I leave hanging is answered by the next line that my car hears.
+11. My car is never given another's visits. A visit is a car's exactly when the plates are equal, as
+    saved or once the saved one is read again.
 
 ## Other rules
 - Notice is two lines, the least that can close terza rima from any point. The meter states it on
@@ -55,8 +40,8 @@
 - A coin, a remark or a change of plans makes the meter sing to the end of a stanza. Its first line
   answers what happened, and is one of the lines paid for. If only one is left, that's the goodbye.
 - In a remark, a denial covers the next three words, and reaches no further than the next comma,
-  period, semicolon, colon, exclamation mark, question mark or dash. An apology or a rival that's
-  denied counts for nothing.
+  period, semicolon, colon, exclamation mark, question mark or dash. So "Why not? I love you" and
+  "No - I love you" are kind. An apology or a rival that's denied counts for nothing.
 - Quotes, brackets and *emphasis* change nothing in what's typed, and nor does the style of a space,
   a hyphen, an apostrophe or an ellipsis.
 - More time or kind words take the song back to praise. Cruel words or talk of a rival give more of
@@ -69,8 +54,9 @@
 - Lines that weren't sung aren't refunded or carried over to the next visit.
 - One command feeds at most 99 coins. Any number of commands can.
 - The end of the input isn't a departure: the meter sings what it owes, up to any notice given.
-- A car is known by its plate, ignoring case and every kind of space and dash. A line that isn't
-  UTF-8 is read as Latin-1. A visit counts once the car has been described, even if nothing is paid.
+- A car is known by its plate, ignoring case. No kind of space or dash ever tells plates apart. A
+  line that isn't UTF-8 is read as Latin-1. A visit counts once the car has been described, even if
+  nothing is paid.
 - `help`, `features` and `quit` aren't taken as a plate or a description, even in capitals. A plate
   that spells one can be typed with a hyphen, as in `HE-LP`.
 - A new description replaces the old one. After a word of doubt, such as "no" or "wish", the rest of
@@ -81,14 +67,22 @@
 - A prefix or a suffix, as in "ex-diesel" or "scratch-resistant", undoes just its own word. "Two
   weeks old" isn't age, and "rust-red" isn't rust.
 - In a description, "light" before a color is a shade, and off-white is white. A count of doors or
-  of driven wheels describes the car, as does "off-road". Commas between the adjectives that open a
-  description change nothing. A part's color isn't the car's, and nor is one that may be a part's,
-  as in "a blue van, two doors, red" or "a red striped van".
+  of driven wheels describes the car, as does "off-road". A part's color isn't the car's, and nor
+  is one that may be a part's, as in "a blue van, two doors, red" or "a red striped van".
+- Commas between the adjectives that open a description are ignored if the meter knows the make or
+  the kind of car that follows them, or if it knows the adjectives and they follow a word such as
+  "a" or "my". An opening comma is kept where what follows may not be the car, so "big, red Rambler"
+  and "a zippy, red Rambler" lose their color.
 - A visit is saved after each turn, so one that's interrupted is remembered as left in mid-song. So
   is one that's still being sung in another terminal.
+- The memory is read for the greeting once, when the plate is typed. A visit that begins after that,
+  in another terminal, is saved but isn't counted in this greeting.
+- "Last time" is the visit that began last, whatever its date. The wait isn't mentioned if another
+  visit is dated between that one and today.
 - The greeting recalls as much as it has room for: how the last visit ended, the driver's last kind
   or cruel words then, the time since, and the number of visits. Days are local calendar days, and
   if the last visit's date is in the future, the time since isn't mentioned.
   A last visit that was heard out is recalled after the rest. Only a visit's first song recalls.
 - A memory file that can't be read is left alone, and the program exits with 1 before taking a coin.
-  If a save fails, it says so and sings on, and exits with 1 unless a later save succeeds.
+  An empty one is refused in that way too. If a save fails, it says so and sings on, and exits with
+  1 unless a later save succeeds.

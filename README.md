@@ -22,6 +22,9 @@ It asks for your license plate and a description of the car. Then:
 Remarks are read by keywords, and can be misread. A denial stops at the end of its clause, so "I
 don't love you" is cruel and "Don't worry, I love you" is kind.
 
+A car is known by its plate. Capitals, spaces and hyphens never tell plates apart, so M-AB 123 and
+MA-B 123 are one car to the meter.
+
 Visits are kept in `~/.local/state/serenade/visits.json`, or under `$XDG_STATE_HOME` if that's set.
 `--memory FILE` keeps them elsewhere, `--date 2027-02-14` parks on another day, and `--seed N` makes
 a song repeatable. With a new memory file,

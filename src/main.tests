@@ -388,13 +388,29 @@ test "visits at the same time are all remembered" with scenarios {
   })
 }
 
-test "a damaged memory is reported before any coin is taken, and is left alone" with scenarios {
+test "the memory is read for the greeting once, when the plate is typed" with scenarios {
   on_a_machine(() => {
-    write_file("m.json", "\{\"visits\": [")
+    process = start_command("--memory m.json")
+    process.type_text("ABC 123\n")
+    expect becomes_true(1s, () => process.stdout().contains("never seen this car"))
+    _ = visit(["dime"])
+
+    process.type_text("red\ndollar\n")
+    process.close_input()
+    expect process.wait_for_exit(1m) == 0
+    expect not process.stdout().contains("Last time")
+    expect recognition("ABC 123").contains("2 earlier visits")
+  })
+}
+
+test "a damaged memory is reported before any coin is taken, and is left alone" with scenarios {
+  damaged = each("\{\"visits\": [", "")
+  on_a_machine(() => {
+    write_file("m.json", damaged)
     result = run_command("--memory m.json", input: "A\nred\ndime\n")
     expect result.exit_code == 1 and result.stderr.contains("can't be read")
     expect not result.stdout.contains("Clink")
-    expect read_file("m.json") == "\{\"visits\": ["
+    expect read_file("m.json") == damaged
   })
 }
 
