@@ -83,6 +83,49 @@ test "a goodbye gives the notice that it names" with scenarios {
   })
 }
 
+test "a driver who says \"I will stay\" hears all that was paid for" with scenarios {
+  on_a_machine(() => {
+    printed = visit(["quarter", "leave in 5", "I will stay"], car: "a green wagon with fins")
+    expect printed.contains("You'll stay. It plans praise 2, jealousy 1, farewell 1.")
+    expect ear.verse_in(printed).size == 10
+  })
+}
+
+test "a driver can change plans, and drive off, in whole sentences" with scenarios {
+  typed = [
+    "dollar",
+    "I'm going to leave in 9",
+    "I'm going to stay",
+    "I've got to go in 9",
+    "I want to stay",
+    "drive off now",
+  ]
+  on_a_machine(() => {
+    printed = visit(typed, car: "a green wagon with fins")
+    expect printed.count("You give notice.") == 2 and printed.count("You'll stay.") == 2
+    expect printed.ends_with("mid-song, having heard 15 of the 40 lines you paid for.\n")
+  })
+}
+
+test "a denial or a question changes no notice, and \"ok bye\" does" with scenarios {
+  typed = [
+    "dollar",
+    "leave in 20",
+    "I will not stay",
+    "I'm going to the garage",
+    "I want to leave?",
+    "ok bye",
+  ]
+  on_a_machine(() => {
+    printed = visit(typed, car: "a green wagon with fins")
+    for reaction in ["listens", "stiffens", "ponders"] {
+      expect printed.contains("The meter {reaction}.")
+    }
+
+    expect printed.ends_with("You drive away, having heard 17 of the 40 lines you paid for.\n")
+  })
+}
+
 test "the plan for a driver who stays covers the lines sung with it" with scenarios {
   (coins, notice, plan, lines) = each(
     ("quarter", "leave in 5", "praise 2, jealousy 1, farewell 1", 4),
