@@ -63,6 +63,55 @@ test "however a departure is worded, it gives the notice that it names or none" 
   }
 }
 
+table Wording | typed: Str           | command: Str {
+  will_stay   | "I will stay"        | "stay"
+  going_stay  | "I'm going to stay"  | "stay"
+  want_stay   | "I want to stay"     | "stay"
+  going_leave | "I'm going to leave" | "leave"
+  want_leave  | "I want to leave"    | "leave"
+  got_to_go   | "I've got to go"     | "leave"
+  time_to_go  | "time to go"         | "leave"
+  ok_bye      | "ok bye"             | "leave"
+  thanks_bye  | "thanks, bye"        | "leave"
+  off_now     | "drive off now"      | "drive off"
+}
+
+test "a command in other words acts just as the command does" (style: Style, lines: u8) {
+  for way in Wording.all {
+    delays: List<Text> = if way.command == "leave" {
+      ["", " in {lines}", " in five", " in {lines} lines"]
+    } else {
+      [""]
+    }
+
+    for delay in delays {
+      line = style.retype("{way.typed}{delay}")
+      for typed in [copy line, "{line}.", "{line.upper_ascii()}!"] {
+        expect (typed, parse(typed)) == (typed, parse("{way.command}{delay}"))
+      }
+    }
+  }
+}
+
+test "a command in other words is a remark if it's asked, or has a denial anywhere" {
+  for way in Wording.all {
+    for delay in ["", " in 5", " in 5 minutes"] {
+      words = "{way.typed}{delay}".words().map(word => copy word)
+      for at in 0..=words.size {
+        for undoing in doubts.denials + [copy "?"] {
+          line = (words[..at] + [copy undoing] + words[at..]).join(" ")
+          expect (line, parse(line) is :say(_)) == (line, true)
+        }
+      }
+    }
+  }
+}
+
+test "a remark that only begins like a command is still a remark" {
+  way = each(Wording.all)
+  expect parse("{way.typed} {each("to", "you for", "in")} the garage") == :say(:faithless)
+}
+
 test "to talk about a farewell isn't to say it" {
   word = each("bye", "Goodbye", "farewell", "adieu")
   expect parse("{word} {each("is", "isn't", "was", "means")} the end") is :say(_)
