@@ -9,8 +9,6 @@
   corrects it.
 - **Should a hanging rhyme outlast a visit that pays nothing?** It doesn't, even though the narrator
   has just said that the meter is saving it. It could wait for the next song.
-- **Should more wordings count as leaving or staying?** "I'm going to leave", "I will stay" and
-  "drive off now" are taken as remarks, so each uses up a stanza and changes no notice.
 
 ## Rules that must always hold
 1. I hear exactly the lines that I paid for, unless I leave early.

@@ -19,6 +19,16 @@ It asks for your license plate and a description of the car. Then:
 | `drive off` | go at once. A rhyme that you leave hanging is answered on your next visit, if you pay |
 | `describe a red van`, `features`, `help` | describe the car afresh, or see what the meter knows |
 
+Some sentences act as commands too:
+- `stay`: "I will stay", "I'm going to stay" and "I want to stay".
+- `leave`: "I'm going to leave", "I want to leave", "I've got to go", "time to go", "ok bye" and
+  "thanks, bye". Each may end "in 5".
+- `drive off`: "drive off now".
+
+With a denial or a question mark, those are remarks. Other wordings, such as "I think I'll stay",
+may be taken as remarks too, which use up a stanza and change no notice. When it matters, type the
+command itself.
+
 Remarks are read by keywords, and can be misread. A denial stops at the end of its clause, so "I
 don't love you" is cruel and "Don't worry, I love you" is kind.
 

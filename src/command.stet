@@ -40,14 +40,20 @@ fn as_statement(line: Str) -> Command {
     [] | ["listen"] | ["wait"] | ["more"] | ["go", "on"] => :listen(:stanza)
     ["listen", "all"] | ["all"] => :listen(:everything)
     ["listen", count] | ["listen", count, "line" | "lines"] => parse_listen(count)
-    ["drive", "off" | "away"] => :drive_off
+    ["drive", "off" | "away"] | ["drive", "off", "now"] => :drive_off
     ["stay"] | ["i'll", "stay"] | ["i'm", "staying"] => :stay
+    // Unlike a bare "stay?", these are only remarks when they're asked.
+    ["i", "will", "stay"] | ["i", "want", "to", "stay"] | ["i'm", "going", "to", "stay"]
+      if not line.has('?') => :stay
     ["describe"] => :unclear("Describe it how? Try \"describe a blue van with a dent\".")
     ["describe", ..] => :describe(description.features_in(description_in(line)))
     ["features"] => :list_features
     ["say", ..] => :say(remark.tone_of(line))
     ["help"] => :help
-    else => parse_departure(words) else parse_coins(words) else :say(remark.tone_of(line))
+    else => parse_leaving_phrase(words)
+      else parse_departure(words)
+      else parse_coins(words)
+      else :say(remark.tone_of(line))
   }
 }
 
@@ -77,11 +83,29 @@ fn parse_listen(word: Str) -> Command {
 const words_before_leaving = "am be better got gotta have i i'd i'll i'm must need sorry to will"
 const words_after_leaving = "after darling dear early in line lines love my now soon today"
 
+// The words that matter, of those that follow "leave" or its like.
+fn gist_of(words: [Text]) -> List<Str> {
+  words.map(word => word[..]).filter(word => not is_in(words_after_leaving, word))
+}
+
+const leaving_phrases: List<List<Text>> = [
+  "I'm going to leave", "I want to leave", "I've got to go", "time to go", "ok bye", "thanks, bye",
+].map(phrase => split_words(phrase))
+
+// Returns none if the line says more than when, as "I want to leave you for a valet" does.
+fn parse_leaving_phrase(words: [Text]) -> Command? {
+  phrase = try leaving_phrases.first_where(each => words.starts_with(each))
+  match gist_of(words[phrase.size..]) {
+    [] => :leave(scheme.notice)
+    [count] => :leave(try parse_count(count))
+    else => none
+  }
+}
+
 // Reads a line such as "I must go in 5 lines". Returns none if it's about something else.
 fn parse_departure(words: [Text]) -> Command? {
   verb = try words.find_where(word => not is_in(words_before_leaving, word))
-  rest =
-    words[verb + 1..].map(word => word[..]).filter(word => not is_in(words_after_leaving, word))
+  rest = gist_of(words[verb + 1..])
   match (words[verb][..], rest) {
     ("bye" | "goodbye" | "farewell" | "adieu", _) => parse_goodbye(words[verb + 1..], rest)
     ("leave" | "leaving" | "go" | "going" | "quit" | "exit", []) => :leave(scheme.notice)
@@ -92,8 +116,7 @@ fn parse_departure(words: [Text]) -> Command? {
   }
 }
 
-// Any words may follow a goodbye, but it's not for now if they say when. The `gist` is those words
-// without the `words_after_leaving`.
+// Any words may follow a goodbye, but it's not for now if they say when.
 fn parse_goodbye(words: [Text], gist: [Str]) -> Command? {
   if words.first() is some("is" | "isn't" | "was" | "means") { return none }
   if not names_a_delay(words) { return :leave(scheme.notice) }
