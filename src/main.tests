@@ -34,6 +34,18 @@ test "nothing is sung for nothing" with scenarios {
   })
 }
 
+test "a sum of money or \"a quarter dollar\" costs neither money nor a stanza" with scenarios {
+  sums: List<Str> = ["a quarter dollar", "quarter-dollar", "$1", "$0.25", "50c"]
+  refusal =
+    "No coin went in. Just name one. A nickel buys 2 lines, a dime 4, a quarter 10, a dollar 40.\n"
+  on_a_machine(() => {
+    printed = visit(sums + ["quarter, dollar", "25¢", "thanks, bye"])
+    expect printed.contains("{refusal.repeat(sums.size)}Clink! $1.25 buys 50 lines.")
+    expect printed.contains("farewell 3]\n{refusal}You give notice.")
+    expect printed.ends_with("You drive away, having heard 5 of the 50 lines you paid for.\n")
+  })
+}
+
 test "a coin lengthens the song, or buys an encore if it's over" with scenarios {
   on_a_machine(() => {
     verse = ear.verse_in(visit(["dime", "dime", "listen all", "nickel"]))
