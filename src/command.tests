@@ -25,6 +25,109 @@ test "no money goes in unless it's clear how much" {
   expect parse("99999999999999999999 dimes") is not :feed(_)
 }
 
+fn is_refused_as_money(line: Str) -> Bool {
+  parse(line) is :unclear(hint) and hint.starts_with("No coin went in.")
+}
+
+table Joint   | typed: Str | makes_one_name: Bool {
+  space       | " "        | true
+  spaces      | "  "       | true
+  hyphen      | "-"        | true
+  comma       | ", "       | false
+  tight_comma | ","        | false
+  period      | ". "       | false
+  and_a       | " and a "  | false
+}
+
+type MoreCoins = List<(Joint, Coin, Bool)> where it.size <= 4
+
+// Each of `more` is a joint, a coin, and whether it has a plural's s.
+fn expect_true_charge(first: Coin, more: [(Joint, Coin, Bool)], style: Style) {
+  var line = "a {first.name}", coins: Handful = [first], last: Text = first.name
+  var is_unclear = false
+  for (joint, coin, is_plural) in more {
+    is_quarter_dollar = last == "quarter" and joint.makes_one_name and coin == :dollar
+
+    // Any other two coins with a hyphen between them are no word that the meter knows.
+    line += if joint == :hyphen and not is_quarter_dollar { " " } else { joint.typed }
+    last = "{coin.name}{if is_plural { "s" } else { "" }}"
+    line += last
+    coins.push(coin)
+    if is_quarter_dollar { is_unclear = true }
+  }
+
+  for typed in [style.retype(line), "{line.upper_ascii()}!"] {
+    if is_unclear {
+      expect (typed, is_refused_as_money(typed)) == (typed, true)
+    } else {
+      expect (typed, parse(typed)) == (typed, :feed(coins))
+    }
+  }
+}
+
+test "a line pays each coin that it names, unless two names may be one coin" (
+  first: Coin,
+  more: MoreCoins,
+  style: Style,
+) {
+  expect_true_charge(first, more, style)
+  expect_true_charge(
+    first,
+    more + [(:comma, :quarter, false), (each(Joint.all), :dollar, false)],
+    style,
+  )
+  expect_true_charge(:quarter, [(each(Joint.all), Coin.dollar, true)] + more, style)
+}
+
+test "a quarter dollar is refused in any sentence, unless that's a command of its own" {
+  name = each("quarter dollar", "quarter-dollars")
+  expect is_refused_as_money(
+    each("here's a {name}, dear", "I love you, have a {name}", "99 dimes and a {name}", "a {name}?")
+  )
+  expect parse("say {name}") == :say(:plain)
+  expect parse("describe a van. It has a {name} sticker") == :describe([:van, :sticker])
+}
+
+test "a line that's only a sum is refused, however it's written" (cents: u16, style: Style) {
+  figures = "{cents / 100}.{(cents % 100).zero_pad(2)}"
+  sums: List<Text> = [
+    "${figures}",
+    "${cents}",
+    "$ {cents}",
+    "{figures}$",
+    "${Int(cents).with_commas()}",
+    "$.{cents}",
+    "{cents}c",
+    "{cents} C",
+    "{cents}¢",
+    "{cents} ¢",
+    "¢{cents}",
+    "{cents} cent",
+    "{cents}cents",
+    "{figures} dollars",
+    "{cents} bucks",
+    "€{figures}",
+    "£{cents}",
+    "{cents}p",
+    copy figures,
+    "one cent",
+    "fifty cents",
+    "twenty-five cents",
+    "a buck",
+  ]
+  for sum in sums {
+    for typed in [style.retype(sum), "{sum}.", "{sum}?"] {
+      expect (typed, is_refused_as_money(typed)) == (typed, true)
+    }
+  }
+}
+
+test "a remark that isn't only a sum is still a remark" {
+  expect parse(each("I love you more than $1", "best 50c ever")) == :say(:kind)
+  expect parse(each("$", "c", "C4", "2 u", "10:30", "555-1234", "2.0", "fifty", "say $1"))
+    == :say(:plain)
+}
+
 test "listening" {
   expect parse("") == :listen(:stanza)
   expect parse("listen 1") == :listen(:lines(1))
