@@ -50,6 +50,10 @@
 - A goodbye gives two lines' notice, unless it says when, as in "goodbye in 5 lines".
 - A coin takes back a notice. A coin after the song has ended starts a new song.
 - Lines that weren't sung aren't refunded or carried over to the next visit.
+- "Quarter" that's joined to "dollar" or "dollars" by only a space or a hyphen may be one coin or
+  two, so nothing in that line is paid. After `say`, `describe` or a goodbye, it's no coin at all.
+- A line that's only a sum, such as `$1`, `50c`, `0.25` or "fifty cents", is refused in any currency,
+  and uses up no lines. A sum in a sentence, as in "here's $1", is a remark.
 - One command feeds at most 99 coins. Any number of commands can.
 - The end of the input isn't a departure: the meter sings what it owes, up to any notice given.
 - A car is known by its plate, ignoring case. No kind of space or dash ever tells plates apart. A

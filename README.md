@@ -19,6 +19,9 @@ It asks for your license plate and a description of the car. Then:
 | `drive off` | go at once. A rhyme that you leave hanging is answered on your next visit, if you pay |
 | `describe a red van`, `features`, `help` | describe the car afresh, or see what the meter knows |
 
+Name the coins, and not their worth. `$1` and `50c` are refused, and so is "a quarter dollar", which
+could be one coin or two. "Quarter, dollar" pays both.
+
 Some sentences act as commands too:
 - `stay`: "I will stay", "I'm going to stay" and "I want to stay".
 - `leave`: "I'm going to leave", "I want to leave", "I've got to go", "time to go", "ok bye" and

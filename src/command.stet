@@ -1,10 +1,11 @@
 // Reads what the player types.
+import unicode
 import ./coin { Coin, Handful }
 import ./description
 import ./feature { Feature }
 import ./remark { Tone }
 import ./scheme
-import ./wording { in_plain_type, is_in, split_words }
+import ./wording { clause_ends, in_plain_type, is_in, split_words }
 
 pub type Command =
   | describe(List<Feature>)
@@ -52,7 +53,7 @@ fn as_statement(line: Str) -> Command {
     ["help"] => :help
     else => parse_leaving_phrase(words)
       else parse_departure(words)
-      else parse_coins(words)
+      else parse_money(line, words)
       else :say(remark.tone_of(line))
   }
 }
@@ -135,6 +136,56 @@ fn names_a_delay(words: [Text]) -> Bool {
 
 fn leaving_when() -> Command {
   :unclear("Leaving when? Try \"leave\", or \"leave in 5\" for five more lines.")
+}
+
+// Returns none if the line is about something else.
+fn parse_money(line: Str, words: [Text]) -> Command? {
+  if names_quarter_dollar(line) { return which_coin() }
+  parse_coins(words) else if is_only_a_sum(words) { which_coin() } else { none }
+}
+
+// That may be one coin or two. With a comma or another mark between the words, it's two.
+fn names_quarter_dollar(line: Str) -> Bool {
+  in_plain_type(line).replace("-", " ").split_in(clause_ends).any(clause => {
+    spaced = " {clause.words().list().join(" ")} "
+    spaced.contains(" quarter dollar ") or spaced.contains(" quarter dollars ")
+  })
+}
+
+const figures = ascii_set("0123456789.")
+const units_of_money = "c cent cents buck bucks dollar dollars usd euro euros p pence pound pounds"
+
+// These follow on from the `number_names`.
+const other_amounts = """
+  a half eleven twelve thirteen fourteen fifteen sixteen seventeen eighteen nineteen twenty thirty
+  forty fifty sixty seventy eighty ninety hundred
+  """
+
+// As "$1", "50c", "twenty-five cents" and "0.25" are.
+fn is_only_a_sum(words: [Text]) -> Bool {
+  if words is [only] and only.cut('.') is (whole, some(cents)) and cents.size == 2 {
+    if "{whole}{cents}".bytes.all(byte => byte.is_digit()) { return true }
+  }
+
+  var has_amount = false, has_unit = false
+  for word in words.join(" ").replace("-", " ").words() {
+    unit = word[word.bytes.skip(0, figures)..]
+    if unit.is_empty() or parse_count(word) is not none or is_in(other_amounts, word) {
+      has_amount = true
+    } else if is_unit_of_money(unit) {
+      has_unit = true
+      if unit != word { has_amount = true }
+    } else {
+      return false
+    }
+  }
+
+  has_amount and has_unit
+}
+
+fn is_unit_of_money(word: Str) -> Bool {
+  is_in(units_of_money, word)
+    or word.char_list().all(sign => unicode.category(sign) == :currency_symbol)
 }
 
 const words_around_coins = """

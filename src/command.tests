@@ -99,6 +99,7 @@ test "a line that's only a sum is refused, however it's written" (cents: u16, st
     "$.{cents}",
     "{cents}c",
     "{cents} C",
+    "{cents}.5c",
     "{cents}¢",
     "{cents} ¢",
     "¢{cents}",

@@ -2,7 +2,7 @@
 import ./aside { Occasion }
 import ./course { Mood }
 import ./visit { Manner }
-import ./wording { in_plain_type, is_denial, is_in, split_words }
+import ./wording { clause_ends, in_plain_type, is_denial, is_in, split_words }
 
 pub table Tone | mood: Mood? | manner: Manner? | occasion: Occasion | reaction: Str {
   kind         | :adored     | :kind           | :flattery          | "The meter blushes."
@@ -28,8 +28,6 @@ const rivals = """
   """
 
 const apologies = "sorry forgive apologies"
-
-const clause_ends = ascii_set(",.;:!?")
 
 pub fn tone_of(line: Str) -> Tone {
   // A dash ends a clause as a comma does.

@@ -44,6 +44,8 @@ fn is_wrapper(mark: Char) -> Bool {
       | :final_punctuation
 }
 
+pub const clause_ends = ascii_set(",.;:!?")
+
 const marks = ascii_set(".;:!?")
 
 // The line's words in lower case, without the punctuation around them.
