@@ -176,6 +176,20 @@ test "praise follows the description, even if that's corrected in mid-song" with
   })
 }
 
+test "a description is corrected in the meter's own words" with scenarios {
+  (listed, seen) = each(
+    ("a sedan's lines", "a sedan's lines"),
+    ("age, green paint, a wagon's length", "age, green paint, a wagon's length"),
+    ("Red paint, convertible, a roar, bulk, red", "red paint, a folding top, a roar, bulk"),
+    ("van, electric, blue, roof rack", "a van's build, electric drive, blue paint, a roof rack"),
+    ("a blue van, no dirt", "blue paint, a van's build"),
+  )
+  on_a_machine(() => {
+    expect visit(["describe {listed}"]).contains("The meter takes in: {seen}.\n")
+    expect seen_in(listed) == seen
+  })
+}
+
 test "everyday descriptions keep their color, and a part's isn't the car's" with scenarios {
   (car, seen) = each(
     ("a light blue hatchback", "blue paint, a hatchback"),
