@@ -1,6 +1,8 @@
 import unicode
+import ./command
 import ./details { Detail }
 import ./doubts
+import ./reply
 import ./typing { Apostrophe, Style }
 
 fn found(description: Str) -> Text { features_in(description).map(named => named.name).join(" ") }
@@ -23,6 +25,54 @@ test "every cue names its own feature" {
 test "each way to state a feature gives that feature" {
   for detail in Detail.all {
     for way in detail.wordings() { expect (way, found(way)) == (way, detail.name) }
+  }
+}
+
+const shown_words: List<Text> =
+  reply.known_features()[1..].join(", ").split_text(", ").map(word => copy word)
+
+// The word that `features` shows, or else the name that "The meter takes in" prints.
+fn own_words(detail: Detail, is_label: Bool) -> Text {
+  if is_label { detail.label } else { shown_words[Int(detail)] }
+}
+
+type Items = List<(Detail, Bool)> where it.size > 0
+
+fn expect_exact(items: [(Detail, Bool)], typed: Str) {
+  var listed = List<Feature>()
+  for (detail, _) in items { listed.push_unique(detail.feature()) }
+  expect (typed, features_in(typed)) == (typed, listed)
+}
+
+test "a list in the meter's own words gives just those features, once each and in order" (
+  items: Items,
+  style: Style,
+) {
+  list = items.map(item => own_words(item.0, item.1)).join(each(", ", ",", " ,  "))
+  for typed in [copy list, "{list}.", " {list.upper_ascii()}. ", "{style.retype(list)}."] {
+    expect_exact(items, typed)
+    expect command.parse("describe {typed}") == :describe(features_in(typed))
+  }
+}
+
+test "each of the meter's own words is a list alone, and beside any other" {
+  items = Detail.all.flat_map(detail => [(detail, true), (detail, false)])
+  words = items.map(item => own_words(item.0, item.1))
+  for at, first in items {
+    expect_exact([first], words[at])
+    for next, second in items { expect_exact([first, second], "{words[at]}, {words[next]}") }
+  }
+}
+
+test "a doubt or a question makes a sentence of a list" {
+  for detail in Detail.all {
+    for form in doubts.forms {
+      doubted = form.replace("*", detail.label)
+      expect (doubted, found(doubted)) == (doubted, "")
+    }
+
+    expect found("a hatchback, {detail.label}?") == ""
+    expect found("a hatchback, no {detail.label}") == "hatchback"
   }
 }
 
