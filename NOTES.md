@@ -1,12 +1,6 @@
 # Notes
 
 ## Open questions about the spec
-- **How strict should the reading of a description be?** Keywords can still break rule 5. "A 1975
-  Chrysler New Yorker" is praised as new, "a black Silver Shadow" as silver, "a sedan, my wife
-  drives a van" as a van, and "I sanded away the rust" for its rust. They also miss things: "a red
-  sedan that needs a wash" gives nothing. Asking the driver to confirm what was found would close
-  this, at the cost of one more prompt. For now the meter says what it found, and `describe`
-  corrects it.
 - **Should a hanging rhyme outlast a visit that pays nothing?** It doesn't, even though the narrator
   has just said that the meter is saving it. It could wait for the next song.
 
@@ -61,6 +55,8 @@
   nothing is paid.
 - `help`, `features` and `quit` aren't taken as a plate or a description, even in capitals. A plate
   that spells one can be typed with a hyphen, as in `HE-LP`.
+- A description is read exactly only if every item is one of the meter's own words. With any other
+  item, even an empty one or "scarlet" for "red", all of it is read as a sentence.
 - A new description replaces the old one. After a word of doubt, such as "no" or "wish", the rest of
   that sentence is ignored, as far as any "but". "Everything but", "anything but" and "all but" are
   doubts themselves. An ellipsis, the period in "2.0" or "e.g." and the "but" in "a small but shiny

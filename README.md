@@ -32,6 +32,16 @@ With a denial or a question mark, those are remarks. Other wordings, such as "I 
 may be taken as remarks too, which use up a stanza and change no notice. When it matters, type the
 command itself.
 
+A description that's a sentence is read by keywords, and can be misread: "a sedan, my wife drives a
+van" gives a van too. So the meter says what it took in. To be exact, type only a list, with commas
+between, of words that `features` shows or names that "The meter takes in" prints:
+
+    describe Red paint, convertible, a roar, bulk, red
+    The meter takes in: red paint, a folding top, a roar, bulk.
+
+That gives just those features, once each, in the order typed. One item is a list, and capitals and
+a final period don't matter. It works when you're first asked for a description, too.
+
 Remarks are read by keywords, and can be misread. A denial stops at the end of its clause, so "I
 don't love you" is cruel and "Don't worry, I love you" is kind.
 
@@ -125,6 +135,7 @@ sung, and is tested too.
   narrator says of earlier visits. Generated runs follow three cars through one memory file.
 - Saving, including crashes, a failing disk and runs at the same time.
 - Reading plates, commands and remarks, and whether two plates are the same car's.
-- Finding features in a description. Every word of doubt that it knows is tried on every
-  feature. It goes by keywords and leaves out what's in doubt, but a model's name or an odd sentence
-  can fool it, so the meter says what it found, and `describe` corrects it.
+- That a list in the meter's own words is read exactly. Each word and each pair of them is tried,
+  and so are longer lists that are generated.
+- Finding features in a sentence. Every word of doubt that it knows is tried on every feature. It
+  leaves out what's in doubt, but a model's name or an odd sentence can fool it.

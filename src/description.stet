@@ -1,12 +1,34 @@
-// Finds a car's features in the player's description of it. Praising something that isn't there is
-// worse than missing something that is, so whatever is in doubt is left out.
+// Finds a car's features in the player's description of it. A list in the meter's own words is read
+// exactly, and anything else by keywords. Praising something that isn't there is worse than missing
+// something that is, so whatever is in doubt is left out.
 import ./feature { Feature, Scope }
 import ./wording { in_plain_type, is_denial, is_in }
 
 // In the order that they're mentioned.
 pub fn features_in(description: Str) -> List<Feature> {
+  plain = in_plain_type(description)
+  listed_in(plain) else guessed_from(plain)
+}
+
+// The word that `features` shows for each feature, and its label.
+const exact_names: Map<Text, Feature> = Map.of_pairs(Feature.all.flat_map(named => [
+  (named.word(), named),
+  (in_plain_type(named.label), named),
+]))
+
+// Returns none unless it's only a list of the meter's own words, with commas between.
+fn listed_in(plain: Str) -> List<Feature>? {
   var found = List<Feature>()
-  for number, sentence in sentences(description) {
+  for item in plain.trim().trim_suffix(".").split(',') {
+    found.push_unique(try exact_names.get(item.words().list().join(" ")))
+  }
+
+  found
+}
+
+fn guessed_from(plain: Str) -> List<Feature> {
+  var found = List<Feature>()
+  for number, sentence in sentences(plain) {
     var is_opening = number == 0, is_on_parts = false
     certain = certain_part(sentence)
     for phrase in phrases(
@@ -86,9 +108,10 @@ const hyphenated: List<(Text, Text)> = [
   ("-like", " look"),
 ]
 
-// A comma counts as a word. A question states nothing, so it's left out.
+// The description is in plain type. A comma counts as a word. A question states nothing, so it's
+// left out.
 fn sentences(description: Str) -> List<List<Text>> {
-  var lower = in_plain_type(description)
+  var lower = copy description
   for (compound, meaning) in hyphenated { lower = lower.replace(compound, meaning) }
 
   // An ellipsis is only a pause.

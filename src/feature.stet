@@ -56,4 +56,7 @@ pub table Feature | scope: Scope | label: Str         | in_verse: Str           
   alloys          | :part        | "alloy wheels"     | "your alloy wheels"     | "alloy alloys"
 }
 
+// The one cue that `features` shows.
+pub fn Feature.word(self) -> Text { @cues.cut(' ').0.replace("_", " ") }
+
 pub fn labels(features: [Feature]) -> Text { features.map(feature => feature.label).join(", ") }

@@ -115,7 +115,7 @@ pub fn features_seen(features: [Feature]) -> Text {
 }
 
 pub fn known_features() -> List<Text> {
-  names = Feature.all.map(known => known.cues.cut(' ').0.replace("_", " "))
+  names = Feature.all.map(known => known.word())
   ["The meter knows these words, and others like them:"]
     + names.chunks(10).map(row => row.join(", "))
 }
