@@ -657,6 +657,53 @@ test "a rhyme that's left hanging is answered on the next visit" with scenarios 
   })
 }
 
+test "a hanging rhyme waits through unpaid visits, until a line is sung" with scenarios {
+  saving = "It has been saving a rhyme for \"concrete\" ever since."
+  on_a_machine(() => {
+    fled = visit(["quarter", "drive off"], car: "a green wagon with fins")
+    expect fled.contains("The word \"concrete\" hangs")
+    for unpaid in ["leave", "drive off", "I love you"] {
+      expect visit([unpaid]).lines().has(saving)
+    }
+
+    paid = visit(["dime"])
+    expect paid.lines().has(saving)
+    expect ear.sound(ear.verse_in(paid)[0]) == ear.sound("concrete")
+    expect not recognition("ABC 123").contains("saving")
+  })
+}
+
+test "a hanging rhyme waits through unpaid visits that were already saved" with scenarios {
+  unpaid = `"features":["green","wagon","fins"],"cents":0,"lines_sung":0,"ending":"paid_nothing"}`
+  on_a_machine(() => {
+    write_file(
+      "m.json",
+      `{"visits":[{"arrival":{"id":"1","plate":"luv123","date":"2027-01-06"},`
+        + `"features":["green","wagon","fins"],"cents":25,"lines_sung":3,"ending":"broke_off",`
+        + `"loose_end":{"rhyme":"street","word":"concrete"}},`
+        + `{"arrival":{"id":"2","plate":"luv123","date":"2027-01-07"},`
+        + unpaid
+        + `,{"arrival":{"id":"3","plate":"van1","date":"2027-01-07"},`
+        + `"features":["red","van"],"cents":10,"lines_sung":4,"ending":"heard_out"},`
+        + `{"arrival":{"id":"4","plate":"luv123","date":"2027-01-08"},`
+        + unpaid
+        + "]}",
+    )
+    back = run_command("--memory m.json --date 2027-01-09 --seed 1", input: "LUV 123\n\ndime\n")
+    expect back.stdout.lines()[4..7] == [
+      "The meter remembers you: 3 earlier visits, $0.25 paid, 3 lines sung.",
+      "Last time, on 2027-01-08, you paid nothing.",
+      "It has been saving a rhyme for \"concrete\" ever since.",
+    ]
+    expect ear.verse_in(back.stdout)[0] == "Last time you paid me naught. O sore defeat!"
+
+    again =
+      run_command("--memory m.json --date 2027-01-10", input: "LUV 123\n\ntime to go\n").stdout
+    expect again.contains("you heard the song out.\nDescribe your car")
+    expect again.ends_with("You drive away, having heard 0 of the 0 lines you paid for.\n")
+  })
+}
+
 test "no crash or disk failure loses an earlier visit" with scenarios {
   on_a_machine(() => {
     _ = visit(["dime"])
