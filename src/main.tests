@@ -431,6 +431,18 @@ test "three regulars are remembered truly for a dozen visits each" with scenario
   expect_true_trips(trips, seed: 1)
 }
 
+// Generated trips seldom leave a rhyme, and then stay unpaid for long.
+test "any four visits that flee, pay nothing or hear the song out are remembered truly"
+    with scenarios {
+  kinds = [
+    Trip { car: :first, gap: :day, pays_well: false, actions: [:dime], drives_off: true },
+    Trip { car: :first, gap: :day, pays_well: false, drives_off: true },
+    Trip { car: :first, gap: :day, pays_well: false, actions: [:nickel], drives_off: false },
+  ]
+  order = [each(0..3), each(0..3), each(0..3), each(0..3)]
+  expect_true_trips(order.map(kind => kinds[kind]) + [kinds[2]], seed: 1)
+}
+
 test "a visit is remembered as far as it got, if the program is killed" with scenarios {
   on_a_machine(() => {
     process = start_command("--memory m.json")

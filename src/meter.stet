@@ -7,7 +7,7 @@ import ./muse { Muse }
 import ./recollection { Recollection, is_true }
 import ./remark { Tone }
 import ./reply { Announcement, Reply, Status }
-import ./scheme
+import ./scheme { Rhyme }
 import ./song { Song }
 import ./songbook { Line, LooseEnd }
 import ./visit { Arrival, Ending, Manner, Visit }
@@ -31,10 +31,24 @@ pub type Meter {
   // Whatever it has yet to sing of earlier visits is true.
   claim every recalled in @memories { is_true(recalled, @history, @today) }
   claim every recalled in @song.memories { is_true(recalled, @history, @today) }
-  // Until its first line, it keeps the rhyme that the latest visit left hanging.
+  // Until its first line, it keeps the rhyme that the car's last song left hanging, and no other.
   claim if @sung == 0 {
-    @song.scheme.rhymes.is_empty() and @muse.owed == @history.last()?.loose_end?.rhyme
+    @song.scheme.rhymes.is_empty() and is_owed(@muse.owed, @history)
   }
+
+// Says whether the car heard a line on this visit, and has heard none since.
+spec fn has_last_song(history: [Visit], at: Int) -> Bool {
+  0 <= at < history.size
+    and history[at].lines_sung > 0
+    and every later in at + 1..history.size { history[later].lines_sung == 0 }
+}
+
+spec fn is_owed(rhyme: Rhyme?, history: [Visit]) -> Bool {
+  (rhyme is none or any earlier in history { earlier.lines_sung > 0 })
+    and every at, earlier in history {
+      if has_last_song(history, at) { rhyme == earlier.loose_end?.rhyme }
+    }
+}
 
 pub fn Meter.new(seed: u64, history: [Visit], today: time.Date) -> Meter {
   claim result.cents == 0 and result.sung == 0 and not result.has_left and result.manner is none
@@ -107,9 +121,13 @@ pub fn Meter.respond(edit self, command: Command) -> Reply {
     }
   }
 
-  // A visit's first line answers the rhyme that the latest visit left hanging.
+  // A rhyme that was left hanging is answered by the next line that the car hears.
   claim if old @sung == 0 and result.verses.first() is some(first) {
-    if @history.last()?.loose_end is some(hanging) { first.rhyme == hanging.rhyme }
+    every at, earlier in @history {
+      if has_last_song(@history, at) and earlier.loose_end is some(hanging) {
+        first.rhyme == hanging.rhyme
+      }
+    }
   }
 
   // It remembers the latest remark that it took as kind or cruel.
@@ -158,6 +176,7 @@ pub fn Meter.visit(self, arrival: Arrival) -> Visit {
   claim result.cents == @cents and result.lines_sung == @sung and result.features == @features
   claim result.arrival == arrival and result.manner == @manner
   claim result.loose_end?.rhyme == @song.scheme.unanswered()
+  claim if result.lines_sung == 0 { result.loose_end is none }
   claim (result.ending == :paid_nothing) == (@cents == 0)
   claim (result.ending == :heard_out) == (@cents > 0 and @sung * 5 == @cents * 2)
   claim (result.ending == :broke_off) == not @song.is_over()

@@ -58,6 +58,16 @@ fn memories(past: [PastVisit], today: Int) -> List<Text> {
   if outcome == :complete { others + [ending] } else { [ending] + others }
 }
 
+// A line hangs until the car hears another.
+fn still_hanging(past: [PastVisit]) -> Text? {
+  var hanging: Text? = none
+  for each in past {
+    if each.seen.heard() > 0 { hanging = each.seen.hanging_line() }
+  }
+
+  hanging
+}
+
 // Reads what the narrator says once the plate is known, and returns a witness for the rest.
 pub fn expect_recognized(rows: [Text], past: [PastVisit], today: Int) -> Witness {
   var model = Witness { memories: memories(past, today) }
@@ -68,7 +78,7 @@ pub fn expect_recognized(rows: [Text], past: [PastVisit], today: Int) -> Witness
     lines = past.sum(each => each.seen.heard())
     model.expect_row("The meter remembers you: {visits}, {paid} paid, {lines} lines sung.")
     model.expect_row("Last time, on {date_of(last.day)}, {outcome_of(last.seen).noted}.")
-    model.left_hanging = last.seen.hanging_line()
+    model.left_hanging = still_hanging(past)
     if model.left_hanging is some(line) {
       model.expect_row("It has been saving a rhyme for {ear.quoted_end(line)} ever since.")
     }

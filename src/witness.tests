@@ -16,7 +16,7 @@ pub data Witness {
   manner: Text? = none,
   is_gone: Bool = false,
   memories: List<Text> = [],   // how each line that's still due about earlier visits begins
-  left_hanging: Text? = none,  // the line that the last visit didn't answer
+  left_hanging: Text? = none,  // the line that the last song didn't answer
 }
 
 pub fn Witness.see(edit self, rows: [Text]) {
