@@ -1,8 +1,10 @@
 # Notes
 
 ## Open questions about the spec
-- **Should a hanging rhyme outlast a visit that pays nothing?** It doesn't, even though the narrator
-  has just said that the meter is saving it. It could wait for the next song.
+- **Which rhyme waits if two terminals sing to one car at once?** The memory has the order in which
+  visits began, and not that of their lines. So only the song of the visit that began last can leave
+  a rhyme waiting, even if the other ended later, and both can answer the same saved rhyme. Rule 10
+  holds for visits that don't overlap.
 
 ## Rules that must always hold
 1. I hear exactly the lines that I paid for, unless I leave early.
@@ -77,6 +79,8 @@
   in another terminal, is saved but isn't counted in this greeting.
 - "Last time" is the visit that began last, whatever its date. The wait isn't mentioned if another
   visit is dated between that one and today.
+- A hanging rhyme waits through any number of unpaid visits, and the narrator says so on each return.
+  The first line that's next sung to that car takes it, and then it's spent.
 - The greeting recalls as much as it has room for: how the last visit ended, the driver's last kind
   or cruel words then, the time since, and the number of visits. Days are local calendar days, and
   if the last visit's date is in the future, the time since isn't mentioned.

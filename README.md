@@ -16,7 +16,7 @@ It asks for your license plate and a description of the car. Then:
 | `you're so sweet`, `I prefer the garage` | answer back, in any words. `say` goes before words that are a command |
 | `leave`, `leave in 7`, `goodbye` | give the two lines' notice that it asks for, or more |
 | `stay` | take your notice back |
-| `drive off` | go at once. A rhyme that you leave hanging is answered on your next visit, if you pay |
+| `drive off` | go at once. A rhyme that you leave hanging is answered by the next line that your car hears, however many unpaid visits come between |
 | `describe a red van`, `features`, `help` | describe the car afresh, or see what the meter knows |
 
 Name the coins, and not their worth. `$1` and `50c` are refused, and so is "a quarter dollar", which
@@ -110,7 +110,8 @@ These are proved for any sequence of commands.
 - Each memory that's sung is true of those visits: how the latest ended, your words then, the days
   since, and how many there have been. You're never told that you stayed away on a day when you
   came.
-- If the latest visit left a rhyme hanging, the first line that you hear takes that rhyme.
+- If the last visit on which your car heard a line left a rhyme hanging, the first line that you hear
+  takes that rhyme, however many visits with no lines came between.
 
 **Where the proofs stop.** But for the question mark, they begin with a command that has been read,
 and they end with a reply that has yet to be put into rows and printed. They go by how each line is

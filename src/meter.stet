@@ -56,7 +56,7 @@ pub fn Meter.new(seed: u64, history: [Visit], today: time.Date) -> Meter {
 
   memories = recollection.recall(history, today)
   var muse = Muse.new(seed)
-  if history.last()?.loose_end is some(loose_end) { muse.take_up(loose_end) }
+  if visit.saved_rhyme(history) is some(loose_end) { muse.take_up(loose_end) }
   Meter {
     song: Song.silence(),
     history: proof_only(history),

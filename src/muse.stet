@@ -17,7 +17,7 @@ pub type Muse {
   times_praised: Map<Feature?, Int> = Map(),
   last_words: Map<Rhyme, List<Text>> = Map(),  // the latest is last
   heard: List<Rhyme> = [],                     // each rhyme once, and the latest is last
-  pub readonly owed: Rhyme? = none,            // left unanswered on the last visit
+  pub readonly owed: Rhyme? = none,            // left unanswered on an earlier visit
 }
 
 pub fn Muse.new(seed: u64) -> Muse { Muse { rng: random.new(seed) } }

@@ -91,7 +91,7 @@ pub fn recognition(history: [Visit]) -> List<Text> {
     "The meter remembers you: {visits}, {paid} paid, {lines} lines sung.",
     "Last time, on {last.arrival.date}, {last.ending.account}.",
   ]
-  if last.loose_end is some(hanging) {
+  if visit.saved_rhyme(history) is some(hanging) {
     rows.push("It has been saving a rhyme for \"{hanging.word}\" ever since.")
   }
 

@@ -113,7 +113,7 @@ pub fn Song.sing(edit self, edit muse: Muse, features: [Feature]) -> Line {
   claim @scheme.rhymes == old @scheme.rhymes + [result.rhyme] and @is_leaving == old @is_leaving
   claim if result.praises is some(praised) { features.has(praised) }
 
-  // A rhyme that's owed from the last visit comes first.
+  // A rhyme that's owed from an earlier visit comes first.
   claim if old @scheme.rhymes.is_empty() and old muse.owed is some(owed) { result.rhyme == owed }
 
   // It recalls only what it was given to recall, and in that memory's own words.

@@ -43,6 +43,11 @@ pub data Visit {
   loose_end: LooseEnd? = none,
 }
 
+// What the car's last song left hanging. It waits through any visits on which nothing was sung.
+pub fn saved_rhyme(history: [Visit]) -> LooseEnd? {
+  history.last_where(each => each.lines_sung > 0)?.loose_end
+}
+
 expect read_plate(" abc 123") == read_plate("ABC-123")
   and read_plate("abc 124") != read_plate("abc 123")
 
