@@ -106,7 +106,8 @@ These are proved for any sequence of commands.
 - A save is tried after every turn. Recording a visit changes no other that was in the file, and no
   other code writes a file.
 - The meter and the narrator are given all the visits that the file has for your plate, in order,
-  and no other car's.
+  and no other car's. A visit is your car's exactly when its plate equals yours, as saved or once
+  the saved one is read again.
 - Each memory that's sung is true of those visits: how the latest ended, your words then, the days
   since, and how many there have been. You're never told that you stayed away on a day when you
   came.
@@ -135,7 +136,8 @@ sung, and is tested too.
 - That the memories do get sung, their wording, the hanging word, today's date, and what the
   narrator says of earlier visits. Generated runs follow three cars through one memory file.
 - Saving, including crashes, a failing disk and runs at the same time.
-- Reading plates, commands and remarks, and whether two plates are the same car's.
+- Reading commands, sums of money and remarks, and reading a plate, which drops its capitals, spaces
+  and dashes.
 - That a list in the meter's own words is read exactly. Each word and each pair of them is tried,
   and so are longer lists that are generated.
 - Finding features in a sentence. Every word of doubt that it knows is tried on every feature. It

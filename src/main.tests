@@ -327,6 +327,15 @@ test "each car's own visits are remembered" with scenarios {
   })
 }
 
+test "a plate that's only part of another, or has it as a part, is a stranger's" with scenarios {
+  on_a_machine(() => {
+    _ = visit(["dime"])
+    for plate in ["BC 123", "ABC 12", "BC 12", "ZABC 123", "ABC 1234"] {
+      expect (plate, recognition(plate).starts_with("The meter has never seen")) == (plate, true)
+    }
+  })
+}
+
 test "a plate is known with a phone's dash or a pasted space" with scenarios {
   on_a_machine(() => {
     _ = visit(["dime"])

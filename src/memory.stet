@@ -8,13 +8,22 @@ data Ledger { visits: List<Visit> }
 
 Ledger is Json { is_saved = true }
 
+// The plates are equal, as saved or once the saved one is read again. This is kept apart from
+// Arrival.is_by, so that a slip there can't change the claims too.
+spec fn is_same_car(saved: Plate, plate: Plate) -> Bool {
+  saved == plate or visit.read_plate(saved) == plate
+}
+
 fn Ledger.visits_by(self, plate: Plate) -> List<Visit> {
   // A car is credited with all of its own visits, and nobody else's.
-  claim every found in result { found.arrival.is_by(plate) and @visits.has(found) }
-  claim result.size == @visits.count(each => each.arrival.is_by(plate))
+  claim every found in result {
+    is_same_car(found.arrival.plate, plate) and @visits.has(found)
+  }
+
+  claim result.size == @visits.count(each => is_same_car(each.arrival.plate, plate))
 
   // They stay in order, so "last time" is the latest.
-  claim result == @visits.filter(each => each.arrival.is_by(plate))
+  claim result == @visits.filter(each => is_same_car(each.arrival.plate, plate))
 
   @visits.filter(each => each.arrival.is_by(plate))
 }
