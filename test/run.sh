@@ -69,3 +69,11 @@ expect_text '1 earlier visit'
   echo
 } | timeout 30 "$PROGRAM" --memory long.json > out
 expect_text 'The meter takes in: bulk, red paint.'
+
+# So is a very long list in the meter's own words.
+{
+  printf 'LIST\n'
+  yes 'a roar, bulk,' | head -n 100000 | tr '\n' ' '
+  echo 'van.'
+} | timeout 30 "$PROGRAM" --memory list.json > out
+expect_text "The meter takes in: a roar, bulk, a van's build."
