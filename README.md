@@ -112,7 +112,8 @@ These are proved for any sequence of commands.
   since, and how many there have been. You're never told that you stayed away on a day when you
   came.
 - If the last visit on which your car heard a line left a rhyme hanging, the first line that you hear
-  takes that rhyme, however many visits with no lines came between.
+  takes that rhyme, however many visits with no lines came between. Visits that overlap count in the
+  order that they began.
 
 **Where the proofs stop.** But for the question mark, they begin with a command that has been read,
 and they end with a reply that has yet to be put into rows and printed. They go by how each line is
