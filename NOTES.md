@@ -1,10 +1,10 @@
 # Notes
 
 ## Open questions about the spec
-- **Which rhyme waits if two terminals sing to one car at once?** The memory has the order in which
-  visits began, and not that of their lines. So only the song of the visit that began last can leave
-  a rhyme waiting, even if the other ended later, and both can answer the same saved rhyme. Rule 10
-  holds for visits that don't overlap.
+- **Is a memory worth a repeat?** Most memories have one wording, so a daily regular hears "You came
+  just yesterday!" on each visit, with the cry after it that the car has heard least. The meter
+  doesn't drop a memory for an unheard hello. The van's repeats are counted by whole lines, as the
+  39 were, so these count only when both halves match.
 
 ## Rules that must always hold
 1. I hear exactly the lines that I paid for, unless I leave early.
@@ -21,9 +21,14 @@
 8. Every plan that it announces adds up to the lines that I'll hear if I do nothing more, including
    those sung in the same reply.
 9. If I list my car's features in the meter's own words, it takes in exactly those.
-10. A rhyme that I leave hanging is answered by the next line that my car hears.
+10. A rhyme that I leave hanging is answered by the next line that my car hears, unless its visits
+    overlap.
 11. My car is never given another's visits. A visit is a car's exactly when the plates are equal, as
     saved or once the saved one is read again.
+12. The songs that I read are word for word what my car heard, and never another car's.
+13. Reading costs nothing, and changes nothing that I hear afterward.
+14. No line is repeated to my car while an unheard one fits as well. One that echoes a recent rhyme
+    word fits less well than one that doesn't.
 
 ## Other rules
 - Notice is two lines, the least that can close terza rima from any point. The meter states it on
@@ -77,6 +82,11 @@
   is one that's still being sung in another terminal.
 - The memory is read for the greeting once, when the plate is typed. A visit that begins after that,
   in another terminal, is saved but isn't counted in this greeting.
+- A visit knows only its own songs and those that were saved when its plate was typed, both for
+  reading and for choosing lines. Songs are numbered in the order that visits began, so a song's
+  number can rise while an earlier visit is still singing in another terminal.
+- If two terminals sing to one car at once, only the visit that began last can leave a rhyme
+  waiting, even if the other ended later, and both can answer the same saved rhyme.
 - "Last time" is the visit that began last, whatever its date. The wait isn't mentioned if another
   visit is dated between that one and today.
 - A hanging rhyme waits through any number of unpaid visits, and the narrator says so on each return.
@@ -85,6 +95,22 @@
   or cruel words then, the time since, and the number of visits. Days are local calendar days, and
   if the last visit's date is in the future, the time since isn't mentioned.
   A last visit that was heard out is recalled after the rest. Only a visit's first song recalls.
+- Every line is kept as it was sung. An encore is a new song, and a coin in mid-song extends the
+  same one. A song is unfinished until its last line, the goodbye, is sung. Songs from before the
+  meter kept them have no words and no numbers.
+- `read` with a number in figures is never a remark, even if it's negative or huge. Only "zero" to
+  "ten" can be spelled out, so "read eleven" is a remark, as is "read song 2".
+- `songs` and `read` are commands only once the car is described. Parking just to read is still an
+  unpaid visit, and `--songs` isn't one.
+- `--songs` with a plate that's only spaces and dashes is a mistake in the command line, and exits
+  with 2. With no memory file, there are no songs, and no file or folder is made.
+- Of the lines that fit a place, the meter first avoids a recent rhyme word, and then takes one that
+  the car has heard least often in all its kept songs. The recent words are this visit's, and the
+  one that was left hanging. A line with only its feature swapped is the same line, and the halves
+  of an answer or a memory count separately.
+- For a car that arrives with kept songs, the meter chooses rhymes that leave room for fresh lines
+  and for praise of its features, though a saved rhyme comes first. Ten quarter visits by "a red
+  van" average under 5 repeats. For any other car, a seed gives the song that it always has.
 - A memory file that can't be read is left alone, and the program exits with 1 before taking a coin.
   An empty one is refused in that way too. If a save fails, it says so and sings on, and exits with
   1 unless a later save succeeds.
