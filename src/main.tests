@@ -1,4 +1,5 @@
 // These tests run the real main on a simulated machine, and judge what it prints.
+import json
 import server/scenarios {
   becomes_true, read_file, run_command, set_disk_fault, move_clock, start_command, write_file,
 }
@@ -554,6 +555,25 @@ test "a memory that an earlier version saved is still read" with scenarios {
       It has been saving a rhyme for "sky" ever since.
       Describe your car, or press Enter if it still has: red paint.
       """
+  })
+}
+
+test "every line is saved after its turn, and only an encore begins another song" with scenarios {
+  on_a_machine(() => {
+    process = start_command("--memory m.json")
+    process.type_text("A\nred\ndime\nnickel\nquarter\n")
+    expect process.wait_for_exit(1s) is none
+    process.signal(:kill)
+
+    verse = ear.verse_in(process.stdout())
+    expect verse.size == 9
+    songs = `"songs":[{"lines":`
+      + json.encode(verse[..6])
+      + `,"is_finished":true},`
+      + `{"lines":`
+      + json.encode(verse[6..])
+      + `,"is_finished":false}]`
+    expect read_file("m.json") is some(saved) and saved.contains(songs)
   })
 }
 

@@ -10,11 +10,12 @@ import ./reply { Announcement, Reply, Status }
 import ./scheme { Rhyme }
 import ./song { Song }
 import ./songbook { Line, LooseEnd }
-import ./visit { Arrival, Ending, Manner, Visit }
+import ./visit { Arrival, Ending, Manner, Transcript, Visit }
 
 pub type Meter {
   pub readonly features: List<Feature> = [],
   pub readonly song: Song,  // the latest, since a coin after expiry starts another
+  pub readonly transcripts: List<Transcript> = [],  // of this visit's songs
   pub readonly cents: Size = 0,
   pub readonly sung: Size = 0,
   pub readonly has_left: Bool = false,
@@ -28,6 +29,9 @@ pub type Meter {
   claim (@sung + @song.credit) * 5 == @cents * 2
   // A song that was shortened is the visit's last, so no encore can write off what it still owed.
   claim if @song.is_over() and @song.is_leaving { @has_left }
+  // The song that's under way has a transcript, and so has every line of the visit.
+  claim if not @song.scheme.rhymes.is_empty() { not @transcripts.is_empty() }
+  claim @transcripts.sum(each => each.lines.size) == @sung
   // Whatever it has yet to sing of earlier visits is true.
   claim every recalled in @memories { is_true(recalled, @history, @today) }
   claim every recalled in @song.memories { is_true(recalled, @history, @today) }
@@ -50,9 +54,23 @@ spec fn is_owed(rhyme: Rhyme?, history: [Visit]) -> Bool {
     }
 }
 
+spec fn is_kept(
+  verses: [Line],
+  begins_song: Bool,
+  before: [Transcript],
+  after: [Transcript],
+) -> Bool {
+  latest = after.last() else return false
+  words = verses.map(verse => verse.words)
+  if begins_song { return after == before + [latest] and latest.lines == words }
+
+  so_far = before.last() else return false
+  after == before[..before.size - 1] + [latest] and latest.lines == so_far.lines + words
+}
+
 pub fn Meter.new(seed: u64, history: [Visit], today: time.Date) -> Meter {
   claim result.cents == 0 and result.sung == 0 and not result.has_left and result.manner is none
-  claim result.history == history and result.today == today
+  claim result.history == history and result.today == today and result.transcripts.is_empty()
 
   memories = recollection.recall(history, today)
   var muse = Muse.new(seed)
@@ -105,6 +123,15 @@ pub fn Meter.respond(edit self, command: Command) -> Reply {
   claim if not old @song.is_over() {
     @song.scheme.rhymes == old @song.scheme.rhymes + result.verses.map(verse => verse.rhyme)
   }
+
+  // Each line is kept word for word, at the end of its own song, and no other song is touched.
+  claim if result.verses.is_empty() { @transcripts == old @transcripts }
+  claim if not result.verses.is_empty() {
+    is_kept(result.verses, result.first_line == 0, old @transcripts, @transcripts)
+      and @transcripts.last()?.is_finished == @song.is_over()
+  }
+
+  claim if old @song.is_over() and not result.verses.is_empty() { result.first_line == 0 }
 
   // It praises only what it has found in the player's latest description of the car.
   claim every verse in result.verses {
@@ -174,7 +201,7 @@ pub fn Meter.respond(edit self, command: Command) -> Reply {
 // What's to be remembered if the visit ends now.
 pub fn Meter.visit(self, arrival: Arrival) -> Visit {
   claim result.cents == @cents and result.lines_sung == @sung and result.features == @features
-  claim result.arrival == arrival and result.manner == @manner
+  claim result.arrival == arrival and result.manner == @manner and result.songs == @transcripts
   claim result.loose_end?.rhyme == @song.scheme.unanswered()
   claim if result.lines_sung == 0 { result.loose_end is none }
   claim (result.ending == :paid_nothing) == (@cents == 0)
@@ -189,6 +216,7 @@ pub fn Meter.visit(self, arrival: Arrival) -> Visit {
     ending: @ending(),
     manner: @manner,
     loose_end: @loose_end(),
+    songs: @transcripts,
   }
 }
 
@@ -281,8 +309,21 @@ fn Meter.listen(edit self, span: Span) -> Reply {
   first_line = @song.scheme.rhymes.size
   verses = sing(edit @song, edit @muse, @features, count)
   @sung += count
+  keep(edit @transcripts, verses, begins_song: first_line == 0, ends_song: @song.is_over())
   if @song.is_over() and @song.is_leaving { @has_left = true }
   Reply { first_line, verses, status: @status() }
+}
+
+fn keep(edit transcripts: List<Transcript>, verses: [Line], begins_song: Bool, ends_song: Bool) {
+  if verses.is_empty() { return }
+  words = verses.map(verse => copy verse.words)
+  if begins_song {
+    return transcripts.push(Transcript { lines: words, is_finished: ends_song })
+  }
+
+  edit latest = transcripts[transcripts.size - 1]
+  latest.lines.append(words)
+  latest.is_finished = ends_song
 }
 
 fn sing(edit song: Song, edit muse: Muse, features: [Feature], count: Size) -> List<Line> {

@@ -41,6 +41,11 @@ fn expect_true_visit(actions: [Action], seed: u64) {
     expect model.unread.is_empty()
     expect meter.has_left == model.is_gone
     expect meter.sung == model.heard()
+    expect meter.transcripts.size == model.songs.size
+    for at, song in model.songs {
+      expect meter.transcripts[at].lines == song
+      expect meter.transcripts[at].is_finished == ear.says_farewell(song[song.size - 1])
+    }
   }
 }
 

@@ -33,6 +33,11 @@ pub data Arrival { id: Text, plate: Plate, date: time.Date }
 // A plate that an earlier version saved may still have a dash in it, so it's read again.
 pub fn Arrival.is_by(self, plate: Plate) -> Bool { @plate == plate or read_plate(@plate) == plate }
 
+type Verses = List<Text> where it.size > 0
+
+// One song, word for word, as far as it was sung.
+pub data Transcript { lines: Verses, is_finished: Bool }
+
 pub data Visit {
   arrival: Arrival,
   features: List<Feature>,
@@ -41,6 +46,7 @@ pub data Visit {
   ending: Ending,
   manner: Manner? = none,  // of the driver's last remark that was either
   loose_end: LooseEnd? = none,
+  songs: List<Transcript> = [],  // Earlier versions kept none.
 }
 
 // What the car's last song left hanging. It waits through any visits on which nothing was sung.
