@@ -1,5 +1,6 @@
 // Reads what the player types.
 import unicode
+import ./album
 import ./coin { Coin, Handful }
 import ./description
 import ./feature { Feature }
@@ -16,6 +17,8 @@ pub type Command =
   | stay
   | drive_off  // at once, without notice
   | list_features
+  | list_songs
+  | read(Size?)  // the song with this number, or else the latest
   | help
   | unclear(Text)  // holds a hint for the player
 
@@ -49,6 +52,10 @@ fn as_statement(line: Str) -> Command {
     ["describe"] => :unclear("Describe it how? Try \"describe a blue van with a dent\".")
     ["describe", ..] => :describe(description.features_in(description_in(line)))
     ["features"] => :list_features
+    ["songs"] => :list_songs
+    ["read"] => :read(none)
+    ["read", word] if parse_count(word) is some(number) => :read(number)
+    ["read", word] if is_in_figures(word) => :unclear(album.no_such_song)
     ["say", ..] => :say(remark.tone_of(line))
     ["help"] => :help
     else => parse_leaving_phrase(words)
@@ -74,6 +81,12 @@ const number_names: List<Text> = [
 fn parse_count(word: Str) -> Size? {
   if number_names.find_where(name => name == word) is some(count) { return count }
   Size.of(try word.to_int())
+}
+
+// As a number that's negative or too large for a count still is.
+fn is_in_figures(word: Str) -> Bool {
+  digits = word.trim_prefix("-")
+  not digits.is_empty() and digits.bytes.all(byte => byte.is_digit())
 }
 
 fn parse_listen(word: Str) -> Command {

@@ -137,6 +137,19 @@ test "listening" {
   expect parse(each("listen 0", "listen -3")) is :unclear(_)
 }
 
+test "reading" {
+  expect parse(each("songs", " Songs? ")) == :list_songs
+  expect parse(each("read", "READ!")) == :read(none)
+  expect parse(each("read 2", "Read two.", "read 02")) == :read(2)
+  expect parse(each("read 0", "read zero")) == :read(0)
+  expect parse(each("read -1", "read 99999999999999999999")) == :unclear(album.no_such_song)
+}
+
+test "what only begins like reading is still a remark" {
+  expect parse(each("read my lips", "read me", "read -", "read 2 me", "songs 2", "say read"))
+    == :say(:plain)
+}
+
 test "a number can be spelled out" {
   for at, name in "one two three four five six seven eight nine ten".words().list() {
     expect parse("{name} dimes") == :feed(List.filled(at + 1, Coin.dime))

@@ -53,6 +53,8 @@ pub type Action =
   | say(Remark)
   | describe(Looks)
   | drive_off
+  | songs
+  | read(Count?)
 
 pub type Actions = List<Action> where it.size <= 12
 
@@ -71,5 +73,8 @@ pub fn Action.typed(self) -> Text {
     :say(remark) => remark.typed
     :describe(looks) => "describe {description_of(looks)}"
     :drive_off => "drive off"
+    :songs => "songs"
+    :read(none) => "read"
+    :read(some(number)) => "read {number}"
   }
 }

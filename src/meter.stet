@@ -1,5 +1,6 @@
 // One visit to the meter. It takes the player's commands, and answers each with verse and notes.
 import time
+import ./album { Album }
 import ./coin { Handful }
 import ./command { Command, Span }
 import ./feature { Feature }
@@ -20,8 +21,8 @@ pub type Meter {
   pub readonly sung: Size = 0,
   pub readonly has_left: Bool = false,
   pub readonly manner: Manner? = none,
-  pub readonly history: ProofOnly<List<Visit>>,  // all of the car's earlier visits
-  pub readonly today: ProofOnly<time.Date>,
+  pub readonly history: List<Visit>,  // all of the car's earlier visits
+  pub readonly today: time.Date,
   muse: Muse,
   memories: List<Recollection>,  // of earlier visits, until the first song takes them
 }
@@ -75,13 +76,7 @@ pub fn Meter.new(seed: u64, history: [Visit], today: time.Date) -> Meter {
   memories = recollection.recall(history, today)
   var muse = Muse.new(seed)
   if visit.saved_rhyme(history) is some(loose_end) { muse.take_up(loose_end) }
-  Meter {
-    song: Song.silence(),
-    history: proof_only(history),
-    today: proof_only(today),
-    muse,
-    memories,
-  }
+  Meter { song: Song.silence(), history, today, muse, memories }
 }
 
 pub fn Meter.respond(edit self, command: Command) -> Reply {
@@ -132,6 +127,11 @@ pub fn Meter.respond(edit self, command: Command) -> Reply {
   }
 
   claim if old @song.is_over() and not result.verses.is_empty() { result.first_line == 0 }
+
+  // Reading sings nothing and changes nothing, not even the muse's next random choice.
+  claim if command is :list_songs | :read(_) {
+    identical(self, old self) and result.verses.is_empty() and result.status is none
+  }
 
   // It praises only what it has found in the player's latest description of the car.
   claim every verse in result.verses {
@@ -193,6 +193,8 @@ pub fn Meter.respond(edit self, command: Command) -> Reply {
     :stay => @stay()
     :drive_off => @drive_off()
     :list_features => Reply { before: reply.known_features() }
+    :list_songs => Reply { before: @album().contents() }
+    :read(number) => Reply { before: @album().read(number) }
     :help => Reply { before: reply.help() }
     :unclear(hint) => Reply { before: [hint] }
   }
@@ -218,6 +220,12 @@ pub fn Meter.visit(self, arrival: Arrival) -> Visit {
     loose_end: @loose_end(),
     songs: @transcripts,
   }
+}
+
+fn Meter.album(self) -> Album {
+  var kept = album.of(@history)
+  kept.pages.append(album.pages_of(@transcripts, @today))
+  kept
 }
 
 fn Meter.loose_end(self) -> LooseEnd? {

@@ -57,6 +57,21 @@ test "any visit gets whole songs of the right lengths, about the right car, with
   expect_true_visit([Action.describe(looks)] + actions, seed)
 }
 
+test "reading after every turn changes no other reply, and nothing that's saved" (
+  actions: Actions,
+  seed: u64,
+) {
+  arrival = Arrival { id: "", plate: "a", date: time.date(Moment.epoch()) }
+  var plain = Meter.new(seed, [], arrival.date), reader = Meter.new(seed, [], arrival.date)
+  for action in [Action.quarter] + actions + [Action.listen_all] {
+    if plain.has_left { break }
+    for line in ["songs", "read", "read 1", "read 99"] { _ = reader.respond(command.parse(line)) }
+    next = command.parse(action.typed())
+    expect reader.respond(next).rows() == plain.respond(next).rows()
+    expect reader.visit(arrival) == plain.visit(arrival)
+  }
+}
+
 // A generated visit seldom meets a song's last few lines in every way, so this tries them all.
 test "any three actions can follow a short song's first stanza" {
   choices: List<Action> = [

@@ -70,7 +70,12 @@ fn still_hanging(past: [PastVisit]) -> Text? {
 
 // Reads what the narrator says once the plate is known, and returns a witness for the rest.
 pub fn expect_recognized(rows: [Text], past: [PastVisit], today: Int) -> Witness {
-  var model = Witness { memories: memories(past, today) }
+  var model = Witness {
+    memories: memories(past, today),
+    date: "{date_of(today)}",
+    earlier_songs: past.last()?.seen.all_songs() else [],
+  }
+
   model.see(rows)
   if past.last() is some(last) {
     visits = if past.size == 1 { "1 earlier visit" } else { "{past.size} earlier visits" }

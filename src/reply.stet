@@ -45,13 +45,15 @@ pub fn Reply.rows(self) -> List<Text> {
   if @announcement is some(said) { rows.push("{said.news} It plans {said.plan.summary()}.") }
   for at, verse in @verses {
     if at == 0 or (@first_line + at) % scheme.stanza_size == 0 { rows.push("") }
-    rows.push("    {verse.words}")
+    rows.push(indented(verse.words))
   }
 
   if not @verses.is_empty() { rows.push("") }
   if @status is some(status) { rows.push(status.row()) }
   rows
 }
+
+pub fn indented(words: Str) -> Text { "    {words}" }
 
 pub fn plaque() -> List<Text> {
   [
@@ -75,6 +77,8 @@ pub fn help() -> List<Text> {
     "drive off               go at once, whatever is left unsung",
     "describe a red van      describe your car afresh",
     "features                list what the meter can praise",
+    "songs                   list the songs that your car has heard",
+    "read, read 2            read the latest song, or that one, for free",
   ]
 }
 

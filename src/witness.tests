@@ -17,6 +17,8 @@ pub data Witness {
   is_gone: Bool = false,
   memories: List<Text> = [],   // how each line that's still due about earlier visits begins
   left_hanging: Text? = none,  // the line that the last song didn't answer
+  date: Text = "1970-01-01",
+  earlier_songs: List<(Text, List<Text>)> = [],  // each with the date of its visit
 }
 
 pub fn Witness.see(edit self, rows: [Text]) {
@@ -57,7 +59,37 @@ pub fn Witness.follow(edit self, action: Action) {
     :say(remark) => @say(remark)
     :describe(looks) => @describe(driver.stated_in(looks))
     :drive_off => @drive_off()
+    :songs => @list_songs()
+    :read(number) => @read(number else @all_songs().size)
   }
+}
+
+// All that the car has heard, on this visit and before it.
+pub fn Witness.all_songs(self) -> List<(Text, List<Text>)> {
+  @earlier_songs + @songs.map(song => (copy @date, copy song))
+}
+
+fn heading(number: Int, date: Str, song: [Text]) -> Text {
+  start = "Song {number}, {date}, {song.size} lines"
+  if song.any(line => ear.says_farewell(line)) { start } else { "{start}, unfinished" }
+}
+
+fn Witness.list_songs(edit self) {
+  songs = @all_songs()
+  if songs.is_empty() { @expect_row("The meter has kept no songs for this car.") }
+  for at, (date, song) in songs { @expect_row("{heading(at + 1, date, song)}: {song[0]}") }
+}
+
+fn Witness.read(edit self, number: Int) {
+  songs = @all_songs()
+  (date, song) = songs.get(number - 1) else return @expect_row(`There's no such song. See "songs".`)
+  @expect_row(heading(number, date, song))
+  for at, line in song {
+    if at % 3 == 0 { @expect_row("") }
+    @expect_row("    {line}")
+  }
+
+  @expect_row("")
 }
 
 pub fn Witness.describe(edit self, features: [Detail]) {
