@@ -38,6 +38,13 @@ pub fn Album.read(self, wanted: Size?) -> List<Text> {
   page.rows(number)
 }
 
+// Every song, in order.
+pub fn Album.in_full(self) -> List<Text> {
+  var rows = List<Text>()
+  for at, page in @pages { rows.append(page.rows(at + 1)) }
+  rows + @apologies()
+}
+
 fn Album.apologies(self) -> List<Text> {
   var rows = List<Text>()
   if @pages.is_empty() { rows.push("The meter has kept no songs for this car.") }

@@ -6,6 +6,7 @@ import system
 import time
 import uuid
 import zone
+import ./album
 import ./command { Command }
 import ./description
 import ./feature { Feature }
@@ -20,14 +21,22 @@ data Options {
   memory: cli.File?,  // where visits are remembered, in place of ~/.local/state/serenade
   date: time.Date?,   // park on this day, and not today
   seed: u64?,         // with the same seed, memory and input, it sings the same song
+  songs: Text?,       // print all of this car's songs, and don't park
 }
 
 Options is cli.Cli {
-  memory as "--memory FILE", date as "--date YYYY-MM-DD", seed as "--seed N"
+  memory as "--memory FILE",
+  date as "--date YYYY-MM-DD",
+  seed as "--seed N",
+  songs as "--songs PLATE"
 }
 
 // The narrator and the song are both given the whole of what the memory holds for this plate.
-claim before memory.history(_, plate) { last ask_plate returned some(typed) and typed == plate }
+claim before memory.history(_, plate) {
+  (last ask_plate returned some(typed) and typed == plate)
+    or (last plate_in_option returned some(named) and named == plate)
+}
+
 claim before reply.recognition(history) { last memory.history returned found and found == history }
 claim before Meter.new(_, history, _) { last memory.history returned found and found == history }
 
@@ -44,13 +53,19 @@ claim before memory.save(_, saved) {
 // Every turn goes through the one function that saves it.
 claim never uses Meter.respond except [Session.take_turn]
 
-fn memory_file(options: Options) -> Path {
-  if options.memory is some(named) { return named.path() }
-  folder = settings.path("XDG_STATE_HOME/serenade")
+fn state_folder() -> Path {
+  settings.path("XDG_STATE_HOME/serenade")
     else settings.path("HOME/.local/state/serenade")
     else fail settings.invalid("HOME", "it isn't set, so name a file with --memory")
-  io.make_private_folders(folder)
-  "{folder}/visits.json"
+}
+
+fn memory_file(options: Options) -> Path {
+  if options.memory is some(named) { named.path() } else { "{state_folder()}/visits.json" }
+}
+
+// Returns the exit code.
+fn report_unreadable(file: Path, reason: LogLine) -> u8 {
+  io.report(1, "serenade: the meter's memory, {file}, can't be read: {reason}")
 }
 
 fn today() -> time.Date { zone.local(system.time_zone()).to_local(Clock.now()).date }
@@ -124,14 +139,12 @@ fn play(options: Options) -> u8 {
   }
 
   file = memory_file(options)
+  if options.memory is none { io.make_private_folders(state_folder()) }
   var input = io.stdin()
   print_all(reply.plaque())
   plate = ask_plate(edit input) else return 0
   arrival = Arrival { id: "{uuid.v4(Random.bytes(16))}", plate, date: options.date else today() }
-  history = memory.history(file, plate) catch e {
-    return io.report(1, "serenade: the meter's memory, {file}, can't be read: {e}")
-  }
-
+  history = memory.history(file, plate) catch e { return report_unreadable(file, "{e}") }
   print_all(reply.recognition(history))
   features = ask_features(edit input, history.last()) else return 0
 
@@ -146,7 +159,31 @@ fn play(options: Options) -> u8 {
   if session.is_unsaved { 1 } else { 0 }
 }
 
+// The plate is read from the bytes that were typed, as it is at the prompt.
+fn plate_in_option(typed: Str) -> Plate? { visit.read_plate(decode(system.raw_name_bytes(typed))) }
+
+// Returns the exit code.
+fn print_songs(options: Options, typed: Str) -> u8 {
+  // It writes nothing, and reads no input.
+  claim never uses files except [files.read]
+  claim never uses Stdin
+
+  // The songs are those of the visits that the memory has for this plate.
+  claim before album.of(history) { last memory.history returned found and found == history }
+
+  plate = plate_in_option(typed)
+    else return cli.report(cli.invalid("serenade", "--songs needs a license plate"))
+  file = memory_file(options)
+  history = memory.history(file, plate) catch e { return report_unreadable(file, "{e}") }
+  print_all(album.of(history).in_full())
+  0
+}
+
 fn main() -> u8 {
   options = cli.read<Options>("serenade") catch e { return cli.report(e) }
-  play(options) catch e { io.report(1, "serenade: {e}") }
+  {
+    if options.songs is some(plate) { print_songs(options, plate) } else { play(options) }
+  } catch e {
+    io.report(1, "serenade: {e}")
+  }
 }

@@ -477,6 +477,11 @@ test "visits at the same time are all remembered" with scenarios {
     for process in processes { expect process.wait_for_exit(1m) == 0 }
     expect recognition("A").contains("2 earlier visits, $0.40 paid, 16 lines sung")
     expect recognition("B").contains("1 earlier visit, $0.20 paid, 8 lines sung")
+
+    [one, other, third] =
+      processes.map(process => ear.verse_in(process.stdout())) else panic("three were started")
+    expect [one + other, other + one].has(ear.verse_in(songs_of("A")))
+    expect ear.verse_in(songs_of("B")) == third
   })
 }
 
@@ -748,7 +753,7 @@ test "a hanging rhyme waits through unpaid visits that were already saved" with 
 
 test "no crash or disk failure loses an earlier visit" with scenarios {
   on_a_machine(() => {
-    _ = visit(["dime"])
+    first_song = ear.verse_in(visit(["dime"]))
     simulate(() => { _ = run_command("--memory m.json", input: "B\nblue\ndime\n") })
     expect recognition("ABC 123").contains("1 earlier visit, $0.10 paid, 4 lines sung")
 
@@ -760,6 +765,12 @@ test "no crash or disk failure loses an earlier visit" with scenarios {
       "The meter remembers you: 1 earlier visit, $0.10 paid, 3 lines sung",
       "The meter remembers you: 1 earlier visit, $0.10 paid, 4 lines sung",
     ].any(account => remembered.starts_with(account))
+
+    // Its words are kept as far as its lines are counted. One run shows both, since a later power
+    // cut may still undo the turn that was being saved.
+    back = run_command("--memory m.json", input: "B\n\nread\n").stdout
+    expect back.contains("never seen") or back.contains(" {ear.verse_in(back).size} lines sung")
+    expect ear.verse_in(run_command("--memory m.json --songs ABC123").stdout) == first_song
   })
 }
 
@@ -917,5 +928,67 @@ test "visits that overlap know only their own songs and those saved before" with
       == ["Song 1, 2027-01-10, 3 lines, unfinished", "Song 2, 2027-01-09, 2 lines"]
     expect ear.verse_in(park("--seed 1", "", ["read 1", "read 2", "read 3"]))
       == ear.verse_in(first.stdout()) + ear.verse_in(second.stdout())
+  })
+}
+
+// What --songs prints, given input that would park a car.
+fn songs_of(plate: Str) -> Text {
+  before = read_file("m.json")
+  result = run_command("--memory m.json --songs '{plate}'", input: "LUV 123\nred\ndime\n")
+  expect (result.exit_code, result.stderr) == (0, "")
+  expect read_file("m.json") == before
+  result.stdout
+}
+
+test "--songs prints all of a car's songs, and no other car's" with scenarios {
+  on_a_machine(() => {
+    expect songs_of("LUV 123") == no_songs
+    _ = wagons_first_visit()
+    _ = visit(["dime"])
+    for plate in ["luv-123", "LUV 123", "Luv–123"] {
+      expect songs_of(plate) == "{wagons_first_song}\n\n{wagons_encore}\n\n"
+    }
+
+    for plate in ["UV 123", "LUV 12", "LUV 1234"] { expect songs_of(plate) == no_songs }
+  })
+}
+
+test "--songs says when earlier songs weren't kept" with scenarios {
+  on_a_machine(() => {
+    write_memory_without_songs()
+    expect songs_of("MUTE") == no_songs
+    expect songs_of("LUV 123") == "{no_songs}{not_all_kept}"
+
+    [first, last] = ear.verse_in(park("--date 2027-01-09", "", ["nickel"])) else panic("a couplet")
+    expect songs_of("LUV 123")
+      == "Song 1, 2027-01-09, 2 lines\n\n    {first}\n    {last}\n\n{not_all_kept}"
+  })
+}
+
+test "--songs prints nothing from a damaged memory, and leaves it alone" with scenarios {
+  wordless = `{"visits":[{"arrival":{"id":"1","plate":"luv123","date":"2027-01-05"},"features":[],`
+    + `"cents":5,"lines_sung":2,"ending":"heard_out","songs":[{"lines":[],"is_finished":true}]}]}`
+  damaged = each(copy "\{\"visits\": [", copy "", wordless)
+  on_a_machine(() => {
+    write_file("m.json", damaged)
+    result = run_command("--memory m.json --songs 'LUV 123'")
+    expect (result.exit_code, result.stdout) == (1, "") and result.stderr.contains("can't be read")
+    expect read_file("m.json") == damaged
+  })
+}
+
+test "--songs needs a plate" with scenarios {
+  on_a_machine(() => {
+    result = run_command("--memory m.json --songs '{each("", " - ")}'")
+    expect (result.exit_code, result.stdout) == (2, "")
+  })
+}
+
+test "help tells how to read" with scenarios {
+  on_a_machine(() => {
+    rows = visit(["help"]).lines().map(row => copy row)
+    for start in ["songs ", "read, read 2 ", "--songs PLATE "] {
+      expect rows.any(row => row.starts_with(start))
+    }
   })
 }

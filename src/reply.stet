@@ -79,6 +79,7 @@ pub fn help() -> List<Text> {
     "features                list what the meter can praise",
     "songs                   list the songs that your car has heard",
     "read, read 2            read the latest song, or that one, for free",
+    "--songs PLATE           start the program with this to print all of a car's songs",
   ]
 }
 

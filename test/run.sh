@@ -15,6 +15,11 @@ expect_verses() {
   [ "$sung" = "$1" ] || { echo "expected $1 lines of verse, but got $sung"; exit 1; }
 }
 
+# Printing a car's songs makes no file or folder.
+"$PROGRAM" --songs 'ABC 123' > out
+expect_text 'The meter has kept no songs for this car.'
+[ -z "$(ls -A "$HOME")" ]
+
 # A car is remembered from one run to the next, under the user's home.
 printf 'ABC 123\na red van\nquarter\n' | "$PROGRAM" --date 2027-01-05 > out
 expect_verses 10
@@ -22,6 +27,8 @@ printf 'abc123\n\nquarter\nleave\n' | "$PROGRAM" --date 2027-01-09 > out
 expect_verses 5
 expect_text 'Since Tuesday I have pined.'
 [ -f "$HOME/.local/state/serenade/visits.json" ]
+"$PROGRAM" --songs 'ABC 123' > out
+expect_verses 15
 
 # XDG_STATE_HOME has a memory of its own.
 printf 'ABC 123\nred\n' | XDG_STATE_HOME="$PWD/state" "$PROGRAM" > out
@@ -49,16 +56,27 @@ expect_text '8 earlier visits, $1.60 paid, 64 lines sung'
 expect_verses 198000
 grep '^    ' out | tail -n 1 | grep -qiE 'farewell|goodbye|adieu'
 
+# They're all kept, word for word.
+grep '^    ' out > heard
+"$PROGRAM" --memory rich.json --songs RICH > out
+expect_text ', 198000 lines'
+grep '^    ' out | cmp - heard
+printf 'RICH\n\nread 1\n' | "$PROGRAM" --memory rich.json | grep '^    ' | cmp - heard
+
 # Bytes that aren't text are only a remark that it doesn't understand.
 printf 'X\n\377\376\ndime\n\377\n' | "$PROGRAM" --memory odd.json > out
 expect_verses 4
 
 # A terminal that's set to Latin-1 has two plates here, with an umlaut on the A and on the O.
-printf '\304 1\nred\n' | "$PROGRAM" --memory latin.json > out
+printf '\304 1\nred\nnickel\n' | "$PROGRAM" --memory latin.json > out
 printf '\326 1\n' | "$PROGRAM" --memory latin.json > out
 expect_text 'never seen this car'
 printf '\303\244 1\n' | "$PROGRAM" --memory latin.json > out
 expect_text '1 earlier visit'
+"$PROGRAM" --memory latin.json --songs "$(printf '\304 1')" > out
+expect_verses 2
+"$PROGRAM" --memory latin.json --songs "$(printf '\326 1')" > out
+expect_text 'kept no songs'
 
 # A very long description is read in one go.
 {
