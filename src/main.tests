@@ -992,3 +992,58 @@ test "help tells how to read" with scenarios {
     }
   })
 }
+
+test "a returning car hears the lines that it hasn't, in the rhyme that it left" with scenarios {
+  on_a_machine(() => {
+    typed = ["3 nickels", "shut up", "dollar", "listen 30", "drive off"]
+    first = ear.verse_in(park("--date 2027-01-09 --seed 93", "a red van", typed))
+    expect first[3] == "Such words, and from my love! I come apart."
+    expect first[5] == "Adieu, and may you never fail to start."
+    expect first[37] == "That pay machine takes cards. They call it smart."
+
+    back = park("--date 2027-01-10 --seed {each(1..=5)}", "", ["read 1", "nickel", "songs"])
+    expect ear.verse_in(back)
+      == first[..6] + [
+        "Last time you fled mid-song. Alas, my heart!",
+        "Goodbye. Release your brakes, and me. Depart.",
+      ]
+    expect headings_in(back)[1..] == [
+      "Song 1, 2027-01-09, 6 lines",
+      "Song 2, 2027-01-09, 33 lines, unfinished",
+      "Song 3, 2027-01-10, 2 lines",
+    ]
+  })
+}
+
+test "what other cars heard makes no difference" with scenarios {
+  on_a_machine(() => {
+    for day in ["09", "10", "11"] {
+      options = "--date 2027-01-{day} --seed 1"
+      _ = run_command("--memory m.json {options}", input: "UV 123\na red van\ndollar\n")
+      among_others = run_command("--memory m.json {options}", input: "LUV 123\nred, van\ndollar\n")
+      alone = run_command("--memory alone.json {options}", input: "LUV 123\nred, van\ndollar\n")
+      expect among_others == alone
+    }
+  })
+}
+
+test "a car with no kept songs hears what it did before any were kept" with scenarios {
+  (manner, memory, jealousy) = each(
+    ("kind", "kind! O sweet delight!", "What low garage will have you for the night?"),
+    ("cruel", "cruel. O endless night!", "A valet, with your keys? I hope they bite."),
+  )
+  on_a_machine(() => {
+    write_file(
+      "m.json",
+      `{"visits":[{"arrival":{"id":"1","plate":"luv123","date":"2027-01-09"},`
+        + `"features":["green","wagon","fins"],"cents":25,"lines_sung":10,"ending":"heard_out",`
+        + "\"manner\":\"{manner}\"}]}",
+    )
+    expect ear.verse_in(park("--date 2027-01-10 --seed 2", "", ["dime"])) == [
+      "Last time your words were {memory}",
+      "You're green, the very color that means go.",
+      jealousy,
+      "Adieu, and may you never need a tow.",
+    ]
+  })
+}

@@ -74,7 +74,7 @@ pub fn Meter.new(seed: u64, history: [Visit], today: time.Date) -> Meter {
   claim result.history == history and result.today == today and result.transcripts.is_empty()
 
   memories = recollection.recall(history, today)
-  var muse = Muse.new(seed)
+  var muse = Muse.new(seed, history)
   if visit.saved_rhyme(history) is some(loose_end) { muse.take_up(loose_end) }
   Meter { song: Song.silence(), history, today, muse, memories }
 }

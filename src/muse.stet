@@ -4,6 +4,7 @@ import ./aside { Aside }
 import ./feature { Feature }
 import ./scheme { Rhyme }
 import ./songbook { Line, LooseEnd, Topic }
+import ./visit { Visit }
 
 // A rhyme is heard three times in a chain, and a fourth in some endings.
 const last_words_kept = 3
@@ -13,14 +14,30 @@ const rhymes_rested = 4
 
 pub type Muse {
   rng: random.Rng,
-  times_sung: Map<Text, Int> = Map(),  // by a line's pattern or words, or an aside's opening
+  times_sung: Map<Text, Int> = Map(),  // to this car, by a line's identity or an aside's opening
   times_praised: Map<Feature?, Int> = Map(),
   last_words: Map<Rhyme, List<Text>> = Map(),  // the latest is last
   heard: List<Rhyme> = [],                     // each rhyme once, and the latest is last
   pub readonly owed: Rhyme? = none,            // left unanswered on an earlier visit
 }
 
-pub fn Muse.new(seed: u64) -> Muse { Muse { rng: random.new(seed) } }
+// It counts the lines of the car's kept songs as it does those that it goes on to sing.
+pub fn Muse.new(seed: u64, history: [Visit] = []) -> Muse {
+  Muse { rng: random.new(seed), times_sung: count_lines(history) }
+}
+
+fn count_lines(history: [Visit]) -> Map<Text, Int> {
+  var counts = Map<Text, Int>()
+  for earlier in history {
+    for song in earlier.songs {
+      for words in song.lines {
+        for part in songbook.parts_of(words) { counts.increment(part) }
+      }
+    }
+  }
+
+  counts
+}
 
 // Has the next song begin by answering this.
 pub fn Muse.take_up(edit self, loose_end: LooseEnd) {
@@ -78,7 +95,7 @@ pub fn Muse.exclaim(edit self, aside: Aside, rhyme: Rhyme) -> Line {
   Line { ..cry, words: "{opening} {cry.words}" }
 }
 
-fn Muse.times_used(self, line: Line) -> Int { @times_sung.get(line.pattern else line.words) else 0 }
+fn Muse.times_used(self, line: Line) -> Int { @times_sung.get(line.identity()) else 0 }
 
 // How much has been made of the line's feature. Praise of the car in general takes its turn with
 // the features, but after them.
@@ -94,7 +111,7 @@ fn Muse.echo(self, line: Line) -> Int {
 }
 
 fn Muse.note(edit self, line: Line) {
-  @times_sung.increment(line.pattern else line.words)
+  @times_sung.increment(line.identity())
   if line.topic == :praise { @times_praised.increment(line.praises) }
   @heard.retain(rhyme => rhyme != line.rhyme)
   @heard.push(line.rhyme)

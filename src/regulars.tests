@@ -84,6 +84,7 @@ pub fn expect_recognized(rows: [Text], past: [PastVisit], today: Int) -> Witness
     model.expect_row("The meter remembers you: {visits}, {paid} paid, {lines} lines sung.")
     model.expect_row("Last time, on {date_of(last.day)}, {outcome_of(last.seen).noted}.")
     model.left_hanging = still_hanging(past)
+    model.hearing = last.seen.hearing.on_return(model.left_hanging)
     if model.left_hanging is some(line) {
       model.expect_row("It has been saving a rhyme for {ear.quoted_end(line)} ever since.")
     }

@@ -33,6 +33,9 @@ pub fn Line.suits(self, features: [Feature]) -> Bool {
 // Says whether the line was written for its feature alone.
 pub fn Line.is_tailored(self) -> Bool { @praises is not none and @pattern is none }
 
+// What the line counts as when it's heard. With only its feature swapped, it's the same line.
+pub fn Line.identity(self) -> Str { @pattern else @words }
+
 const greeting_rows: [u8] = embed "verse/greeting.txt"
 const devotion_rows: [u8] = embed "verse/devotion.txt"
 const praise_rows: [u8] = embed "verse/praise.txt"
@@ -52,6 +55,22 @@ pub const lines: List<Line> = read_lines(:greeting, greeting_rows)
   + read_lines(:goodbye, goodbye_rows)
   + read_lines(:joy, joy_rows)
   + read_lines(:woe, woe_rows)
+
+const identities: Map<Text, Text> = Map.of(lines, line => (copy line.words, copy line.identity()))
+
+const cries: List<Text> =
+  lines.filter(line => line.topic is :joy | :woe).map(line => copy line.words)
+
+// What a line that was sung counts as: its identity, or both halves of an aside. It's nothing if
+// the line has since been taken out of the songbook.
+pub fn parts_of(words: Str) -> List<Text> {
+  if identities.get(words) is some(identity) { return [identity] }
+  for cry in cries {
+    if words.strip_suffix(cry) is some(opening) { return [opening.trim_end(), cry] }
+  }
+
+  []
+}
 
 // This runs when the program is built, so a bad row stops the build.
 fn read_lines(topic: Topic, rows: [u8]) -> List<Line> {

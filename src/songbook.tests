@@ -113,3 +113,21 @@ test "every feature has lines of its own" {
     expect lines.count(line => line.is_tailored() and line.praises == named) == 2
   }
 }
+
+test "every line is known again by its words, and a pattern whatever its feature" {
+  for line in lines {
+    expect parts_of(line.words) == [line.pattern else line.words]
+  }
+
+  expect parts_of("Your coat of red could steal my breath away.")
+    == parts_of("Your vanly build could steal my breath away.")
+  expect parts_of(each("", "A line that the meter no longer sings.")) == []
+}
+
+test "every aside is known again as its two halves" (occasion: Occasion, recalled: Recollection) {
+  for opening in occasion.aside().openings + recalled.aside().openings {
+    for cry in lines.filter(line => line.topic is :joy | :woe) {
+      expect parts_of("{opening} {cry.words}") == [copy opening, copy cry.words]
+    }
+  }
+}

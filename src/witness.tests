@@ -3,6 +3,7 @@
 import ./details { Detail }
 import ./driver { Action, Remark }
 import ./ear
+import ./freshness { Hearing }
 import ./songbook
 
 pub data Witness {
@@ -19,6 +20,7 @@ pub data Witness {
   left_hanging: Text? = none,  // the line that the last song didn't answer
   date: Text = "1970-01-01",
   earlier_songs: List<(Text, List<Text>)> = [],  // each with the date of its visit
+  hearing: Hearing = Hearing {},
 }
 
 pub fn Witness.see(edit self, rows: [Text]) {
@@ -222,6 +224,7 @@ fn Witness.hear(edit self, wanted: Int, answers: Str = "") {
       expect ear.sound(line) == ear.sound(hanging) and ear.end_word(line) != ear.end_word(hanging)
     }
 
+    @hearing.expect_freshest(line, @features.map(detail => detail.feature()))
     @songs[@songs.size - 1].push(line)
     @owed -= 1
     @leaves_in = @leaves_in.map(lines => lines - 1)
