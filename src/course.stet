@@ -45,10 +45,12 @@ fn jealous_share(middle: Size, mood: Mood) -> Size {
 pub fn Course.size(self) -> Int { @greeting + @praise + @jealousy + @farewell }
 
 // The movement that the next line belongs to.
-pub fn Course.current(self) -> Movement {
-  if @greeting > 0 { return :greeting }
-  if @praise > 0 { return :praise }
-  if @jealousy > 0 { :jealousy } else { :farewell }
+pub fn Course.current(self) -> Movement { @movement_at(0) }
+
+pub fn Course.movement_at(self, ahead: Int) -> Movement {
+  if ahead < @greeting { return :greeting }
+  if ahead < @greeting + @praise { return :praise }
+  if ahead < @greeting + @praise + @jealousy { :jealousy } else { :farewell }
 }
 
 pub fn Course.advance(edit self) {

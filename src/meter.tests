@@ -1,6 +1,7 @@
 // Plays generated visits, and compares what's printed with a model of the spec.
 
 import ./driver { Action, Actions, Looks, Remark }
+import ./details
 import ./ear
 import ./songbook { Topic }
 import ./witness { Witness }
@@ -128,4 +129,47 @@ test "the meter rejoices at good news, and grieves at bad" {
     ("I love my garage", Topic.woe),
   )
   expect reply_after(["quarter", said]).verses[0].topic == cry
+}
+
+// The lines that a red van hears on each of ten visits for a quarter.
+fn ten_quarter_visits(seed_of: fn(Int) -> u64, days_apart: Int) -> List<List<Text>> {
+  var history = List<Visit>(), heard = List<List<Text>>()
+  for number in 0..10 {
+    date = time.date(Moment.epoch() + 24h * number * days_apart)
+    var meter = Meter.new(seed_of(number), history, date), rows = List<Text>()
+    for line in ["describe a red van", "quarter", "listen all"] {
+      rows += meter.respond(command.parse(line)).rows()
+    }
+
+    heard.push(ear.verse_in(rows.join("\n")))
+    history.push(meter.visit(Arrival { id: "{number}", plate: "van", date }))
+  }
+
+  heard
+}
+
+test "in ten quarter visits a red van averages under 5 repeats, and is praised on each" {
+  days_apart = each(0, 1, 7)
+  seed_step = each(0, 1)  // With 0, every visit has the same seed.
+  runs = 20
+  var repeats = 0, praises = 0
+  for run in 0..runs {
+    visits = ten_quarter_visits(number => u64(run * 10 + number * seed_step), days_apart)
+    for song in visits {
+      ear.expect_whole_song(song)
+      praised = song.count(line => not details.sung_of(line).is_empty())
+      expect praised > 0
+      praises += praised
+    }
+
+    // A line with only its feature swapped is a repeat too.
+    lines = visits
+      .flat_map(song => song)
+      .map(line => line.lower_ascii().replace("coat of red", "*").replace("vanly build", "*"))
+    expect lines.size == 100
+    repeats += lines.size - Set.of(lines).size
+  }
+
+  expect repeats < 5 * runs
+  expect praises >= 20 * runs
 }

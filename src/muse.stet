@@ -19,11 +19,13 @@ pub type Muse {
   last_words: Map<Rhyme, List<Text>> = Map(),  // the latest is last
   heard: List<Rhyme> = [],                     // each rhyme once, and the latest is last
   pub readonly owed: Rhyme? = none,            // left unanswered on an earlier visit
+  is_regular: Bool,                            // the car arrived with kept songs
 }
 
 // It counts the lines of the car's kept songs as it does those that it goes on to sing.
 pub fn Muse.new(seed: u64, history: [Visit] = []) -> Muse {
-  Muse { rng: random.new(seed), times_sung: count_lines(history) }
+  is_regular = history.any(earlier => not earlier.songs.is_empty())
+  Muse { rng: random.new(seed), times_sung: count_lines(history), is_regular }
 }
 
 fn count_lines(history: [Visit]) -> Map<Text, Int> {
@@ -49,8 +51,9 @@ pub fn Muse.take_up(edit self, loose_end: LooseEnd) {
 pub fn Muse.last_word(self, rhyme: Rhyme) -> Text? { @last_words.get(rhyme)?.last() }
 
 // Picks a rhyme that hasn't been heard, or not lately. It looks ahead for one in which it has an
-// unsung line about one of the features that are soon to be praised.
-pub fn Muse.open_rhyme(edit self, soon_praised: [Feature]) -> Rhyme {
+// unsung line about one of the features that are soon to be praised. For a regular, it looks at
+// every line that will take the rhyme, which are on these topics.
+pub fn Muse.open_rhyme(edit self, soon_praised: [Feature], topics: [Topic]) -> Rhyme {
   claim if old @owed is some(rhyme) { result == rhyme }
 
   if @owed.take() is some(rhyme) { return rhyme }
@@ -58,6 +61,8 @@ pub fn Muse.open_rhyme(edit self, soon_praised: [Feature]) -> Rhyme {
   resting = @heard.last_items(rhymes_rested)
   var choices = Rhyme.all.filter(rhyme => not resting.has(rhyme))
   @rng.shuffle(edit choices)
+  if @is_regular { return @roomiest(choices, topics, soon_praised) }
+
   unsung = songbook.lines.filter(
     line => line.is_tailored() and line.suits(soon_praised) and @times_used(line) == 0
   )
@@ -65,6 +70,35 @@ pub fn Muse.open_rhyme(edit self, soon_praised: [Feature]) -> Rhyme {
     has_unsung = unsung.any(line => line.rhyme == rhyme)
     (@heard.has(rhyme), not has_unsung, @heard.find(rhyme) else 0)
   }) else panic("most rhymes are free")
+}
+
+// Of the rhymes that would bring the fewest repeats, it's one that would praise the most features
+// that this visit hasn't yet.
+fn Muse.roomiest(self, choices: [Rhyme], topics: [Topic], features: [Feature]) -> Rhyme {
+  usable = songbook.lines.filter(line => line.suits(features) and topics.has(line.topic))
+  choices.min_by(rhyme => {
+    lines = @rehearse(topics, usable.filter(line => line.rhyme == rhyme))
+    repeats = lines.count(line => @times_used(line) > 0)
+    newly_praised = features.count(
+      feature => not @times_praised.has(feature) and lines.any(line => line.praises == feature)
+    )
+    wear = lines.sum(line => @times_used(line))
+    (repeats, -newly_praised, @heard.has(rhyme), wear, not lines.any(line => line.is_tailored()))
+  }) else panic("most rhymes are free")
+}
+
+// The lines that it would be likely to compose on these topics, out of those in one rhyme.
+fn Muse.rehearse(self, topics: [Topic], usable: [Line]) -> List<Line> {
+  var lines = List<Line>(), ends = List<Text>()
+  for topic in topics {
+    choices = usable.filter(line => line.topic == topic)
+    likely = choices.min_by(line => (ends.has(songbook.last_word(line.words)), @rank(line)))
+      else panic("the songbook has every topic in every rhyme")
+    ends.push(songbook.last_word(likely.words))
+    lines.push(likely)
+  }
+
+  lines
 }
 
 pub fn Muse.compose(edit self, topic: Topic, rhyme: Rhyme, features: [Feature]) -> Line {
@@ -75,9 +109,8 @@ pub fn Muse.compose(edit self, topic: Topic, rhyme: Rhyme, features: [Feature]) 
     line => line.topic == topic and line.rhyme == rhyme and line.suits(features)
   )
   @rng.shuffle(edit choices)
-  chosen = choices.min_by(
-    line => (@echo(line), @times_used(line), not line.is_tailored(), @dwelling(line))
-  ) else panic("the songbook has every topic in every rhyme")
+  chosen =
+    choices.min_by(line => @rank(line)) else panic("the songbook has every topic in every rhyme")
   @note(chosen)
   chosen
 }
@@ -91,8 +124,17 @@ pub fn Muse.exclaim(edit self, aside: Aside, rhyme: Rhyme) -> Line {
   opening =
     openings.min_by(words => @times_sung.get(words) else 0) else panic("an aside has an opening")
   @times_sung.increment(opening)
-  cry = @compose(if aside.is_glad { :joy } else { :woe }, rhyme, [])
+  cry = @compose(cry_for(aside), rhyme, [])
   Line { ..cry, words: "{opening} {cry.words}" }
+}
+
+pub fn cry_for(aside: Aside) -> Topic {
+  if aside.is_glad { :joy } else { :woe }
+}
+
+// Of the lines that fit a place, the best has the lowest rank.
+fn Muse.rank(self, line: Line) -> (Int, Int, Bool, (Int, Bool)) {
+  (@echo(line), @times_used(line), not line.is_tailored(), @dwelling(line))
 }
 
 fn Muse.times_used(self, line: Line) -> Int { @times_sung.get(line.identity()) else 0 }

@@ -62,6 +62,19 @@ pub fn Scheme.rhyme_due(self) -> Rhyme? {
   if @lines_left == 2 and line > 1 { @rhymes[line - 2] } else { @rhymes[line - 1] }
 }
 
+// How far ahead each line is that will take the rhyme which the next line opens, if the song's end
+// stays where it is. The next line itself is 0.
+pub fn Scheme.chain(self) -> List<Int> {
+  if @rhymes.is_empty() and @lines_left == stanza_size { return [0, 1, 2] }
+  var places: List<Int> = if @rhymes.is_empty() { [0, 2] } else { [0, 2, 4] }
+
+  // A mirrored ending has the rhyme once more, and a couplet has it a line sooner.
+  last = places[places.size - 1]
+  if @lines_left == last + 4 { places.push(last + 2) }
+  if @lines_left == last { places.push(last - 1) }
+  places.filter(ahead => ahead < @lines_left)
+}
+
 pub fn Scheme.add(edit self, rhyme: Rhyme) {
   require @lines_left > 0
   proved require @rhyme_due() is none or @rhyme_due() == rhyme

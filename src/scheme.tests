@@ -42,3 +42,16 @@ test "the chain goes on from an ending that had already begun" {
   expect revised(4, 3, 4) == "ABA BCB C"
   expect revised(6, 5, 5) == "ABA BAB ACA C"
 }
+
+test "a new rhyme's chain is the lines that go on to take it" {
+  var scheme = Scheme.new(each(2..=20)), chains = List<(Int, List<Int>)>()
+  while scheme.lines_left > 0 {
+    if scheme.rhyme_due() is none { chains.push((scheme.rhymes.size, scheme.chain())) }
+    scheme.sing(1)
+  }
+
+  for (start, chain) in chains {
+    ahead = List.filled_by(scheme.rhymes.size - start, at => at)
+    expect chain == ahead.filter(at => scheme.rhymes[start + at] == scheme.rhymes[start])
+  }
+}

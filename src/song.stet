@@ -125,12 +125,13 @@ pub fn Song.sing(edit self, edit muse: Muse, features: [Feature]) -> Line {
   // The last line says farewell, and no other does.
   claim (result.topic == :goodbye) == @is_over()
 
-  rhyme = @scheme.rhyme_due() else muse.open_rhyme(if @course.praise > 0 { features } else { [] })
+  rhyme = @scheme.rhyme_due()
+    else muse.open_rhyme(if @course.praise > 0 { features } else { [] }, @forecast())
   recalls = @next_memory()
   line = if (recalls?.aside() else @next_retort()) is some(aside) {
     muse.exclaim(aside, rhyme)
   } else {
-    muse.compose(@next_topic(), rhyme, features)
+    muse.compose(@topic_at(0), rhyme, features)
   }
 
   @scheme.add(rhyme)
@@ -147,13 +148,30 @@ fn Song.next_memory(edit self) -> Recollection? {
   if @lines_left() == 1 or @retort is not none { return none }
   if @course.current() != :greeting or @memories.is_empty() { return none }
 
-  // Memories follow a plain hello, unless there's no room for both.
-  if @scheme.rhymes.is_empty() and @course.greeting > 1 { none } else { @memories.remove(0) }
+  if @is_hello_due() { none } else { @memories.remove(0) }
 }
 
-fn Song.next_topic(self) -> Topic {
-  if @lines_left() == 1 { return :goodbye }
-  match @course.current() {
+// Memories follow a plain hello, unless there's no room for both.
+fn Song.is_hello_due(self) -> Bool { @scheme.rhymes.is_empty() and @course.greeting > 1 }
+
+// The topics of the lines that will take the rhyme which the next line opens, if the driver does
+// nothing more. For an aside, it's that of the cry.
+fn Song.forecast(self) -> List<Topic> {
+  @scheme.chain()
+    .map(ahead => @aside_at(ahead).map(aside => muse.cry_for(aside)) else @topic_at(ahead))
+}
+
+fn Song.aside_at(self, ahead: Int) -> Aside? {
+  if ahead == @lines_left() - 1 { return none }
+  if ahead == 0 and @retort is not none { return @retort }
+  if @course.movement_at(ahead) != :greeting { return none }
+  lines_before = if @retort is not none or @is_hello_due() { 1 } else { 0 }
+  @memories.get(ahead - lines_before)?.aside()
+}
+
+fn Song.topic_at(self, ahead: Int) -> Topic {
+  if ahead == @lines_left() - 1 { return :goodbye }
+  match @course.movement_at(ahead) {
     :greeting => :greeting
     :praise => :praise
     :jealousy => :jealousy

@@ -49,3 +49,25 @@ test "a quarter is enough to hear a line that was written for the car" (seed: u6
   var muse = Muse.new(seed), song = Song.new(10)
   expect song.sing_some(edit muse, 10).any(line => line.is_tailored())
 }
+
+test "a forecast is of the topics that are then sung in the new rhyme" {
+  memories: List<Recollection> = [
+    :last_ending(:broke_off),
+    :last_manner(:kind),
+    :visit_number(2),
+    :last_manner(:cruel),
+  ]
+  var muse = Muse.new(1), song = Song.new(each(2..=16), memories[..each(0..=4)])
+  insulted_at = each(0, 1, 4)
+  while not song.is_over() {
+    if song.scheme.rhymes.size == insulted_at { song.remark_on(:insult) }
+    if song.scheme.rhyme_due() is none {
+      var left_alone = copy song, its_muse = copy muse
+      rest = left_alone.sing_some(edit its_muse, 7)
+      expect song.forecast()
+        == rest.filter(line => line.rhyme == rest[0].rhyme).map(line => line.topic)
+    }
+
+    _ = song.sing_some(edit muse, 1)
+  }
+}

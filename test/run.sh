@@ -63,6 +63,13 @@ expect_text ', 198000 lines'
 grep '^    ' out | cmp - heard
 printf 'RICH\n\nread 1\n' | "$PROGRAM" --memory rich.json | grep '^    ' | cmp - heard
 
+# The same car comes back for as many again, which are chosen against all that it has heard.
+{
+  printf 'RICH\n\n'
+  for _ in $(seq 50); do echo '99 dollars'; done
+} | "$PROGRAM" --memory rich.json > out
+expect_verses 198000
+
 # Bytes that aren't text are only a remark that it doesn't understand.
 printf 'X\n\377\376\ndime\n\377\n' | "$PROGRAM" --memory odd.json > out
 expect_verses 4
