@@ -105,6 +105,6 @@ const punctuation = ascii_set(".,;:!?")
 
 // The word that carries a line's rhyme.
 pub fn last_word(words: Str) -> Text {
-  word = words.words().last() else panic("a line has words")
+  word = words.cut_last(' ').1 else panic("a line has several words")
   word.trim_chars(punctuation).lower_ascii()
 }
