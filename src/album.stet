@@ -14,6 +14,12 @@ pub data Album {
 pub const no_such_song: Text = "There's no such song. See \"songs\"."
 
 pub fn of(history: [Visit]) -> Album {
+  // It has each song of these visits once, in order, and no other.
+  claim result.pages.map(page => page.song) == history.flat_map(each => each.songs)
+  claim every page in result.pages {
+    any each in history { each.songs.has(page.song) and each.arrival.date == page.date }
+  }
+
   Album {
     pages: history.flat_map(each => pages_of(each.songs, each.arrival.date)),
     has_gaps: history.any(each => each.lines_sung > each.songs.sum(song => song.lines.size)),

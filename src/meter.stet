@@ -223,6 +223,8 @@ pub fn Meter.visit(self, arrival: Arrival) -> Visit {
 }
 
 fn Meter.album(self) -> Album {
+  claim result.pages.map(page => page.song) == @history.flat_map(each => each.songs) + @transcripts
+
   var kept = album.of(@history)
   kept.pages.append(album.pages_of(@transcripts, @today))
   kept

@@ -105,6 +105,15 @@ pub fn Muse.compose(edit self, topic: Topic, rhyme: Rhyme, features: [Feature]) 
   claim result.topic == topic and result.rhyme == rhyme
   claim if result.praises is some(praised) { features.has(praised) }
 
+  // No line that fits is less of an echo, and none that's as little of one has been heard less.
+  claim every other in songbook.lines {
+    if other.topic == topic and other.rhyme == rhyme and other.suits(features) {
+      (old self).echo(result) < (old self).echo(other)
+        or ((old self).echo(result) == (old self).echo(other)
+          and (old self).times_used(result) <= (old self).times_used(other))
+    }
+  }
+
   var choices = songbook.lines.filter(
     line => line.topic == topic and line.rhyme == rhyme and line.suits(features)
   )
@@ -118,6 +127,13 @@ pub fn Muse.compose(edit self, topic: Topic, rhyme: Rhyme, features: [Feature]) 
 pub fn Muse.exclaim(edit self, aside: Aside, rhyme: Rhyme) -> Line {
   claim result.topic != :goodbye and result.rhyme == rhyme and result.praises is none
   claim aside.openings.any(opening => result.words.starts_with(opening))
+
+  // No other opening has been heard less.
+  claim any used in aside.openings {
+    result.words.starts_with(used) and every other in aside.openings {
+      (old @times_sung.get(used) else 0) <= (old @times_sung.get(other) else 0)
+    }
+  }
 
   var openings = copy aside.openings
   @rng.shuffle(edit openings)
