@@ -128,6 +128,10 @@ pub fn Meter.respond(edit self, command: Command) -> Reply {
 
   claim if old @song.is_over() and not result.verses.is_empty() { result.first_line == 0 }
 
+  // What's read comes from this car's album.
+  claim if command is :list_songs { result.before == @album().contents() }
+  claim if command is :read(number) { result.before == @album().read(number) }
+
   // Reading sings nothing and changes nothing, not even the muse's next random choice.
   claim if command is :list_songs | :read(_) {
     identical(self, old self) and result.verses.is_empty() and result.status is none
