@@ -18,6 +18,8 @@ It asks for your license plate and a description of the car. Then:
 | `stay` | take your notice back |
 | `drive off` | go at once. A rhyme that you leave hanging is answered by the next line that your car hears, however many unpaid visits come between |
 | `describe a red van`, `features`, `help` | describe the car afresh, or see what the meter knows |
+| `songs` | list the songs that your car has heard |
+| `read`, `read 2` | read the latest song, or that one |
 
 Name the coins, and not their worth. `$1` and `50c` are refused, and so is "a quarter dollar", which
 could be one coin or two. "Quarter, dollar" pays both.
@@ -80,6 +82,32 @@ ends like this:
 
 The verse is in src/verse/, one line to a row.
 
+## Your songs
+
+Every line is kept with its visit, word for word. An encore is a new song, and a coin in mid-song
+extends the same one. Once the car is described, `songs` lists them:
+
+    Song 1, 2027-01-09, 8 lines: A meter, humbly, begs to say hello.
+    Song 2, 2027-01-09, 3 lines, unfinished: I died, and live again! My springs take flight!
+
+`read 2` or `read two` prints one as it was sung, and `read` prints the latest, as far as it has
+got. Reading is free, works on an expired meter, and changes nothing. To print them all without
+parking:
+
+    tmp/main --songs 'LUV 123' > songs.txt
+
+That honors `--memory`, writes nothing and isn't a visit. It exits with 1 if the memory can't be
+read.
+
+A memory from before songs were kept still opens. Its songs have no words and no numbers, and the
+meter says "Some earlier songs weren't kept." Once this version has saved to a memory, an earlier
+one can't read it.
+
+The meter avoids echoing a recent rhyme word, and then sings the fitting line that your car has
+heard least often. For a car with kept songs, it also picks rhymes that leave room for fresh lines,
+so ten quarter visits by "a red van" bring less than one repeat on average. The songbook starts to
+run out after that, and then an odd visit may praise the car without naming a feature.
+
 ## What's proved, and what's tested
 
 These are proved for any sequence of commands.
@@ -115,6 +143,17 @@ These are proved for any sequence of commands.
   takes that rhyme, however many visits with no lines came between. Visits that overlap count in the
   order that they began.
 
+**The kept songs**
+- Each line that's sung is added word for word to its own song in the visit's record, and no other
+  song changes. That song is marked finished exactly when it's over.
+- `songs` and `read` draw on just the songs of your car's visits, in order, and then this visit's.
+  `--songs` draws on just those of the plate that it names.
+- `songs` and `read` sing nothing, and leave the meter exactly as it was. `--songs` writes no file
+  and reads no input.
+- Of the lines for a given topic, rhyme and set of features, the meter takes one that's least of an
+  echo, and of those, one that's been heard least, by its own counts. It takes an answer's least
+  heard opening too.
+
 **Where the proofs stop.** But for the question mark, they begin with a command that has been read,
 and they end with a reply that has yet to be put into rows and printed. They go by how each line is
 filed, and not by what its words mean. They cover the visits that are read from the memory file, and
@@ -136,6 +175,12 @@ sung, and is tested too.
   rest. Only its total is proved.
 - That the memories do get sung, their wording, the hanging word, today's date, and what the
   narrator says of earlier visits. Generated runs follow three cars through one memory file.
+- What `songs`, `read` and `--songs` print: which song a number finds, its heading and its rows, and
+  the row about songs that weren't kept.
+- That the meter's counts are true of what your car has heard, and which rhyme words are recent. A
+  model keeps its own counts from what's printed, and checks each line of the generated runs.
+- How rhymes are chosen: the red van's repeats and praise, and that a car with no kept songs hears
+  what its seed always gave, for a few fixed visits.
 - Saving, including crashes, a failing disk and runs at the same time.
 - Reading commands, sums of money and remarks, and reading a plate, which drops its capitals, spaces
   and dashes.
