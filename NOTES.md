@@ -1,10 +1,7 @@
 # Notes
 
 ## Open questions about the spec
-- **Is a memory worth a repeat?** Most memories have one wording, so a daily regular hears "You came
-  just yesterday!" on each visit, with the cry after it that the car has heard least. The meter
-  doesn't drop a memory for an unheard hello. The van's repeats are counted by whole lines, as the
-  39 were, so these count only when both halves match.
+None.
 
 ## Rules that must always hold
 1. I hear exactly the lines that I paid for, unless I leave early.
@@ -29,6 +26,9 @@
 13. Reading costs nothing, and changes nothing that I hear afterward.
 14. No line is repeated to my car while an unheard one fits as well. One that echoes a recent rhyme
     word fits less well than one that doesn't.
+15. A song that I discard stays out of my collection.
+16. Discarding a song never removes, alters or renumbers another, whether it's my car's or another
+    car's.
 
 ## Other rules
 - Notice is two lines, the least that can close terza rima from any point. The meter states it on
@@ -82,9 +82,15 @@
   is one that's still being sung in another terminal.
 - The memory is read for the greeting once, when the plate is typed. A visit that begins after that,
   in another terminal, is saved but isn't counted in this greeting.
-- A visit knows only its own songs and those that were saved when its plate was typed, both for
-  reading and for choosing lines. Songs are numbered in the order that visits began, so a song's
-  number can rise while an earlier visit is still singing in another terminal.
+- A visit knows only its own songs and discards, and those that were saved when its plate was typed,
+  for reading, discarding and choosing lines. So a terminal that's already parked can still read a
+  song that another has since discarded, but it can't bring it back.
+- Songs are numbered in the order that visits began, so a song's number can rise while an earlier
+  visit is still singing in another terminal. `discard 2` takes the song that this visit lists as 2.
+  The number that's never given again is the one that the song has in the memory when the discard is
+  saved.
+- A song that's still being sung in another terminal can be discarded by a later visit. It's sung to
+  its end, and all of it stays out.
 - If two terminals sing to one car at once, only the visit that began last can leave a rhyme
   waiting, even if the other ended later, and both can answer the same saved rhyme.
 - "Last time" is the visit that began last, whatever its date. The wait isn't mentioned if another
@@ -95,22 +101,31 @@
   or cruel words then, the time since, and the number of visits. Days are local calendar days, and
   if the last visit's date is in the future, the time since isn't mentioned.
   A last visit that was heard out is recalled after the rest. Only a visit's first song recalls.
+- A memory is worth a repeat. The meter never drops one for an unheard hello, so a daily regular hears
+  "You came just yesterday!" on each visit, with the cry after it that the car has heard least.
+  Repeats are counted by whole lines, so such a line is one only when both halves match.
 - Every line is kept as it was sung. An encore is a new song, and a coin in mid-song extends the
   same one. A song is unfinished until its last line, the goodbye, is sung. Songs from before the
   meter kept them have no words and no numbers.
 - `read` with a number in figures is never a remark, even if it's negative or huge. Only "zero" to
-  "ten" can be spelled out, so "read eleven" is a remark, as is "read song 2".
-- `songs` and `read` are commands only once the car is described. Parking just to read is still an
-  unpaid visit, and `--songs` isn't one.
+  "ten" can be spelled out, so "read eleven" is a remark, as is "read song 2". The same goes for
+  `discard`, except that with a question mark it's always a remark.
+- `songs`, `read` and `discard` are commands only once the car is described. Parking just to read or
+  discard is still an unpaid visit, and `--songs` isn't one.
+- Discarding changes nothing that I hear. The song's words stay in the memory file and still count as
+  heard, and a rhyme that it left hanging is still answered.
+- A discard is saved before it's confirmed. If that save fails, the meter says so as for any other,
+  and the song is out for this visit, and for good once a later save succeeds.
 - `--songs` with a plate that's only spaces and dashes is a mistake in the command line, and exits
   with 2. With no memory file, there are no songs, and no file or folder is made.
 - Of the lines that fit a place, the meter first avoids a recent rhyme word, and then takes one that
-  the car has heard least often in all its kept songs. The recent words are this visit's, and the
-  one that was left hanging. A line with only its feature swapped is the same line, and the halves
-  of an answer or a memory count separately.
-- For a car that arrives with kept songs, the meter chooses rhymes that leave room for fresh lines
-  and for praise of its features, though a saved rhyme comes first. Ten quarter visits by "a red
-  van" average under 5 repeats. For any other car, a seed gives the song that it always has.
+  the car has heard least often in all its kept songs, discarded or not. The recent words are this
+  visit's, and the one that was left hanging. A line with only its feature swapped is the same line,
+  and the halves of an answer or a memory count separately.
+- For a car that arrives with kept songs, even discarded ones, the meter chooses rhymes that leave
+  room for fresh lines and for praise of its features, though a saved rhyme comes first. Ten quarter
+  visits by "a red van" average under 5 repeats. For any other car, a seed gives the song that it
+  always has.
 - A memory file that can't be read is left alone, and the program exits with 1 before taking a coin.
   An empty one is refused in that way too. If a save fails, it says so and sings on, and exits with
   1 unless a later save succeeds.
