@@ -654,6 +654,16 @@ test "a returning car hears of its last visit, in the first song only" with scen
   })
 }
 
+test "a memory is worth a repeat" with scenarios {
+  on_a_machine(() => {
+    _ = park("--date 2027-01-09 --seed 1", "a red van", ["nickel"])
+    for day in 10..15 {
+      verse = ear.verse_in(park("--date 2027-01-{day} --seed 1", "", ["nickel"]))
+      expect verse[0].starts_with("You came just yesterday!")
+    }
+  })
+}
+
 test "a remark is remembered as it was meant, whatever was denied before it" with scenarios {
   blushes = "The meter blushes. It plans praise 5, jealousy 1, farewell 1."
   flinches = "The meter flinches. It plans praise 2, jealousy 4, farewell 1."
