@@ -104,7 +104,7 @@ fn ask_features(edit input: io.Reader, last: Visit?) -> List<Feature>? {
 }
 
 // A visit in progress, with the file that it's remembered in.
-type Session { meter: Meter, arrival: Arrival, file: Path, is_unsaved: Bool = false }
+type Session { meter: Meter, file: Path, is_unsaved: Bool = false }
 
 // A failure to save doesn't stop a song that's been paid for. The next turn tries again.
 fn Session.take_turn(edit self, command: Command) {
@@ -112,7 +112,7 @@ fn Session.take_turn(edit self, command: Command) {
   claim after Meter.respond(_, _) returned _ { Meter.visit called and memory.save called }
 
   print_all(@meter.respond(command).rows())
-  memory.save(@file, @meter.visit(@arrival)) catch e {
+  memory.save(@file, @meter.visit()) catch e {
     if not @is_unsaved {
       io.print_error("serenade: this visit can't be remembered: {e}")
     }
@@ -148,8 +148,8 @@ fn play(options: Options) -> u8 {
   print_all(reply.recognition(history))
   features = ask_features(edit input, history.last()) else return 0
 
-  meter = Meter.new(options.seed else Random.bytes(8).load_le64(0), history, arrival.date)
-  var session = Session { meter, arrival, file }
+  meter = Meter.new(options.seed else Random.bytes(8).load_le64(0), history, arrival)
+  var session = Session { meter, file }
   session.take_turn(:describe(features))
   while not session.meter.has_left and input.read_line() is some(line) {
     session.take_turn(command.parse(decode(line)))

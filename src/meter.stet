@@ -1,5 +1,4 @@
 // One visit to the meter. It takes the player's commands, and answers each with verse and notes.
-import time
 import ./album { Album }
 import ./coin { Handful }
 import ./command { Command, Span }
@@ -22,7 +21,7 @@ pub type Meter {
   pub readonly has_left: Bool = false,
   pub readonly manner: Manner? = none,
   pub readonly history: List<Visit>,  // all of the car's earlier visits
-  pub readonly today: time.Date,
+  pub readonly arrival: Arrival,
   muse: Muse,
   memories: List<Recollection>,  // of earlier visits, until the first song takes them
 }
@@ -34,8 +33,8 @@ pub type Meter {
   claim if not @song.scheme.rhymes.is_empty() { not @transcripts.is_empty() }
   claim @transcripts.sum(each => each.lines.size) == @sung
   // Whatever it has yet to sing of earlier visits is true.
-  claim every recalled in @memories { is_true(recalled, @history, @today) }
-  claim every recalled in @song.memories { is_true(recalled, @history, @today) }
+  claim every recalled in @memories { is_true(recalled, @history, @arrival.date) }
+  claim every recalled in @song.memories { is_true(recalled, @history, @arrival.date) }
   // Until its first line, it keeps the rhyme that the car's last song left hanging, and no other.
   claim if @sung == 0 {
     @song.scheme.rhymes.is_empty() and is_owed(@muse.owed, @history)
@@ -69,14 +68,14 @@ spec fn is_kept(
   after == before[..before.size - 1] + [latest] and latest.lines == so_far.lines + words
 }
 
-pub fn Meter.new(seed: u64, history: [Visit], today: time.Date) -> Meter {
+pub fn Meter.new(seed: u64, history: [Visit], arrival: Arrival) -> Meter {
   claim result.cents == 0 and result.sung == 0 and not result.has_left and result.manner is none
-  claim result.history == history and result.today == today and result.transcripts.is_empty()
+  claim result.history == history and result.arrival == arrival and result.transcripts.is_empty()
 
-  memories = recollection.recall(history, today)
+  memories = recollection.recall(history, arrival.date)
   var muse = Muse.new(seed, history)
   if visit.saved_rhyme(history) is some(loose_end) { muse.take_up(loose_end) }
-  Meter { song: Song.silence(), history, today, muse, memories }
+  Meter { song: Song.silence(), history, arrival, muse, memories }
 }
 
 pub fn Meter.respond(edit self, command: Command) -> Reply {
@@ -145,10 +144,10 @@ pub fn Meter.respond(edit self, command: Command) -> Reply {
   claim @features == if command is :describe(features) { features } else { old @features }
 
   // What it sings of earlier visits is true of all of them, and not just of some.
-  claim @history == old @history and @today == old @today
+  claim @history == old @history and @arrival == old @arrival
   claim every verse in result.verses {
     if verse.recalls is some(recalled) {
-      is_true(recalled, @history, @today) and recalled.is_told_by(verse.words)
+      is_true(recalled, @history, @arrival.date) and recalled.is_told_by(verse.words)
     }
   }
 
@@ -205,9 +204,9 @@ pub fn Meter.respond(edit self, command: Command) -> Reply {
 }
 
 // What's to be remembered if the visit ends now.
-pub fn Meter.visit(self, arrival: Arrival) -> Visit {
+pub fn Meter.visit(self) -> Visit {
   claim result.cents == @cents and result.lines_sung == @sung and result.features == @features
-  claim result.arrival == arrival and result.manner == @manner and result.songs == @transcripts
+  claim result.arrival == @arrival and result.manner == @manner and result.songs == @transcripts
   claim result.loose_end?.rhyme == @song.scheme.unanswered()
   claim if result.lines_sung == 0 { result.loose_end is none }
   claim (result.ending == :paid_nothing) == (@cents == 0)
@@ -215,7 +214,7 @@ pub fn Meter.visit(self, arrival: Arrival) -> Visit {
   claim (result.ending == :broke_off) == not @song.is_over()
 
   Visit {
-    arrival,
+    arrival: @arrival,
     features: @features,
     cents: @cents,
     lines_sung: @sung,
@@ -230,7 +229,7 @@ fn Meter.album(self) -> Album {
   claim result.pages.map(page => page.song) == @history.flat_map(each => each.songs) + @transcripts
 
   var kept = album.of(@history)
-  kept.pages.append(album.pages_of(@transcripts, @today))
+  kept.pages.append(album.pages_of(@transcripts, @arrival.date))
   kept
 }
 

@@ -1,10 +1,15 @@
 // Plays generated visits, and compares what's printed with a model of the spec.
 
+import time
 import ./driver { Action, Actions, Looks, Remark }
 import ./details
 import ./ear
 import ./songbook { Topic }
 import ./witness { Witness }
+
+fn new_meter(seed: u64) -> Meter {
+  Meter.new(seed, [], Arrival { id: "", plate: "a", date: time.date(Moment.epoch()) })
+}
 
 // The lines that a row plans for, whether it's an announcement or the status in brackets.
 fn lines_planned(row: Str) -> Int? {
@@ -22,7 +27,7 @@ fn expect_true_plans(rows: [Text]) {
 }
 
 test "every plan adds up to what's heard if the driver does nothing more" (actions: Actions) {
-  var meter = Meter.new(1, [], time.date(Moment.epoch()))
+  var meter = new_meter(1)
   for action in [Action.quarter] + actions {
     if meter.has_left { break }
     var rows = meter.respond(command.parse(action.typed())).rows()
@@ -34,7 +39,7 @@ test "every plan adds up to what's heard if the driver does nothing more" (actio
 
 // Plays until the driver has gone or has nothing more to do, and then hears any song out.
 fn expect_true_visit(actions: [Action], seed: u64) {
-  var meter = Meter.new(seed, [], time.date(Moment.epoch())), model = Witness {}
+  var meter = new_meter(seed), model = Witness {}
   for action in actions + [Action.listen_all] {
     if model.is_gone { break }
     model.see(meter.respond(command.parse(action.typed())).rows())
@@ -62,14 +67,13 @@ test "reading after every turn changes no other reply, and nothing that's saved"
   actions: Actions,
   seed: u64,
 ) {
-  arrival = Arrival { id: "", plate: "a", date: time.date(Moment.epoch()) }
-  var plain = Meter.new(seed, [], arrival.date), reader = Meter.new(seed, [], arrival.date)
+  var plain = new_meter(seed), reader = new_meter(seed)
   for action in [Action.quarter] + actions + [Action.listen_all] {
     if plain.has_left { break }
     for line in ["songs", "read", "read 1", "read 99"] { _ = reader.respond(command.parse(line)) }
     next = command.parse(action.typed())
     expect reader.respond(next).rows() == plain.respond(next).rows()
-    expect reader.visit(arrival) == plain.visit(arrival)
+    expect reader.visit() == plain.visit()
   }
 }
 
@@ -98,7 +102,7 @@ test "any three actions can follow a short song's first stanza" {
 
 // The reply to the last of these lines.
 fn reply_after(typed: [Str]) -> Reply {
-  var meter = Meter.new(1, [], time.date(Moment.epoch())), last = Reply {}
+  var meter = new_meter(1), last = Reply {}
   for line in typed { last = meter.respond(command.parse(line)) }
   last
 }
@@ -136,13 +140,14 @@ fn ten_quarter_visits(seed_of: fn(Int) -> u64, days_apart: Int) -> List<List<Tex
   var history = List<Visit>(), heard = List<List<Text>>()
   for number in 0..10 {
     date = time.date(Moment.epoch() + 24h * number * days_apart)
-    var meter = Meter.new(seed_of(number), history, date), rows = List<Text>()
+    arrival = Arrival { id: "{number}", plate: "van", date }
+    var meter = Meter.new(seed_of(number), history, arrival), rows = List<Text>()
     for line in ["describe a red van", "quarter", "listen all"] {
       rows += meter.respond(command.parse(line)).rows()
     }
 
     heard.push(ear.verse_in(rows.join("\n")))
-    history.push(meter.visit(Arrival { id: "{number}", plate: "van", date }))
+    history.push(meter.visit())
   }
 
   heard
