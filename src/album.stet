@@ -1,55 +1,63 @@
 // The songs that have been kept for one car, and how they read.
-import time
 import ./reply
 import ./scheme
-import ./visit { Transcript, Visit }
+import ./visit { SongId, Transcript, Visit }
 
-pub data Page { date: time.Date, song: Transcript }
+pub data Page { id: SongId, number: Int, song: Transcript }
 
 pub data Album {
-  pages: List<Page>,  // Song 1 is the first.
+  pages: List<Page>,  // in order, without those that were discarded
   has_gaps: Bool,     // the car has heard lines whose words weren't kept
 }
 
 pub const no_such_song: Text = "There's no such song. See \"songs\"."
 
 pub fn of(history: [Visit]) -> Album {
-  // It has each song of these visits once, in order, and no other.
-  claim result.pages.map(page => page.song) == history.flat_map(each => each.songs)
+  // It has each song of these visits once, in order, and no other, but for those discarded.
+  claim result.pages.map(page => (page.id, page.song))
+    == songs_in(history).filter(((id, _)) => not history.any(each => each.discards.has(id)))
   claim every page in result.pages {
-    any each in history { each.songs.has(page.song) and each.arrival.date == page.date }
+    any each in history {
+      each.arrival == page.id.arrival and each.songs.get(page.id.at) == page.song
+    }
+  }
+
+  discarded = Set.of(history.flat_map(each => each.discards))
+  var pages = List<Page>()
+  for at, (id, song) in take songs_in(history) {
+    if not discarded.has(id) { pages.push(Page { id, number: at + 1, song }) }
   }
 
   Album {
-    pages: history.flat_map(each => pages_of(each.songs, each.arrival.date)),
+    pages,
     has_gaps: history.any(each => each.lines_sung > each.songs.sum(song => song.lines.size)),
   }
 }
 
-pub fn pages_of(songs: [Transcript], date: time.Date) -> List<Page> {
-  songs.map(song => Page { date, song })
+fn songs_in(history: [Visit]) -> List<(SongId, Transcript)> {
+  history.flat_map(each => List.filled_by(each.songs.size, at => {
+    (SongId { arrival: each.arrival, at }, copy each.songs[at])
+  }))
+}
+
+pub fn Album.page(self, number: Int) -> read Page? {
+  @pages.first_where(page => page.number == number)
 }
 
 // A row for each song.
 pub fn Album.contents(self) -> List<Text> {
-  var rows = List<Text>()
-  for at, page in @pages { rows.push("{page.heading(at + 1)}: {page.song.lines[0]}") }
-  rows + @apologies()
+  @pages.map(page => "{page.heading()}: {page.song.lines[0]}") + @apologies()
 }
 
 // With no number, it's the latest song.
 pub fn Album.read(self, wanted: Size?) -> List<Text> {
-  number = wanted else @pages.size
-  page = @pages.get(number - 1) else return [no_such_song]
-  page.rows(number)
+  number = wanted else @pages.last()?.number else return [no_such_song]
+  page = @page(number) else return [no_such_song]
+  page.rows()
 }
 
 // Every song, in order.
-pub fn Album.in_full(self) -> List<Text> {
-  var rows = List<Text>()
-  for at, page in @pages { rows.append(page.rows(at + 1)) }
-  rows + @apologies()
-}
+pub fn Album.in_full(self) -> List<Text> { @pages.flat_map(page => page.rows()) + @apologies() }
 
 fn Album.apologies(self) -> List<Text> {
   var rows = List<Text>()
@@ -58,13 +66,13 @@ fn Album.apologies(self) -> List<Text> {
   rows
 }
 
-fn Page.heading(self, number: Int) -> Text {
+fn Page.heading(self) -> Text {
   state = if @song.is_finished { "" } else { ", unfinished" }
-  "Song {number}, {@date}, {@song.lines.size} lines{state}"
+  "Song {@number}, {@id.arrival.date}, {@song.lines.size} lines{state}"
 }
 
-fn Page.rows(self, number: Int) -> List<Text> {
-  var rows: List<Text> = [@heading(number), ""]
+fn Page.rows(self) -> List<Text> {
+  var rows: List<Text> = [@heading(), ""]
   for stanza in @song.lines.chunks(scheme.stanza_size) {
     for words in stanza { rows.push(reply.indented(words)) }
     rows.push("")

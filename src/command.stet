@@ -19,6 +19,7 @@ pub type Command =
   | list_features
   | list_songs
   | read(Size?)  // the song with this number, or else the latest
+  | discard(Size)
   | help
   | unclear(Text)  // holds a hint for the player
 
@@ -29,7 +30,9 @@ const most_in_a_handful = 99
 
 pub fn parse(line: Str) -> Command {
   // What can't be taken back is never done on a question.
-  claim if line.has('?') { result is not :feed(_) | :leave(_) | :drive_off }
+  claim if line.has('?') {
+    result is not :feed(_) | :leave(_) | :drive_off | :discard(_)
+  }
 
   match as_statement(line) {
     :feed(_) if line.has('?') => which_coin()
@@ -56,6 +59,7 @@ fn as_statement(line: Str) -> Command {
     ["read"] => :read(none)
     ["read", word] if parse_count(word) is some(number) => :read(number)
     ["read", word] if is_in_figures(word) => :unclear(album.no_such_song)
+    ["discard", ..] if not line.has('?') and parse_discard(words[1..]) is some(command) => command
     ["say", ..] => :say(remark.tone_of(line))
     ["help"] => :help
     else => parse_leaving_phrase(words)
@@ -87,6 +91,16 @@ fn parse_count(word: Str) -> Size? {
 fn is_in_figures(word: Str) -> Bool {
   digits = word.trim_prefix("-")
   not digits.is_empty() and digits.bytes.all(byte => byte.is_digit())
+}
+
+// Reads what follows "discard". Returns none if that's other words.
+fn parse_discard(words: [Text]) -> Command? {
+  match words {
+    [] => :unclear("Discard which? Try \"discard 2\".")
+    [word] if parse_count(word) is some(number) => :discard(number)
+    [word] if is_in_figures(word) => :unclear(album.no_such_song)
+    else => none
+  }
 }
 
 fn parse_listen(word: Str) -> Command {

@@ -150,6 +150,20 @@ test "what only begins like reading is still a remark" {
     == :say(:plain)
 }
 
+test "discarding" {
+  expect parse(each("discard 2", "Discard two.", " DISCARD 02! ")) == :discard(2)
+  expect parse(each("discard 0", "discard zero")) == :discard(0)
+  expect parse(each("discard -1", "discard 99999999999999999999")) == :unclear(album.no_such_song)
+  expect parse(each("discard", "Discard!")) == :unclear(`Discard which? Try "discard 2".`)
+}
+
+test "a question, or what only begins like discarding, acts as it would with another verb" {
+  rest =
+    each("?", " 1?", "? 1", " -1?", " your doubts", " eleven", " song 2", " 2 3", " a dime", " $1")
+  expect parse("discard{rest}") == parse("dismiss{rest}")
+  expect parse(each("say discard 2", "don't discard 2")) is :say(_)
+}
+
 test "a number can be spelled out" {
   for at, name in "one two three four five six seven eight nine ten".words().list() {
     expect parse("{name} dimes") == :feed(List.filled(at + 1, Coin.dime))

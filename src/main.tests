@@ -994,10 +994,10 @@ test "--songs needs a plate" with scenarios {
   })
 }
 
-test "help tells how to read" with scenarios {
+test "help tells how to read and discard" with scenarios {
   on_a_machine(() => {
     rows = visit(["help"]).lines().map(row => copy row)
-    for start in ["songs ", "read, read 2 ", "--songs PLATE "] {
+    for start in ["songs ", "read, read 2 ", "discard 2 ", "--songs PLATE "] {
       expect rows.any(row => row.starts_with(start))
     }
   })
@@ -1096,5 +1096,143 @@ test "a car with no kept songs hears what it did before any were kept" with scen
       jealousy,
       "Adieu, and may you never need a tow.",
     ]
+  })
+}
+
+// LUV 123 has four songs, of which the second is unfinished, and CAB 7 has two.
+const two_collections = `{"visits":[{"arrival":{"id":"1","plate":"luv123","date":"2027-01-04"},`
+  + `"features":["red","van"],"cents":10,"lines_sung":4,"ending":"heard_out","songs":[{"lines":[`
+  + `"A meter, humbly, begs to say hello.","O van! O inner life! O room to spare!",`
+  + `"The traffic light says stop, then winks you go.",`
+  + `"Farewell, my love, and do pull out with care."],"is_finished":true}]},`
+  + `{"arrival":{"id":"2","plate":"cab7","date":"2027-01-04"},"features":["yellow","sedan"],`
+  + `"cents":10,"lines_sung":4,"ending":"heard_out","songs":[{"lines":[`
+  + `"Who parks before me? O, arresting sight!","Farewell, my love, and signal left or right."],`
+  + `"is_finished":true},{"lines":["An encore, love? For me? O Cupid's dart!",`
+  + `"Farewell: no change is given by my heart."],"is_finished":true}]},`
+  + `{"arrival":{"id":"3","plate":"luv123","date":"2027-01-05"},"features":["red","van"],`
+  + `"cents":25,"lines_sung":3,"ending":"broke_off","loose_end":{"rhyme":"glow","word":"so"},`
+  + `"songs":[{"lines":["Hail, sweetest thing to leave the outside lane!",`
+  + `"You came just yesterday! I love you so!","Your second visit, love! Uncork champagne!"],`
+  + `"is_finished":false}]},`
+  + `{"arrival":{"id":"4","plate":"luv123","date":"2027-01-06"},"features":["red","van"],`
+  + `"cents":15,"lines_sung":6,"ending":"heard_out","songs":[{"lines":[`
+  + `"Last time you fled mid-song. My springs run low.",`
+  + `"Your coat of red would shame a beating heart.",`
+  + `"That warden chalks your tires a bit too slow.","Adieu, and may you never fail to start."],`
+  + `"is_finished":true},{"lines":["An encore, love? For me? O bliss untold!",`
+  + `"Adieu, and may your highways go untolled."],"is_finished":true}]}]}`
+
+const vans_rows: List<Text> = [
+  "Song 1, 2027-01-04, 4 lines: A meter, humbly, begs to say hello.\n",
+  "Song 2, 2027-01-05, 3 lines, unfinished: Hail, sweetest thing to leave the outside lane!\n",
+  "Song 3, 2027-01-06, 4 lines: Last time you fled mid-song. My springs run low.\n",
+  "Song 4, 2027-01-06, 2 lines: An encore, love? For me? O bliss untold!\n",
+]
+
+// What `songs` prints if these are left.
+fn vans_contents(numbers: [Int]) -> Text { numbers.map(number => vans_rows[number - 1]).join("") }
+
+const vans_first_song = """
+  Song 1, 2027-01-04, 4 lines
+
+      A meter, humbly, begs to say hello.
+      O van! O inner life! O room to spare!
+      The traffic light says stop, then winks you go.
+
+      Farewell, my love, and do pull out with care.
+  """
+
+const vans_third_song = """
+  Song 3, 2027-01-06, 4 lines
+
+      Last time you fled mid-song. My springs run low.
+      Your coat of red would shame a beating heart.
+      That warden chalks your tires a bit too slow.
+
+      Adieu, and may you never fail to start.
+  """
+
+const cabs_songs = """
+  Song 1, 2027-01-04, 2 lines
+
+      Who parks before me? O, arresting sight!
+      Farewell, my love, and signal left or right.
+
+  Song 2, 2027-01-04, 2 lines
+
+      An encore, love? For me? O Cupid's dart!
+      Farewell: no change is given by my heart.
+  """
+
+const left_unpaid = "You drive away, having heard 0 of the 0 lines you paid for.\n"
+
+test "discarded songs stay out, and the others and their visits stay as they were" with scenarios {
+  on_a_machine(() => {
+    write_file("m.json", two_collections)
+    typed = "songs/discard 2/songs/read 2/read 3/Discard four./read/leave"
+    expect park("--date 2027-01-09 --seed 1", "", typed.split('/').list())
+      == "{vans_contents([1, 2, 3, 4])}Song 2 is discarded.\n{vans_contents([1, 3, 4])}"
+        + "{no_such_song}{vans_third_song}\n\nSong 4 is discarded.\n{vans_third_song}\n\n"
+        + left_unpaid
+    expect songs_of("luv-123") == "{vans_first_song}\n\n{vans_third_song}\n\n"
+    expect songs_of("CAB 7") == "{cabs_songs}\n\n"
+    expect recognition("LUV 123").contains("4 earlier visits, $0.50 paid, 13 lines sung.")
+
+    again = "songs/discard 2/discard 0/discard 5/discard -1/discard/discard 1?/discard your doubts/"
+      + "songs/discard 1/discard 3/songs/read/leave"
+    unanswered = "The meter longs to answer, and has no lines to do it with.\n"
+      + "[EXPIRED] The meter is mute until it's fed. Try \"quarter\".\n"
+    expect park("--date 2027-01-10 --seed 1", "", again.split('/').list())
+      == "{vans_contents([1, 3])}{no_such_song.repeat(4)}Discard which? Try \"discard 2\".\n"
+        + "{unanswered.repeat(2)}{vans_contents([1, 3])}Song 1 is discarded.\nSong 3 is discarded.\n"
+        + "{no_songs}{no_such_song}{left_unpaid}"
+    expect songs_of("LUV 123") == no_songs
+
+    expect headings_in(park("--date 2027-01-11", "", ["nickel", "songs"]))
+      == ["Song 5, 2027-01-11, 2 lines"]
+  })
+}
+
+test "a song can be discarded only once this visit has finished it" with scenarios {
+  typed = ["discard 1", "dime", "discard 1", "", "discard 1", "songs", "leave"]
+  on_a_machine(() => {
+    expect park("--date 2027-01-09 --seed 3", "a blue pickup", typed) == """
+      There's no such song. See "songs".
+      Clink! $0.10 buys 4 lines. It plans greeting 1, praise 1, jealousy 1, farewell 1.
+
+          Of all the curbs in town, you stop at mine!
+          What worlds of mulch your pickup bed could hold!
+          Go on, then, use the drive-through. I am fine.
+
+      [1 line left: farewell 1]
+      The meter is still singing that one.
+
+          Adieu, and may your highways go untolled.
+
+      [EXPIRED] Another coin buys an encore, or you can "leave".
+      Song 1 is discarded.
+      The meter has kept no songs for this car.
+      You drive away, having heard 4 of the 4 lines you paid for.
+
+      """
+  })
+}
+
+test "discarding doesn't remove the row about songs that weren't kept" with scenarios {
+  on_a_machine(() => {
+    write_file(
+      "m.json",
+      `{"visits":[{"arrival":{"id":"1","plate":"luv123","date":"2027-01-02"},`
+        + `"features":["red","van"],"cents":25,"lines_sung":10,"ending":"heard_out","songs":[]},`
+        + `{"arrival":{"id":"2","plate":"luv123","date":"2027-01-03"},"features":["red","van"],`
+        + `"cents":5,"lines_sung":2,"ending":"heard_out","songs":[{"lines":[`
+        + `"You came just yesterday! I love you so!",`
+        + `"Farewell. Check both your mirrors, love, and go."],"is_finished":true}]}]}`,
+    )
+    expect park("--date 2027-01-09 --seed 1", "", ["songs", "discard 1", "songs", "leave"])
+      == "Song 1, 2027-01-03, 2 lines: You came just yesterday! I love you so!\n{not_all_kept}"
+        + "Song 1 is discarded.\n{no_songs}{not_all_kept}{left_unpaid}"
+    expect songs_of("LUV 123") == "{no_songs}{not_all_kept}"
   })
 }

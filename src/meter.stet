@@ -10,12 +10,13 @@ import ./reply { Announcement, Reply, Status }
 import ./scheme { Rhyme }
 import ./song { Song }
 import ./songbook { Line, LooseEnd }
-import ./visit { Arrival, Ending, Manner, Transcript, Visit }
+import ./visit { Arrival, Ending, Manner, SongId, Transcript, Visit }
 
 pub type Meter {
   pub readonly features: List<Feature> = [],
   pub readonly song: Song,  // the latest, since a coin after expiry starts another
   pub readonly transcripts: List<Transcript> = [],  // of this visit's songs
+  pub readonly discards: List<SongId> = [],  // made on this visit
   pub readonly cents: Size = 0,
   pub readonly sung: Size = 0,
   pub readonly has_left: Bool = false,
@@ -198,6 +199,7 @@ pub fn Meter.respond(edit self, command: Command) -> Reply {
     :list_features => Reply { before: reply.known_features() }
     :list_songs => Reply { before: @album().contents() }
     :read(number) => Reply { before: @album().read(number) }
+    :discard(number) => Reply { before: [@discard(number)] }
     :help => Reply { before: reply.help() }
     :unclear(hint) => Reply { before: [hint] }
   }
@@ -222,15 +224,25 @@ pub fn Meter.visit(self) -> Visit {
     manner: @manner,
     loose_end: @loose_end(),
     songs: @transcripts,
+    discards: @discards,
   }
 }
 
 fn Meter.album(self) -> Album {
-  claim result.pages.map(page => page.song) == @history.flat_map(each => each.songs) + @transcripts
+  claim result == album.of(@history + [@visit()])
 
-  var kept = album.of(@history)
-  kept.pages.append(album.pages_of(@transcripts, @arrival.date))
-  kept
+  album.of(@history + [@visit()])
+}
+
+// Returns what the narrator says.
+fn Meter.discard(edit self, number: Size) -> Text {
+  songs = @album()
+  page = songs.page(number) else return album.no_such_song
+  is_latest = page.id.arrival == @arrival and page.id.at == @transcripts.size - 1
+  if is_latest and not @song.is_over() { return reply.still_singing }
+
+  @discards.push(page.id)
+  reply.discarded(number)
 }
 
 fn Meter.loose_end(self) -> LooseEnd? {

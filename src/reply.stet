@@ -79,11 +79,16 @@ pub fn help() -> List<Text> {
     "features                list what the meter can praise",
     "songs                   list the songs that your car has heard",
     "read, read 2            read the latest song, or that one, for free",
+    "discard 2               take that song out of your collection for good, for free",
     "--songs PLATE           start the program with this to print all of a car's songs",
   ]
 }
 
 pub const unable_to_answer: Text = "The meter longs to answer, and has no lines to do it with."
+
+pub const still_singing: Text = "The meter is still singing that one."
+
+pub fn discarded(number: Int) -> Text { "Song {number} is discarded." }
 
 pub const ask_plate: Text = "You pull in to the curb. What's your license plate?"
 

@@ -38,6 +38,9 @@ type Verses = List<Text> where it.size > 0
 // One song, word for word, as far as it was sung.
 pub data Transcript { lines: Verses, is_finished: Bool }
 
+// Which song of which visit. A song's number can change while visits overlap, but this can't.
+pub data SongId { arrival: Arrival, at: Size }
+
 pub data Visit {
   arrival: Arrival,
   features: List<Feature>,
@@ -47,6 +50,9 @@ pub data Visit {
   manner: Manner? = none,  // of the driver's last remark that was either
   loose_end: LooseEnd? = none,
   songs: List<Transcript> = [],  // Earlier versions kept none.
+  // The songs that were discarded on this visit, whichever visit sang them. They aren't marked
+  // where they're kept, since a visit that's still singing would write over the mark.
+  discards: List<SongId> = [],
 }
 
 // What the car's last song left hanging. It waits through any visits on which nothing was sung.
