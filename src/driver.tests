@@ -55,6 +55,7 @@ pub type Action =
   | drive_off
   | songs
   | read(Count?)
+  | discard(Count)
 
 pub type Actions = List<Action> where it.size <= 12
 
@@ -76,5 +77,6 @@ pub fn Action.typed(self) -> Text {
     :songs => "songs"
     :read(none) => "read"
     :read(some(number)) => "read {number}"
+    :discard(number) => "discard {number}"
   }
 }

@@ -442,6 +442,20 @@ test "three regulars are remembered truly for a dozen visits each" with scenario
   expect_true_trips(trips, seed: 1)
 }
 
+// Generated trips seldom discard a song that's there, and then come back.
+test "regulars who discard songs are remembered truly, and hear no more repeats" with scenarios {
+  step = each(1, 3, 5)
+  trips = List.filled_by(12, number => Trip {
+    car: Car.all[number % 2],
+    gap: :day,
+    pays_well: false,
+    actions: [Action.nickel, :dime, :discard(number * step % 8), :songs, :read(none)],
+    drives_off: number % 3 != 0,
+  })
+
+  expect_true_trips(trips, seed: 1)
+}
+
 // Generated trips seldom leave a rhyme, and then stay unpaid for long.
 test "any four visits that flee, pay nothing or hear the song out are remembered truly"
     with scenarios {
@@ -1234,5 +1248,21 @@ test "discarding doesn't remove the row about songs that weren't kept" with scen
       == "Song 1, 2027-01-03, 2 lines: You came just yesterday! I love you so!\n{not_all_kept}"
         + "Song 1 is discarded.\n{no_songs}{not_all_kept}{left_unpaid}"
     expect songs_of("LUV 123") == "{no_songs}{not_all_kept}"
+  })
+}
+
+test "discarding every song changes nothing that's heard, not even a saved rhyme" with scenarios {
+  on_a_machine(() => {
+    _ = wagons_first_visit()
+    write_file("whole.json", read_file("m.json") else panic("the visit was saved"))
+    _ = park("--date 2027-01-10", "", ["discard 1", "discard 2"])
+    _ = run_command("--memory whole.json --date 2027-01-10", input: "LUV 123\n\n")
+    expect songs_of("LUV 123") == no_songs
+
+    [discarded, whole] = ["m", "whole"].map(name => {
+      run_command("--memory {name}.json --date 2027-01-11 --seed 1", input: "LUV 123\n\ndollar\n")
+    }) else panic("two were run")
+
+    expect discarded == whole and whole.stdout.contains("saving a rhyme for \"air\"")
   })
 }

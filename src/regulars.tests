@@ -74,6 +74,7 @@ pub fn expect_recognized(rows: [Text], past: [PastVisit], today: Int) -> Witness
     memories: memories(past, today),
     date: "{date_of(today)}",
     earlier_songs: past.last()?.seen.all_songs() else [],
+    discarded: past.last()?.seen.discarded else [],
   }
 
   model.see(rows)

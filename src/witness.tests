@@ -20,6 +20,7 @@ pub data Witness {
   left_hanging: Text? = none,  // the line that the last song didn't answer
   date: Text = "1970-01-01",
   earlier_songs: List<(Text, List<Text>)> = [],  // each with the date of its visit
+  discarded: List<Int> = [],                     // the songs' numbers
   hearing: Hearing = Hearing {},
 }
 
@@ -62,7 +63,8 @@ pub fn Witness.follow(edit self, action: Action) {
     :describe(looks) => @describe(driver.stated_in(looks))
     :drive_off => @drive_off()
     :songs => @list_songs()
-    :read(number) => @read(number else @all_songs().size)
+    :read(number) => @read(number else @numbers_left().last() else 0)
+    :discard(number) => @discard(number)
   }
 }
 
@@ -76,15 +78,35 @@ fn heading(number: Int, date: Str, song: [Text]) -> Text {
   if song.any(line => ear.says_farewell(line)) { start } else { "{start}, unfinished" }
 }
 
+fn Witness.numbers_left(self) -> List<Int> {
+  List.filled_by(@all_songs().size, at => at + 1).filter(number => not @discarded.has(number))
+}
+
+const no_such_song = `There's no such song. See "songs".`
+
 fn Witness.list_songs(edit self) {
   songs = @all_songs()
-  if songs.is_empty() { @expect_row("The meter has kept no songs for this car.") }
-  for at, (date, song) in songs { @expect_row("{heading(at + 1, date, song)}: {song[0]}") }
+  if @numbers_left().is_empty() { @expect_row("The meter has kept no songs for this car.") }
+  for number in @numbers_left() {
+    (date, song) = songs[number - 1]
+    @expect_row("{heading(number, date, song)}: {song[0]}")
+  }
+}
+
+fn Witness.discard(edit self, number: Int) {
+  if not @numbers_left().has(number) { return @expect_row(no_such_song) }
+  if @owed > 0 and number == @all_songs().size {
+    return @expect_row("The meter is still singing that one.")
+  }
+
+  @discarded.push(number)
+  @expect_row("Song {number} is discarded.")
 }
 
 fn Witness.read(edit self, number: Int) {
+  if not @numbers_left().has(number) { return @expect_row(no_such_song) }
   songs = @all_songs()
-  (date, song) = songs.get(number - 1) else return @expect_row(`There's no such song. See "songs".`)
+  (date, song) = songs[number - 1]
   @expect_row(heading(number, date, song))
   for at, line in song {
     if at % 3 == 0 { @expect_row("") }
