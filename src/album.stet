@@ -1,7 +1,7 @@
 // The songs that have been kept for one car, and how they read.
 import ./reply
 import ./scheme
-import ./visit { SongId, Transcript, Visit }
+import ./visit { Discard, SongId, Transcript, Visit }
 
 pub data Page { id: SongId, number: Int, song: Transcript }
 
@@ -14,18 +14,23 @@ pub const no_such_song: Text = "There's no such song. See \"songs\"."
 
 pub fn of(history: [Visit]) -> Album {
   // It has each song of these visits once, in order, and no other, but for those discarded.
-  claim result.pages.map(page => (page.id, page.song))
-    == songs_in(history).filter(((id, _)) => not history.any(each => each.discards.has(id)))
+  claim result.pages.map(page => (page.id, page.song)) == songs_in(history)
+    .filter(((id, _)) => not history.any(each => each.discards.any(discard => discard.song == id)))
   claim every page in result.pages {
     any each in history {
       each.arrival == page.id.arrival and each.songs.get(page.id.at) == page.song
     }
   }
 
-  discarded = Set.of(history.flat_map(each => each.discards))
-  var pages = List<Page>()
-  for at, (id, song) in take songs_in(history) {
-    if not discarded.has(id) { pages.push(Page { id, number: at + 1, song }) }
+  discards = history.flat_map(each => each.discards)
+  discarded = Set.of(discards.map(discard => discard.song))
+  retired = Set.of(discards.map(discard => discard.number))
+  var pages = List<Page>(), number = 0
+  for (id, song) in take songs_in(history) {
+    if discarded.has(id) { continue }
+    number += 1
+    while retired.has(number) { number += 1 }
+    pages.push(Page { id, number, song })
   }
 
   Album {
@@ -42,6 +47,14 @@ fn songs_in(history: [Visit]) -> List<(SongId, Transcript)> {
 
 pub fn Album.page(self, number: Int) -> read Page? {
   @pages.first_where(page => page.number == number)
+}
+
+// What it takes to discard those of these songs that it has.
+pub fn Album.discards_of(self, songs: [SongId]) -> List<Discard> {
+  unwanted = Set.of(songs)
+  @pages
+    .filter(page => unwanted.has(page.id))
+    .map(page => Discard { song: page.id, number: page.number })
 }
 
 // A row for each song.

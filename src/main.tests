@@ -1,7 +1,8 @@
 // These tests run the real main on a simulated machine, and judge what it prints.
 import json
 import server/scenarios {
-  becomes_true, read_file, run_command, set_disk_fault, move_clock, start_command, write_file,
+  HostProcess, becomes_true, read_file, run_command, set_disk_fault, move_clock, start_command,
+  write_file,
 }
 import ./driver { Action, Actions, Looks, Mention, Remark }
 import ./details { Detail }
@@ -1264,5 +1265,76 @@ test "discarding every song changes nothing that's heard, not even a saved rhyme
     }) else panic("two were run")
 
     expect discarded == whole and whole.stdout.contains("saving a rhyme for \"air\"")
+  })
+}
+
+// Leaves a visit by LUV 123 waiting for more input.
+fn park_and_wait(day: Int, typed: Str) -> HostProcess {
+  process = start_command("--memory m.json --date 2027-01-{day}")
+  type_and_wait(process, "LUV 123\nred\n{typed}")
+  process
+}
+
+fn type_and_wait(process: HostProcess, typed: Str) {
+  process.type_text(typed)
+  expect process.wait_for_exit(1s) is none
+}
+
+fn saved_headings() -> List<Text> { headings_in(songs_of("LUV 123")) }
+
+test "a song that's still being sung elsewhere stays out, and its visit loses nothing"
+    with scenarios {
+  on_a_machine(() => {
+    singer = park_and_wait(10, "quarter\n")
+    expect park("--date 2027-01-11", "", ["discard 1"]) == "Song 1 is discarded.\n"
+    type_and_wait(singer, "listen all\nnickel\n")
+    expect saved_headings() == ["Song 2, 2027-01-10, 2 lines"]
+    expect recognition("LUV 123").contains("2 earlier visits, $0.30 paid, 12 lines sung")
+  })
+}
+
+test "a discard takes the song that was listed, though its number has since risen" with scenarios {
+  on_a_machine(() => {
+    first = park_and_wait(10, "nickel\n")
+    second = park_and_wait(11, "nickel\ndime\n\n")
+    type_and_wait(first, "quarter\nlisten all\n")
+    [one, two, _, four] = saved_headings() else panic("four were sung")
+
+    type_and_wait(second, "discard 2\nsongs\n")
+    expect headings_in(second.stdout())
+      == ["Song 2 is discarded.", "Song 1, 2027-01-10, 2 lines", "Song 3, 2027-01-11, 4 lines"]
+    expect saved_headings() == [one, two, four]
+  })
+}
+
+test "an earlier visit's encore isn't given a discarded song's number" with scenarios {
+  on_a_machine(() => {
+    first = park_and_wait(10, "nickel\n")
+    second = park_and_wait(11, "nickel\ndiscard 2\n")
+    type_and_wait(first, "dime\n\n")
+    type_and_wait(second, "nickel\n")
+    expect saved_headings() == [
+      "Song 1, 2027-01-10, 2 lines",
+      "Song 3, 2027-01-10, 4 lines",
+      "Song 4, 2027-01-11, 2 lines",
+    ]
+  })
+}
+
+test "visits can discard the same songs, and others, at the same time" with scenarios {
+  on_a_machine(() => {
+    write_file("m.json", two_collections)
+    processes = [10, 11, 12].map(day => park_and_wait(day, ""))
+    for at, process in processes {
+      process.type_text("discard 2\ndiscard {[1, 4, 1][at]}\n")
+      process.close_input()
+    }
+
+    for process in processes {
+      expect process.wait_for_exit(1m) == 0 and process.stdout().count("is discarded.") == 2
+    }
+
+    expect songs_of("LUV 123") == "{vans_third_song}\n\n"
+    expect songs_of("CAB 7") == "{cabs_songs}\n\n"
   })
 }

@@ -1,6 +1,7 @@
 // The meter's memory of every visit, which is kept in a JSON file.
 import io
 import json { Json }
+import ./album
 import ./visit { Plate, Visit }
 
 // The visits are in the order that the cars arrived.
@@ -47,6 +48,18 @@ fn Ledger.record(edit self, latest: Visit) {
   }
 }
 
+// While visits overlap, a song may have another number here than in the visit that discards it. So
+// a discard is saved with the number that the song has here, and isn't changed after that.
+fn Ledger.record_with_discards(edit self, latest: Visit) {
+  saved = copy (@visits.first_where(each => each.arrival == latest.arrival)?.discards else [])
+  @record(Visit { ..latest, discards: saved })
+  if latest.discards == saved { return }
+
+  songs = album.of(@visits_by(latest.arrival.plate))
+  added = songs.discards_of(latest.discards.map(discard => discard.song))
+  @record(Visit { ..latest, discards: saved + added })
+}
+
 // The car's earlier visits, with the latest last.
 pub fn history(file: Path, plate: Plate) -> List<Visit> {
   // Only a missing file makes a stranger of every car.
@@ -70,7 +83,9 @@ pub fn save(file: Path, latest: Visit) {
 
 // What the file is to hold, given what it holds now.
 fn updated(contents: [u8]?, latest: Visit) -> Ledger {
-  claim if succeeds { result.visits.has(latest) }
+  claim if succeeds {
+    result.visits.any(each => Visit { ..each, discards: latest.discards } == latest)
+  }
 
   // Every other visit that was in the file keeps its place.
   claim if succeeds and contents is some(saved) {
@@ -85,6 +100,6 @@ fn updated(contents: [u8]?, latest: Visit) -> Ledger {
     Ledger { visits: [] }
   }
 
-  ledger.record(latest)
+  ledger.record_with_discards(latest)
   ledger
 }

@@ -10,13 +10,13 @@ import ./reply { Announcement, Reply, Status }
 import ./scheme { Rhyme }
 import ./song { Song }
 import ./songbook { Line, LooseEnd }
-import ./visit { Arrival, Ending, Manner, SongId, Transcript, Visit }
+import ./visit { Arrival, Discard, Ending, Manner, Transcript, Visit }
 
 pub type Meter {
   pub readonly features: List<Feature> = [],
   pub readonly song: Song,  // the latest, since a coin after expiry starts another
   pub readonly transcripts: List<Transcript> = [],  // of this visit's songs
-  pub readonly discards: List<SongId> = [],  // made on this visit
+  pub readonly discards: List<Discard> = [],  // made on this visit
   pub readonly cents: Size = 0,
   pub readonly sung: Size = 0,
   pub readonly has_left: Bool = false,
@@ -241,7 +241,7 @@ fn Meter.discard(edit self, number: Size) -> Text {
   is_latest = page.id.arrival == @arrival and page.id.at == @transcripts.size - 1
   if is_latest and not @song.is_over() { return reply.still_singing }
 
-  @discards.push(page.id)
+  @discards += songs.discards_of([page.id])
   reply.discarded(number)
 }
 

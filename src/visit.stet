@@ -41,6 +41,9 @@ pub data Transcript { lines: Verses, is_finished: Bool }
 // Which song of which visit. A song's number can change while visits overlap, but this can't.
 pub data SongId { arrival: Arrival, at: Size }
 
+// The number is the one that the song had, which no other may have after it.
+pub data Discard { song: SongId, number: Int }
+
 pub data Visit {
   arrival: Arrival,
   features: List<Feature>,
@@ -52,7 +55,7 @@ pub data Visit {
   songs: List<Transcript> = [],  // Earlier versions kept none.
   // The songs that were discarded on this visit, whichever visit sang them. They aren't marked
   // where they're kept, since a visit that's still singing would write over the mark.
-  discards: List<SongId> = [],
+  discards: List<Discard> = [],
 }
 
 // What the car's last song left hanging. It waits through any visits on which nothing was sung.
