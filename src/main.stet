@@ -106,12 +106,25 @@ fn ask_features(edit input: io.Reader, last: Visit?) -> List<Feature>? {
 // A visit in progress, with the file that it's remembered in.
 type Session { meter: Meter, file: Path, is_unsaved: Bool = false }
 
-// A failure to save doesn't stop a song that's been paid for. The next turn tries again.
 fn Session.take_turn(edit self, command: Command) {
   claim Meter.respond.calls.size == 1
   claim after Meter.respond(_, _) returned _ { Meter.visit called and memory.save called }
 
-  print_all(@meter.respond(command).rows())
+  rows = @meter.respond(command).rows()
+
+  // However the program ends, a discard that was confirmed is kept, and a line that's kept was
+  // heard.
+  if command is :discard(_) {
+    @save()
+    print_all(rows)
+  } else {
+    print_all(rows)
+    @save()
+  }
+}
+
+// A failure to save doesn't stop a song that's been paid for. The next turn tries again.
+fn Session.save(edit self) {
   memory.save(@file, @meter.visit()) catch e {
     if not @is_unsaved {
       io.print_error("serenade: this visit can't be remembered: {e}")

@@ -1338,3 +1338,35 @@ test "visits can discard the same songs, and others, at the same time" with scen
     expect songs_of("CAB 7") == "{cabs_songs}\n\n"
   })
 }
+
+test "no crash brings back a song once its discard is confirmed, or loses another" with scenarios {
+  on_a_machine(() => {
+    write_file("m.json", two_collections)
+    _ = park("--date 2027-01-09", "", ["discard 2"])
+    var is_confirmed = false
+    simulate(() => {
+      result = run_command("--memory m.json", input: "LUV 123\n\ndiscard 4\nsongs\n")
+      is_confirmed = result.stdout.contains("Song 4 is discarded.") and result.stderr.is_empty()
+    })
+
+    left = run_command("--memory m.json --songs LUV123").stdout
+    rest = left.strip_prefix("{vans_first_song}\n\n{vans_third_song}\n\n")
+    expect rest == "" or (not is_confirmed and rest?.starts_with("Song 4,") == true)
+    expect run_command("--memory m.json --songs CAB7").stdout == "{cabs_songs}\n\n"
+  })
+}
+
+test "a discard that can't be saved is reported, and is made good by a later save" with scenarios {
+  on_a_machine(() => {
+    write_file("m.json", two_collections)
+    process = park_and_wait(10, "")
+    set_disk_fault(:full)
+    type_and_wait(process, "discard 2\ndiscard 4\n")
+    expect process.stderr().count("can't be remembered") == 1
+
+    set_disk_fault(:ok)
+    type_and_wait(process, "songs\n")
+    expect process.stdout().ends_with(vans_contents([1, 3]))
+    expect songs_of("LUV 123") == "{vans_first_song}\n\n{vans_third_song}\n\n"
+  })
+}
