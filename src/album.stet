@@ -1,7 +1,9 @@
 // The songs that have been kept for one car, and how they read.
+part album_rules
+
 import ./reply
 import ./scheme
-import ./visit { Discard, SongId, Transcript, Visit }
+import ./visit { Arrival, Discard, SongId, Transcript, Visit }
 
 pub data Page { id: SongId, number: Int, song: Transcript }
 
@@ -13,23 +15,34 @@ pub data Album {
 pub const no_such_song: Text = "There's no such song. See \"songs\"."
 
 pub fn of(history: [Visit]) -> Album {
-  // It has each song of these visits once, in order, and no other, but for those discarded.
-  claim result.pages.map(page => (page.id, page.song)) == songs_in(history)
-    .filter(((id, _)) => not history.any(each => each.discards.any(discard => discard.song == id)))
-  claim every page in result.pages {
-    any each in history {
-      each.arrival == page.id.arrival and each.songs.get(page.id.at) == page.song
-    }
-  }
+  claim is_album_of(result.pages, history)
+  claim every page in result.pages { not is_discarded(history, page.id) }
+  claim result.has_gaps
+    == any each in history { each.lines_sung > each.songs.sum(song => song.lines.size) }
+  claim every page in result.pages { is_song_of(history, page.id, page.song) }
 
   discards = history.flat_map(each => each.discards)
   discarded = Set.of(discards.map(discard => discard.song))
   retired = Set.of(discards.map(discard => discard.number))
   var pages = List<Page>(), number = 0
-  for (id, song) in take songs_in(history) {
+  prove every id: SongId { discarded.has(id) == is_discarded(history, id) }
+  prove every n: Int { retired.has(n) == is_retired(history, n) }
+  for at, (id, song) in take songs_in(history) {
+    invariant pages.map(page => (page.id, page.song))
+      == songs_in(history)[..at].filter(((each, _)) => not is_discarded(history, each))
+    invariant every page in pages { is_song_of(history, page.id, page.song) }
+    invariant is_numbered(pages, history) and number == (pages.last()?.number else 0)
+
     if discarded.has(id) { continue }
+    spec previous = number
     number += 1
-    while retired.has(number) { number += 1 }
+    while retired.has(number) {
+      invariant number > previous
+        and every skipped in previous + 1..number { is_retired(history, skipped) }
+
+      number += 1
+    }
+
     pages.push(Page { id, number, song })
   }
 
@@ -40,6 +53,10 @@ pub fn of(history: [Visit]) -> Album {
 }
 
 fn songs_in(history: [Visit]) -> List<(SongId, Transcript)> {
+  claim result == all_songs(history)
+  claim result.map(((_, song)) => song) == history.flat_map(each => each.songs)
+  claim every entry in result { is_song_of(history, entry.0, entry.1) }
+
   history.flat_map(each => List.filled_by(each.songs.size, at => {
     (SongId { arrival: each.arrival, at }, copy each.songs[at])
   }))
@@ -51,6 +68,8 @@ pub fn Album.page(self, number: Int) -> read Page? {
 
 // What it takes to discard those of these songs that it has.
 pub fn Album.discards_of(self, songs: [SongId]) -> List<Discard> {
+  claim are_discards_of(result, @pages, songs)
+
   unwanted = Set.of(songs)
   @pages
     .filter(page => unwanted.has(page.id))

@@ -1,8 +1,6 @@
 // Several terminals share one memory, and take turns in any order.
 import time
-import ./album { Page }
 import ./meter { Meter }
-import ./visit { Arrival }
 
 type Terminal = Int where 0 <= it <= 3
 type Number = Int where 1 <= it <= 6
@@ -37,11 +35,12 @@ fn expect_safe_discards(turns: [Turn]) {
 
     if not turn.is_saved { continue }
 
-    // This is what the save would leave if it brought no new discards.
     latest = meter.visit()
-    var spared = copy ledger
-    spared.record_with_discards(Visit { ..latest, discards: [] })
-    ledger.record_with_discards(latest)
+    saved = json.encode(ledger)
+    ledger = updated(saved.bytes, latest)
+
+    // This is what the save would have left if it had brought no new discards.
+    spared = updated(saved.bytes, Visit { ..latest, discards: [] })
 
     unwanted = latest.discards.map(discard => discard.song)
     gone += spared.pages(plate).filter(page => unwanted.has(page.id))

@@ -1,5 +1,5 @@
 // One visit to the meter. It takes the player's commands, and answers each with verse and notes.
-import ./album { Album }
+import ./album { Album, Page }
 import ./coin { Handful }
 import ./command { Command, Span }
 import ./feature { Feature }
@@ -10,7 +10,7 @@ import ./reply { Announcement, Reply, Status }
 import ./scheme { Rhyme }
 import ./song { Song }
 import ./songbook { Line, LooseEnd }
-import ./visit { Arrival, Discard, Ending, Manner, Transcript, Visit }
+import ./visit { Arrival, Discard, Ending, Manner, SongId, Transcript, Visit }
 
 pub type Meter {
   pub readonly features: List<Feature> = [],
@@ -69,9 +69,20 @@ spec fn is_kept(
   after == before[..before.size - 1] + [latest] and latest.lines == so_far.lines + words
 }
 
+// The song with this number is gone, and every other page is as it was. If there's no such song, or
+// the meter is still singing it, nothing has changed.
+spec fn is_discard_of(number: Int, before: [Page], after: [Page], under_way: SongId?) -> Bool {
+  if before.first_where(page => page.number == number) is some(page) and page.id != under_way {
+    after == before.filter(other => other.id != page.id)
+  } else {
+    after == before
+  }
+}
+
 pub fn Meter.new(seed: u64, history: [Visit], arrival: Arrival) -> Meter {
   claim result.cents == 0 and result.sung == 0 and not result.has_left and result.manner is none
   claim result.history == history and result.arrival == arrival and result.transcripts.is_empty()
+  claim result.discards.is_empty()
 
   memories = recollection.recall(history, arrival.date)
   var muse = Muse.new(seed, history)
@@ -136,6 +147,23 @@ pub fn Meter.respond(edit self, command: Command) -> Reply {
   claim if command is :list_songs | :read(_) {
     identical(self, old self) and result.verses.is_empty() and result.status is none
   }
+
+  // Discarding is free, and changes only the album. No command takes a discard back.
+  claim if command is :discard(number) {
+    if (old self).album() returns before and @album() returns after {
+      is_discard_of(number, before.pages, after.pages, (old self).under_way())
+    }
+  }
+
+  claim if command is :discard(_) {
+    identical(self, Meter { ..old self, discards: @discards })
+      and result.verses.is_empty()
+      and result.status is none
+  } else {
+    @discards == old @discards
+  }
+
+  claim every discard in old @discards { @discards.has(discard) }
 
   // It praises only what it has found in the player's latest description of the car.
   claim every verse in result.verses {
@@ -209,6 +237,7 @@ pub fn Meter.respond(edit self, command: Command) -> Reply {
 pub fn Meter.visit(self) -> Visit {
   claim result.cents == @cents and result.lines_sung == @sung and result.features == @features
   claim result.arrival == @arrival and result.manner == @manner and result.songs == @transcripts
+  claim result.discards == @discards
   claim result.loose_end?.rhyme == @song.scheme.unanswered()
   claim if result.lines_sung == 0 { result.loose_end is none }
   claim (result.ending == :paid_nothing) == (@cents == 0)
@@ -229,19 +258,45 @@ pub fn Meter.visit(self) -> Visit {
 }
 
 fn Meter.album(self) -> Album {
-  claim result == album.of(@history + [@visit()])
+  claim album.is_album_of(result.pages, @history + [@visit()])
 
   album.of(@history + [@visit()])
 }
 
+// The song that it's still singing.
+fn Meter.under_way(self) -> SongId? {
+  claim (result is none) == (@song.is_over() or @transcripts.is_empty())
+  claim if result is some(id) { id.arrival == @arrival and id.at == @transcripts.size - 1 }
+
+  if @song.is_over() { return none }
+  SongId { arrival: @arrival, at: try Size.of(@transcripts.size - 1) }
+}
+
 // Returns what the narrator says.
 fn Meter.discard(edit self, number: Size) -> Text {
+  claim if (old self).album() returns before and @album() returns after {
+    is_discard_of(number, before.pages, after.pages, (old self).under_way())
+  }
+
+  claim identical(self, Meter { ..old self, discards: @discards })
+  claim every discard in old @discards { @discards.has(discard) }
+
   songs = @album()
   page = songs.page(number) else return album.no_such_song
-  is_latest = page.id.arrival == @arrival and page.id.at == @transcripts.size - 1
-  if is_latest and not @song.is_over() { return reply.still_singing }
+  if page.id == @under_way() { return reply.still_singing }
 
-  @discards += songs.discards_of([page.id])
+  spec visit_before = @visit()
+  added = songs.discards_of([page.id])
+  @discards += added
+  proof album.keeps_the_rest(
+    @history + [visit_before],
+    @history + [Visit { ..visit_before, discards: @discards }],
+    songs.pages,
+    added,
+    [page.id],
+  )
+  prove songs.pages.first_where(each => each.number == number) == page
+  proof filter_same(songs.pages, other => not [page.id].has(other.id), other => other.id != page.id)
   reply.discarded(number)
 }
 
