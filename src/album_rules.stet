@@ -85,10 +85,8 @@ pub proof fn keeps_the_rest(
 
   spec rest = pages.filter(page => not unwanted.has(page.id))
   list_the_same_songs(before, after)
-  adds_discards(before, after, pages, added, unwanted)
   stays_numbered(pages, before, after, unwanted)
   loses_only_unwanted(all_songs(before), pages, before, after, unwanted)
-  prove is_album_of(rest, after)
   prove every left: List<Page> {
     if is_album_of(left, after) { left == rest }
   } by {
@@ -113,39 +111,6 @@ proof fn list_the_same_songs(one: [Visit], other: [Visit]) {
   }
 }
 
-proof fn adds_discards(
-  before: [Visit],
-  after: [Visit],
-  pages: [Page],
-  added: [Discard],
-  unwanted: [SongId],
-) {
-  require every discard: Discard {
-    has_discard(after, discard) == (has_discard(before, discard) or added.has(discard))
-  }
-
-  require are_discards_of(added, pages, unwanted)
-  claim every n: Int {
-    is_retired(after, n)
-      == (is_retired(before, n) or any page in pages { unwanted.has(page.id) and page.number == n })
-  }
-
-  claim every id: SongId {
-    is_discarded(after, id)
-      == (is_discarded(before, id) or (unwanted.has(id) and any page in pages { page.id == id }))
-  }
-
-  prove every each in before {
-    every discard in each.discards { has_discard(before, discard) and has_discard(after, discard) }
-  }
-
-  prove every each in after {
-    every discard in each.discards { has_discard(after, discard) }
-  }
-
-  prove every discard in added { has_discard(after, discard) }
-}
-
 proof fn loses_only_unwanted(
   songs: [(SongId, Transcript)],
   pages: [Page],
@@ -163,9 +128,6 @@ proof fn loses_only_unwanted(
   claim pages.filter(page => not unwanted.has(page.id)).map(page => (page.id, page.song))
     == songs.filter(((id, _)) => not is_discarded(after, id))
 
-  spec left = songs.filter(((id, _)) => not is_discarded(before, id))
-  prove pages.filter(page => not unwanted.has(page.id)).map(page => (page.id, page.song))
-    == left.filter(((id, _)) => not unwanted.has(id))
   filter_twice(
     songs,
     ((id, _)) => not is_discarded(before, id),

@@ -129,12 +129,8 @@ proof fn adds_to_one_car(before: [Visit], after: [Visit], at: Int, added: [Disca
       == (album.has_discard(of_car(before, plate), discard) or added.has(discard))
   }
 
-  spec head = of_car(before[..at], plate)
-  spec tail = of_car(before[at + 1..], plate)
   prove before == before[..at] + [before[at]] + before[at + 1..]
   prove after == before[..at] + [after[at]] + before[at + 1..]
-  prove of_car(before, plate) == head + [before[at]] + tail
-  prove of_car(after, plate) == head + [after[at]] + tail
 }
 
 // The car's earlier visits, with the latest last.
