@@ -70,6 +70,30 @@ printf 'RICH\n\nread 1\n' | "$PROGRAM" --memory rich.json | grep '^    ' | cmp -
 } | "$PROGRAM" --memory rich.json > out
 expect_verses 198000
 
+# It discards the first of them, and keeps the second word for word.
+grep '^    ' out > heard
+printf 'RICH\n\ndiscard 1\n' | "$PROGRAM" --memory rich.json > out
+expect_text 'Song 1 is discarded.'
+"$PROGRAM" --memory rich.json --songs RICH > out
+expect_text 'Song 2, '
+grep '^    ' out | cmp - heard
+
+# Of 400 couplets, eight runs at the same time discard all but one.
+{
+  printf 'TIDY\nred\n'
+  yes nickel | head -n 400
+} | "$PROGRAM" --memory tidy.json > out
+for first in 1 2 3 4 5 6 7 8; do
+  {
+    printf 'TIDY\n\n'
+    seq "$first" 8 400 | sed '/^200$/d; s/^/discard /'
+  } | "$PROGRAM" --memory tidy.json > /dev/null &
+done
+wait
+"$PROGRAM" --memory tidy.json --songs TIDY > out
+expect_text 'Song 200, '
+expect_verses 2
+
 # Bytes that aren't text are only a remark that it doesn't understand.
 printf 'X\n\377\376\ndime\n\377\n' | "$PROGRAM" --memory odd.json > out
 expect_verses 4
