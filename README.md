@@ -20,6 +20,7 @@ It asks for your license plate and a description of the car. Then:
 | `describe a red van`, `features`, `help` | describe the car afresh, or see what the meter knows |
 | `songs` | list the songs that your car has heard |
 | `read`, `read 2` | read the latest song, or that one |
+| `discard 2` | take that song out of your collection for good |
 
 Name the coins, and not their worth. `$1` and `50c` are refused, and so is "a quarter dollar", which
 could be one coin or two. "Quarter, dollar" pays both.
@@ -99,9 +100,16 @@ parking:
 That honors `--memory`, writes nothing and isn't a visit. It exits with 1 if the memory can't be
 read.
 
-A memory from before songs were kept still opens. Its songs have no words and no numbers, and the
-meter says "Some earlier songs weren't kept." Once this version has saved to a memory, an earlier
-one can't read it.
+`discard 2` or `discard two` takes a song out of your collection, so that `songs`, `read` and
+`--songs` leave it out from then on. There's no undo. The other songs keep their numbers, and its
+number isn't used again. You can't discard the song that this visit is still singing. Discarding is
+free, and works on an expired meter. The visit is still remembered with its money and its lines, and
+the words stay in the memory file, so that the meter still knows what your car has heard. A terminal
+that was already parked goes by the songs and the numbers that it knew.
+
+An earlier version's memory still opens. Songs from before they were kept have no words and no
+numbers, and the meter says "Some earlier songs weren't kept." Once this version has saved to a
+memory, an earlier one can't read it.
 
 The meter avoids echoing a recent rhyme word, and then sings the fitting line that your car has
 heard least often. For a car with kept songs, it also picks rhymes that leave room for fresh lines,
@@ -124,7 +132,7 @@ These are proved for any sequence of commands.
 - A stanza's outer lines share a rhyme, and its middle line sets the next stanza's. A finished song
   leaves no rhyme unanswered and ends on a goodbye, and you can leave in mid-song only by driving
   off.
-- A line that you type with a question mark is never read as a coin or a departure.
+- A line that you type with a question mark is never read as a coin, a departure or a discard.
 - A line about a feature is sung only if that feature was found in your latest description.
 
 **The memory**
@@ -146,8 +154,14 @@ These are proved for any sequence of commands.
 **The kept songs**
 - Each line that's sung is added word for word to its own song in the visit's record, and no other
   song changes. That song is marked finished exactly when it's over.
-- `songs` and `read` draw on just the songs of your car's visits, in order, and then this visit's.
-  `--songs` draws on just those of the plate that it names.
+- `songs` and `read` draw on just the songs of your car's visits, in order, and then this visit's,
+  less those that these visits discarded. `--songs` draws on just those of the plate that it names.
+  They're numbered from 1, skipping just the numbers that were discarded.
+- `discard 2` takes out the song that this visit has as 2, unless it's still singing it, and every
+  other keeps its words and its number. It sings nothing, and changes nothing else in the meter.
+- Saving a discard takes that song out of the car's saved collection, and retires the number that it
+  had there. The car's other songs keep their words and their numbers, and no other car's visits
+  change. No later command or save undoes a discard, whichever terminal it comes from.
 - `songs` and `read` sing nothing, and leave the meter exactly as it was. `--songs` writes no file
   and reads no input.
 - Of the lines for a given topic, rhyme and set of features, the meter takes one that's least of an
@@ -158,7 +172,8 @@ These are proved for any sequence of commands.
 and they end with a reply that has yet to be put into rows and printed. They go by how each line is
 filed, and not by what its words mean. They cover the visits that are read from the memory file, and
 the list that's to replace them, but not `memory.save`, which locks the file, passes on its contents
-and writes the result.
+and writes the result. A song is known by its visit's random id, so they take it that no two visits
+share one.
 
 **Checked as it runs.** That there's a line for every topic in every rhyme is checked as each is
 sung, and is tested too.
@@ -177,6 +192,8 @@ sung, and is tested too.
   narrator says of earlier visits. Generated runs follow three cars through one memory file.
 - What `songs`, `read` and `--songs` print: which song a number finds, its heading and its rows, and
   the row about songs that weren't kept.
+- What `discard` prints, that it's saved before it's confirmed, and that a later visit hears the same
+  as if nothing had been discarded.
 - That the meter's counts are true of what your car has heard, and which rhyme words are recent. A
   model keeps its own counts from what's printed, and checks each line of the generated runs.
 - How rhymes are chosen: the red van's repeats and praise, and that a car with no kept songs hears
