@@ -118,7 +118,7 @@ run out after that, and then an odd visit may praise the car without naming a fe
 
 ## What's proved, and what's tested
 
-These are proved for any sequence of commands.
+These are proved for any sequence of commands, as far as "Where the proofs stop" allows.
 
 **The song**
 - Every line that's paid for is sung or still owed, and none is sung for free. A song ends with
@@ -132,7 +132,7 @@ These are proved for any sequence of commands.
 - A stanza's outer lines share a rhyme, and its middle line sets the next stanza's. A finished song
   leaves no rhyme unanswered and ends on a goodbye, and you can leave in mid-song only by driving
   off.
-- A line that you type with a question mark is never read as a coin, a departure or a discard.
+- A line that you type with a `?` in it is never read as a coin, a departure or a discard.
 - A line about a feature is sung only if that feature was found in your latest description.
 
 **The memory**
@@ -142,8 +142,8 @@ These are proved for any sequence of commands.
 - A save is tried after every turn. Recording a visit changes no other that was in the file, and no
   other code writes a file.
 - The meter and the narrator are given all the visits that the file has for your plate, in order,
-  and no other car's. A visit is your car's exactly when its plate equals yours, as saved or once
-  the saved one is read again.
+  and no other car's. A saved plate counts as yours exactly when it's the same, either as it stands
+  or when it's read as if you had typed it.
 - Each memory that's sung is true of those visits: how the latest ended, your words then, the days
   since, and how many there have been. You're never told that you stayed away on a day when you
   came.
@@ -154,26 +154,31 @@ These are proved for any sequence of commands.
 **The kept songs**
 - Each line that's sung is added word for word to its own song in the visit's record, and no other
   song changes. That song is marked finished exactly when it's over.
-- `songs` and `read` draw on just the songs of your car's visits, in order, and then this visit's,
-  less those that these visits discarded. `--songs` draws on just those of the plate that it names.
-  They're numbered from 1, skipping just the numbers that were discarded.
+- The collection behind `songs`, `read` and `--songs` has all of that car's kept songs that weren't
+  discarded, in order, and no others. They're numbered from 1, skipping just the numbers that were
+  discarded.
 - `discard 2` takes out the song that this visit has as 2, unless it's still singing it, and every
   other keeps its words and its number. It sings nothing, and changes nothing else in the meter.
-- Saving a discard takes that song out of the car's saved collection, and retires the number that it
-  had there. The car's other songs keep their words and their numbers, and no other car's visits
-  change. No later command or save undoes a discard, whichever terminal it comes from.
+- Once a discard is saved, that song is out of the memory's collection, and no song there gets the
+  number that it had. The discard changes no other song or number, and no other car's visits. No
+  later command or save undoes it, from any terminal.
 - `songs` and `read` sing nothing, and leave the meter exactly as it was. `--songs` writes no file
   and reads no input.
-- Of the lines for a given topic, rhyme and set of features, the meter takes one that's least of an
-  echo, and of those, one that's been heard least, by its own counts. It takes an answer's least
+- In choosing among lines of one topic and rhyme, the meter first avoids a recent rhyme word, and
+  then takes one that's been heard least, by its own counts. An answer to you begins with its least
   heard opening too.
 
-**Where the proofs stop.** But for the question mark, they begin with a command that has been read,
-and they end with a reply that has yet to be put into rows and printed. They go by how each line is
-filed, and not by what its words mean. They cover the visits that are read from the memory file, and
-the list that's to replace them, but not `memory.save`, which locks the file, passes on its contents
-and writes the result. A song is known by its visit's random id, so they take it that no two visits
-share one.
+**Where the proofs stop**
+- They go by what the meter took you to mean. But for the `?`, reading what you type is only tested,
+  and a misread line can pay the wrong sum or end your visit.
+- They end before a reply is printed. They go by the rhyme, topic and feature that a line is filed
+  under, and not by its words.
+- They cover what's read from the memory file and what's to be saved, but not locking or writing the
+  file. If no save succeeds after a discard, the song comes back, though the meter confirmed it.
+- A visit reads its car's past once, when you type the plate, and knows nothing that another
+  terminal does after that. If two terminals sing to one car, a song's number in the memory can
+  rise, so `discard 2` may not take the song that `--songs` shows as 2. Check with `songs` first.
+- They assume that no two visits get the same random id.
 
 **Checked as it runs.** That there's a line for every topic in every rhyme is checked as each is
 sung, and is tested too.
