@@ -97,6 +97,49 @@ test "a goodbye gives the notice that it names" with scenarios {
   })
 }
 
+const leaving_when = "Leaving when? Try \"leave\", or \"leave in 5\" for five more lines.\n"
+
+test "a vague goodbye or notice is asked about, and changes nothing" with scenarios {
+  vague = [
+    "goodbye after this song",
+    "goodbye in an hour",
+    "Goodbye in twelve.",
+    "bye, just kidding",
+    "farewell songs make me cry",
+    "I have to leave soon",
+    "I'll be leaving today",
+    "I want to leave soon",
+  ]
+  plain = ["goodbye is a sad word", "goodbye in 9 lines", "Goodbye for now, my sweet meter!"]
+  on_a_machine(() => {
+    printed = park("--date 2027-01-09 --seed 1", "a red van with dice", ["dollar"] + vague + plain)
+    expect printed.ends_with("""
+      [37 lines left: praise 20, jealousy 14, farewell 3]
+      {leaving_when.repeat(8)}The meter listens. It plans praise 20, jealousy 14, farewell 3.
+
+          I hang on every word. Hip, hip, hooray!
+          O van! O inner life! O room to spare!
+          Your dice have hypnotized me with their sway.
+
+      [34 lines left: praise 17, jealousy 14, farewell 3]
+      You give notice. It plans praise 5, jealousy 2, farewell 2.
+
+          You're leaving me so soon? O blank despair!
+          Your coat of red would shame a beating heart.
+          No vehicle on record is so fair.
+
+      [6 lines until you leave: praise 2, jealousy 2, farewell 2]
+      You give notice. It plans farewell 2.
+
+          So that's my notice, then. O, how I smart!
+          Goodbye. Release your brakes, and me. Depart.
+
+      You drive away, having heard 11 of the 40 lines you paid for.
+
+      """)
+  })
+}
+
 test "a driver who says \"I will stay\" hears all that was paid for" with scenarios {
   on_a_machine(() => {
     printed = visit(["quarter", "leave in 5", "I will stay"], car: "a green wagon with fins")
