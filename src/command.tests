@@ -250,6 +250,72 @@ test "to talk about a farewell isn't to say it" {
     == :leave(2)
 }
 
+// These lists are apart from the program's. Marks and symbols aren't words, so they're expected
+// too.
+const expected_after_goodbye: List<Text> =
+  "bye darling dear for love meter my now sweet thanks <3 - ;-) 👋".words().map(word => copy word)
+
+// Most are words that the meter knows somewhere else.
+const unexpected_after_goodbye: List<Text> = """
+  after early in line lines soon today later twelve hour song just kidding goodbye go sorry not
+  dollar darlings love's ½ mañana さようなら
+  """.words()
+  .map(word => copy word)
+
+type Choices = List<u8> where it.size <= 4
+
+fn chosen(words: [Text], choices: [u8]) -> List<Text> {
+  choices.map(choice => copy words[choice % words.size])
+}
+
+const goodbyes: List<Text> = ["bye", "Goodbye", "farewell", "Adieu", "Sorry, goodbye"]
+
+test "a goodbye with no number gives notice just when every word after it is expected" (
+  before: Choices,
+  after: Choices,
+  style: Style,
+) {
+  (first, last) = (chosen(expected_after_goodbye, before), chosen(expected_after_goodbye, after))
+  gap = each(" ", ", ", "... ")
+  for goodbye in goodbyes {
+    for word in expected_after_goodbye + unexpected_after_goodbye {
+      line = style.retype(([copy goodbye] + first + [copy word] + last).join(gap))
+      meant = if expected_after_goodbye.has(word) { "leave" } else { "leave later" }
+      expect (line, parse(line)) == (line, parse(meant))
+    }
+  }
+}
+
+test "no goodbye ends the visit if an unexpected word follows it" (word: Text, after: Choices) {
+  letters = word.lower_ascii().char_list().filter(letter => letter is 'a'..='z')
+  made_up = "x{letters.map(letter => "{letter}").join("")}"
+  rest = chosen(expected_after_goodbye + unexpected_after_goodbye, after).join(" ")
+  for goodbye in goodbyes + [copy "ok bye", copy "thanks, bye"] {
+    for odd in unexpected_after_goodbye + [copy made_up] {
+      line = "{goodbye} {odd} {rest}"
+      expect (line, parse(line) is :leave(_) | :drive_off) == (line, false)
+    }
+  }
+}
+
+test "a notice for soon or today is asked about, unless it has a number" (
+  lines: u8,
+  fill: Choices,
+) {
+  around = chosen(["darling", "early", "my", "now", "soon", "today"], fill).join(" ")
+  phrases = Wording.all.filter(way => way.command == "leave").map(way => copy way.typed)
+  for way in ways_to_go + phrases + [copy "I'll be going"] {
+    for when in ["soon", "today"] {
+      line = "{way} {around} {when}"
+      expect (line, parse(line)) == (line, parse("leave later"))
+      expect (line, parse("{line} in {lines}")) == (line, :leave(lines))
+      expect (line, parse("{line}?")) == (line, :say(:curious))
+    }
+  }
+
+  expect parse("{each("quit", "exit")} {around} soon") == parse("leave later")
+}
+
 test "all that follows \"describe\" is the description" {
   verb = each("describe ", "Describe: ", "describe,", "describe, ", "describe. ", "... DESCRIBE,")
   expect parse("{verb}red Zastava") == :describe([:red])
