@@ -48,7 +48,9 @@ None.
 - Notice of less than two lines is refused, unless the song would be over by then anyway.
 - A line with a question mark never pays or leaves. A remark that ends with one is neither kind nor
   cruel.
-- A goodbye gives two lines' notice, unless it says when, as in "goodbye in 5 lines".
+- A goodbye with words that the meter doesn't expect never ends my visit. A mark or a symbol, as in
+  "bye <3", isn't a word. What would be a remark, such as "goodbye soon?" or "ok bye for now", isn't
+  asked about.
 - A coin takes back a notice. A coin after the song has ended starts a new song.
 - Lines that weren't sung aren't refunded or carried over to the next visit.
 - "Quarter" that's joined to "dollar" or "dollars" by only a space or a hyphen may be one coin or

@@ -35,6 +35,13 @@ With a denial or a question mark, those are remarks. Other wordings, such as "I 
 may be taken as remarks too, which use up a stanza and change no notice. When it matters, type the
 command itself.
 
+A goodbye ("goodbye", "bye", "farewell" or "adieu") can name its notice, as in "goodbye in 5 lines".
+One that names no number of lines gives notice only if any words after it are among these: bye,
+darling, dear, for, love, meter, my, now, sweet, thanks. Otherwise, as with "goodbye after this
+song", the meter asks "Leaving when?", and nothing changes. It asks the same of any other notice
+with "soon" or "today" and no number, such as "I have to leave soon". "Goodbye is a sad word" is a
+remark.
+
 A description that's a sentence is read by keywords, and can be misread: "a sedan, my wife drives a
 van" gives a van too. So the meter says what it took in. To be exact, type only a list, with commas
 between, of words that `features` shows or names that "The meter takes in" prints:

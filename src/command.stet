@@ -62,8 +62,8 @@ fn as_statement(line: Str) -> Command {
     ["discard", ..] if not line.has('?') and parse_discard(words[1..]) is some(command) => command
     ["say", ..] => :say(remark.tone_of(line))
     ["help"] => :help
-    else => parse_leaving_phrase(words)
-      else parse_departure(words)
+    else => parse_leaving_phrase(line, words)
+      else parse_departure(line, words)
       else parse_money(line, words)
       else :say(remark.tone_of(line))
   }
@@ -110,6 +110,8 @@ fn parse_listen(word: Str) -> Command {
 
 const words_before_leaving = "am be better got gotta have i i'd i'll i'm must need sorry to will"
 const words_after_leaving = "after darling dear early in line lines love my now soon today"
+const words_of_goodbye = "adieu bye farewell goodbye"
+const words_after_goodbye = "bye darling dear for love meter my now sweet thanks"
 
 // The words that matter, of those that follow "leave" or its like.
 fn gist_of(words: [Text]) -> List<Str> {
@@ -121,22 +123,22 @@ const leaving_phrases: List<List<Text>> = [
 ].map(phrase => split_words(phrase))
 
 // Returns none if the line says more than when, as "I want to leave you for a valet" does.
-fn parse_leaving_phrase(words: [Text]) -> Command? {
+fn parse_leaving_phrase(line: Str, words: [Text]) -> Command? {
   phrase = try leaving_phrases.first_where(each => words.starts_with(each))
   match gist_of(words[phrase.size..]) {
-    [] => :leave(scheme.notice)
+    [] => leave_unless_vague(line)
     [count] => :leave(try parse_count(count))
     else => none
   }
 }
 
 // Reads a line such as "I must go in 5 lines". Returns none if it's about something else.
-fn parse_departure(words: [Text]) -> Command? {
+fn parse_departure(line: Str, words: [Text]) -> Command? {
   verb = try words.find_where(word => not is_in(words_before_leaving, word))
   rest = gist_of(words[verb + 1..])
   match (words[verb][..], rest) {
-    ("bye" | "goodbye" | "farewell" | "adieu", _) => parse_goodbye(words[verb + 1..], rest)
-    ("leave" | "leaving" | "go" | "going" | "quit" | "exit", []) => :leave(scheme.notice)
+    (word, _) if is_in(words_of_goodbye, word) => parse_goodbye(line, words[verb + 1..], rest)
+    ("leave" | "leaving" | "go" | "going" | "quit" | "exit", []) => leave_unless_vague(line)
     ("leave" | "leaving" | "go" | "going", [count]) if parse_count(count) is some(lines) =>
       :leave(lines)
     ("leave" | "leaving", _) => leaving_when()
@@ -144,10 +146,10 @@ fn parse_departure(words: [Text]) -> Command? {
   }
 }
 
-// Any words may follow a goodbye, but it's not for now if they say when.
-fn parse_goodbye(words: [Text], gist: [Str]) -> Command? {
+// Reads what follows a goodbye. Returns none if the line only talks about one.
+fn parse_goodbye(line: Str, words: [Text], gist: [Str]) -> Command? {
   if words.first() is some("is" | "isn't" | "was" | "means") { return none }
-  if not names_a_delay(words) { return :leave(scheme.notice) }
+  if not names_a_delay(words) { return leave_unless_vague(line) }
   if gist is [count] and parse_count(count) is some(lines) { :leave(lines) } else { leaving_when() }
 }
 
@@ -159,6 +161,27 @@ fn names_a_delay(words: [Text]) -> Bool {
   }
 
   false
+}
+
+// For a departure that names no number of lines. It leaves no turn in which to stay, so the meter
+// doesn't guess. A question isn't asked about, since `parse` makes a remark of it.
+fn leave_unless_vague(line: Str) -> Command {
+  if is_vague(split_words(line)) and not line.has('?') { return leaving_when() }
+  :leave(scheme.notice)
+}
+
+fn is_vague(words: [Text]) -> Bool {
+  goodbye = words.find_where(word => is_in(words_of_goodbye, word))
+    else return words.has("soon") or words.has("today")
+
+  // A mark or a symbol, such as a dash or a heart, isn't a word.
+  unicode
+    .split_where(words[goodbye + 1..].join(" "), letter => is_between_words(letter))
+    .any(word => not word.is_empty() and not is_in(words_after_goodbye, word))
+}
+
+fn is_between_words(letter: Char) -> Bool {
+  letter == ' ' or unicode.is_punctuation_or_symbol(letter)
 }
 
 fn leaving_when() -> Command {

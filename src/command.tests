@@ -246,8 +246,10 @@ test "a remark that only begins like a command is still a remark" {
 test "to talk about a farewell isn't to say it" {
   word = each("bye", "Goodbye", "farewell", "adieu")
   expect parse("{word} {each("is", "isn't", "was", "means")} the end") is :say(_)
-  expect parse("{word}{each("", ", little one", " and don't cry", ". It is late", " <3")}")
-    == :leave(2)
+  expect parse("{word}{each("", " <3")}") == :leave(2)
+  for rest in [", little one", ", my one love", " and don't cry", ". It is late"] {
+    expect parse("{word}{rest}") == parse("leave later")
+  }
 }
 
 // These lists are apart from the program's. Marks and symbols aren't words, so they're expected
@@ -465,7 +467,9 @@ test "a line means the same in any style of typing" (style: Style, clause: Claus
 
 test "coins and departures aren't mistaken for small talk" {
   expect parse("here is a dime, darling") == :feed([:dime])
-  expect parse(each("Goodbye, you old tin can", "I have to leave early today")) == :leave(2)
+  expect parse("I have to leave early") == :leave(2)
+  expect parse(each("Goodbye, you old tin can", "I have to leave early today"))
+    == parse("leave later")
   expect parse(each("this quarter is yours", "I have to leave in 5 minutes")) is :unclear(_)
   expect parse(each("go away", "I love you", "never leave me")) is :say(_)
 }
