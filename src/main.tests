@@ -683,6 +683,41 @@ test "\"Quit\" at the description's prompt doesn't make the meter forget the car
   })
 }
 
+const describe_first = "Describe your car first, or type \"quit\".\n"
+
+test "a command in place of a description doesn't make the meter forget the car" with scenarios {
+  question = "Describe your car, or press Enter if it still has: red paint, a van's build, dice.\n"
+  commands = "songs/read/read 1/discard/Discard one./quarter/2 dimes and a nickel/leave/drive off"
+  options = "--memory m.json --date 2027-01-09 --seed 1"
+  on_a_machine(() => {
+    _ = park("--date 2027-01-09 --seed 1", "a red van with dice", ["dollar", "leave"])
+    saved = read_file("m.json")
+    refused = run_command(options, input: "LUV 123\n{commands.replace("/", "\n")}\nquit\n")
+    expect refused.stdout.ends_with("early.\n{question}" + "{describe_first}{question}".repeat(9))
+    expect refused.exit_code == 0 and read_file("m.json") == saved
+
+    expect run_command(options, input: "LUV 123\nsongs\n\nsongs\nleave\n").stdout.ends_with("""
+      {question}{describe_first}{question}The meter takes in: red paint, a van's build, dice.
+      [EXPIRED] The meter is mute until it's fed. Try "quarter".
+      Song 1, 2027-01-09, 5 lines: A meter, humbly, begs to say hello.
+      {left_unpaid}
+      """)
+  })
+}
+
+test "a command is still a plate, and a description can still name a coin" with scenarios {
+  question = "Describe your car, as in \"a rusty red hatchback with fuzzy dice\".\n"
+  typed = "SONGS\ndollar\nA van with a quarter panel dent\nleave\n"
+  on_a_machine(() => {
+    expect run_command("--memory m.json", input: typed).stdout.ends_with("""
+      The meter has never seen this car before, and is smitten.
+      {question}{describe_first}{question}The meter takes in: a van's build, a dent.
+      [EXPIRED] The meter is mute until it's fed. Try "quarter".
+      {left_unpaid}
+      """)
+  })
+}
+
 test "without --date, a visit is dated by the clock" with scenarios {
   on_a_machine(() => {
     _ = visit(["dime"])
