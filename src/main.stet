@@ -98,6 +98,13 @@ fn ask_plate(edit input: io.Reader) -> Plate? {
 }
 
 fn ask_features(edit input: io.Reader, last: Visit?) -> List<Feature>? {
+  // What would be done once the car is described is never taken for its description.
+  claim before description.features_in(typed) {
+    if command.parse(typed) returns meant {
+      meant is not :list_songs | :read(_) | :discard(_) | :feed(_) | :leave(_) | :drive_off
+    }
+  }
+
   answer = try ask(edit input, reply.ask_description(last))
   if last is some(known) and answer.is_blank() { return known.features }
   description.features_in(answer)

@@ -8,6 +8,7 @@ import ./driver { Action, Actions, Looks, Mention, Remark }
 import ./details { Detail }
 import ./ear
 import ./regulars { PastVisit }
+import ./typing { Style }
 
 fn on_a_machine(scene: fn()) { scenarios.run(main, autostart: false, scene) }
 
@@ -702,6 +703,45 @@ test "a command in place of a description doesn't make the meter forget the car"
       Song 1, 2027-01-09, 5 lines: A meter, humbly, begs to say hello.
       {left_unpaid}
       """)
+  })
+}
+
+// What a driver may try before describing the car, with a # for any number.
+const early_commands: List<Text> = """
+  songs/Songs?/read/read #/read -#/read #,000/read ten/discard/discard #/Discard -#.
+  discard .#/discard #?/discard two/nickel/here's a dime, dear/99 dollars/leave/leave in #/exit
+  I must go/goodbye/goodbye in # lines/ok bye/I want to leave/drive off/drive away/drive off now
+  """.split_in(ascii_set("/\n"))
+  .map(line => copy line)
+
+type EarlyCommands = List<(u8, u64, Style)> where it.size <= 6
+
+test "commands before the description are refused, and change nothing that follows or is saved" (
+  early: EarlyCommands,
+  looks: Looks?,
+  actions: Actions,
+) with scenarios {
+  tried = early
+    .map(((choice, number, style)) => {
+      line = early_commands[choice % early_commands.size].replace("#", "{number % 1000}")
+      "{style.retype(line)}\n"
+    })
+    .join("")
+
+  described = looks.map(each => driver.description_of(each)) else ""
+  rest = "{described}\n" + actions.map(action => "{action.typed()}\n").join("")
+  question = "Describe your car, or press Enter if it still has: red paint, a van's build.\n"
+  options = "--memory m.json --date 2027-01-09 --seed 1"
+  on_a_machine(() => {
+    write_file("m.json", two_collections)
+    _ = run_command(options, input: "LUV 123\n{tried}")
+    expect read_file("m.json") == two_collections
+
+    hasty = run_command(options, input: "LUV 123\n{tried}{rest}").stdout
+    write_file("m.json", two_collections)
+    patient = run_command(options, input: "LUV 123\n{rest}").stdout
+    expect hasty
+      == patient.replace(question, question + "{describe_first}{question}".repeat(early.size))
   })
 }
 
