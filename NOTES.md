@@ -64,6 +64,9 @@ None.
   nothing is paid.
 - `help`, `features` and `quit` aren't taken as a plate or a description, even in capitals. A plate
   that spells one can be typed with a hyphen, as in `HE-LP`.
+- When the meter asks for a description, it refuses `read` and `discard` even with a question mark or
+  a number that no song could have. Any other line that wouldn't pay, give notice or drive off, such
+  as `$1`, `stay` or `leave later`, is a description. Any of these can be a plate.
 - A description is read exactly only if every item is one of the meter's own words. With any other
   item, even an empty one or "scarlet" for "red", all of it is read as a sentence.
 - A new description replaces the old one. After a word of doubt, such as "no" or "wish", the rest of
@@ -112,8 +115,7 @@ None.
 - `read` with a number in figures is never a remark, even if it's negative or huge. Only "zero" to
   "ten" can be spelled out, so "read eleven" is a remark, as is "read song 2". The same goes for
   `discard`, except that with a question mark it's always a remark.
-- `songs`, `read` and `discard` are commands only once the car is described. Parking just to read or
-  discard is still an unpaid visit, and `--songs` isn't one.
+- Parking just to read or discard is still an unpaid visit, and `--songs` isn't one.
 - Discarding changes nothing that I hear. The song's words stay in the memory file and still count as
   heard, and a rhyme that it left hanging is still answered.
 - A discard is saved before it's confirmed. If that save fails, the meter says so as for any other,

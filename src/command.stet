@@ -41,6 +41,18 @@ pub fn parse(line: Str) -> Command {
   }
 }
 
+// Says whether the line is refused in place of a description.
+pub fn needs_described_car(line: Str) -> Bool {
+  if parse(line) is :list_songs | :read(_) | :discard(_) | :feed(_) | :leave(_) | :drive_off {
+    return true
+  }
+
+  // These are refused even with no number, or one that no song could have.
+  words = split_words(line)
+  words.first() is some("read" | "discard")
+    and words[1..].all(word => parse_count(word) is not none or is_in_figures(word))
+}
+
 fn as_statement(line: Str) -> Command {
   words = split_words(line)
   match words.map(word => word[..]) {

@@ -97,15 +97,21 @@ fn ask_plate(edit input: io.Reader) -> Plate? {
   }
 }
 
-fn ask_features(edit input: io.Reader, last: Visit?) -> List<Feature>? {
+fn ask_description(edit input: io.Reader, last: Visit?) -> Text? {
   // What would be done once the car is described is never taken for its description.
-  claim before description.features_in(typed) {
-    if command.parse(typed) returns meant {
-      meant is not :list_songs | :read(_) | :discard(_) | :feed(_) | :leave(_) | :drive_off
-    }
+  claim if succeeds and result is some(typed) and command.parse(typed) returns meant {
+    meant is not :list_songs | :read(_) | :discard(_) | :feed(_) | :leave(_) | :drive_off
   }
 
-  answer = try ask(edit input, reply.ask_description(last))
+  loop {
+    answer = try ask(edit input, reply.ask_description(last))
+    if not command.needs_described_car(answer) { return answer }
+    Console.print(reply.describe_first)
+  }
+}
+
+fn ask_features(edit input: io.Reader, last: Visit?) -> List<Feature>? {
+  answer = try ask_description(edit input, last)
   if last is some(known) and answer.is_blank() { return known.features }
   description.features_in(answer)
 }

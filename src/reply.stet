@@ -116,6 +116,8 @@ pub fn ask_description(last: Visit?) -> Text {
   "Describe your car, as in \"a rusty red hatchback with fuzzy dice\"."
 }
 
+pub const describe_first: Text = "Describe your car first, or type \"quit\"."
+
 pub fn features_seen(features: [Feature]) -> Text {
   if features.is_empty() {
     return "The meter makes out no details, and loves you anyway. See \"features\" and \"describe\"."
