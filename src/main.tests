@@ -348,6 +348,23 @@ test "the meter answers in its next line, and changes course" with scenarios {
   })
 }
 
+test "cruel words late in the praise leave the plan as it was, and are answered" with scenarios {
+  typed = ["dollar", "listen 17", "I hate you", "drive off"]
+  on_a_machine(() => {
+    expect park("--date 2027-01-09 --seed 1", "red", typed).ends_with("""
+      [20 lines left: praise 3, jealousy 14, farewell 3]
+      The meter flinches. It plans praise 3, jealousy 14, farewell 3.
+
+          You wound me to the bolts. What grief is mine!
+
+      [19 lines left: praise 2, jealousy 14, farewell 3]
+      The word "peer" hangs in the air, unanswered.
+      You drive off in mid-song, having heard 21 of the 40 lines you paid for.
+
+      """)
+  })
+}
+
 test "an answer never takes the farewell's place" with scenarios {
   on_a_machine(() => ear.expect_whole_song(ear.verse_in(visit(["dime", "I hate you"]))))
 }

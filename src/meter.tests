@@ -115,6 +115,14 @@ test "a mood outlasts a coin, and an apology undoes it" {
   expect plan_after(["dollar", "shut up", "sorry"]) == "praise 19, jealousy 12, farewell 3"
 }
 
+test "cruel words or a rival bring no praise back, and are still taken to heart" {
+  said = each("I hate you", "I prefer the garage")
+  late = ["dollar", "", "", "", "", "", "", said]
+  expect plan_after(late) == "praise 2, jealousy 14, farewell 3"
+  expect plan_after(late + ["dollar"]) == "praise 11, jealousy 42, farewell 3"
+  expect plan_after(["5 dollars", "listen 115", said]) == "praise 1, jealousy 78, farewell 3"
+}
+
 test "notice hurries the song on, and never takes it back" {
   expect plan_after(["dollar", "listen 25", "leave in 5"]) == "jealousy 4, farewell 1"
 }
