@@ -192,6 +192,13 @@ pub fn Meter.respond(edit self, command: Command) -> Reply {
   // It remembers the latest remark that it took as kind or cruel.
   claim @manner == if command is :say(tone) { tone.manner else old @manner } else { old @manner }
 
+  // Cruel words or a rival never bring more praise or less jealousy.
+  claim if command is :say(:cruel | :faithless) and not old @song.is_over() {
+    result.announcement is some(said)
+      and said.plan.praise <= old @song.course.praise
+      and said.plan.jealousy >= old @song.course.jealousy
+  }
+
   // Only the player can say that they're leaving, and the meter's stated notice is always enough.
   claim if @song.is_leaving { old @song.is_leaving or command is :leave(_) }
   claim if command is :leave(lines) and lines >= scheme.notice {

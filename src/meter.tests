@@ -100,6 +100,15 @@ test "any three actions can follow a short song's first stanza" {
   }
 }
 
+// A generated visit is seldom cruel just as a long song's praise is running out.
+test "cruel words or a rival can come after any line of a song" {
+  coin = each(Action.quarter, :handful)
+  remark = each(Remark.insult, :stray)
+  for heard in 0..42 {
+    expect_true_visit([coin] + List.filled(heard, Action.listen(1)) + [Action.say(remark)], seed: 1)
+  }
+}
+
 // The reply to the last of these lines.
 fn reply_after(typed: [Str]) -> Reply {
   var meter = new_meter(1), last = Reply {}

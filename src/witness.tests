@@ -179,6 +179,11 @@ fn Witness.say(edit self, remark: Remark) {
   before = copy @plan
   @expect_plan("The meter {remark.reaction}.")
   if before[0] == "farewell" or remark is :ask | :chat { expect @plan == before }
+  if remark is :insult | :stray {
+    expect @plan.count(each => each == "praise") <= before.count(each => each == "praise")
+    expect @plan.count(each => each == "jealousy") >= before.count(each => each == "jealousy")
+  }
+
   @hear(@rest_of_stanza(), remark.answers)
 }
 
