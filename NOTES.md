@@ -44,7 +44,9 @@ None.
 - Quotes, brackets and *emphasis* change nothing in what's typed, and nor does the style of a space,
   a hyphen, an apostrophe or an ellipsis.
 - More time or kind words take the song back to praise. Cruel words or talk of a rival give more of
-  it to jealousy. Once the farewell has begun, only more time changes the course.
+  it to jealousy, and never bring more praise or less jealousy. Where a new plan would, the meter
+  keeps the one before. It still answers, and its hurt still shapes the plan for a later coin or
+  notice. Once the farewell has begun, only more time changes the course.
 - Notice of less than two lines is refused, unless the song would be over by then anyway.
 - A line with a question mark never pays or leaves. A remark that ends with one is neither kind nor
   cruel.

@@ -139,6 +139,8 @@ These are proved for any sequence of commands, as far as "Where the proofs stop"
 - The plan that follows "It plans" adds up to the lines sung in that reply and all that are left
   after it. The plan in brackets adds up to those that are left. When you go, the lines heard and
   paid for are counted truly.
+- When the meter takes your words as cruel, or as talk of a rival, the plan that it announces has no
+  more praise and no less jealousy than the plan before.
 - A stanza's outer lines share a rhyme, and its middle line sets the next stanza's. A finished song
   leaves no rhyme unanswered and ends on a goodbye, and you can leave in mid-song only by driving
   off.
@@ -204,7 +206,7 @@ sung, and is tested too.
   the song follows its plan, that a middle line's rhyme is a new one, and that no word rhymes with
   itself.
 - That a coin, a remark or a notice changes how the plan is shared among praise, jealousy and the
-  rest. Only its total is proved.
+  rest. Only its total is proved, and that cruel words or a rival never add praise or cut jealousy.
 - That the memories do get sung, their wording, the hanging word, today's date, and what the
   narrator says of earlier visits. Generated runs follow three cars through one memory file.
 - What `songs`, `read` and `--songs` print: which song a number finds, its heading and its rows, and

@@ -102,7 +102,11 @@ pub fn Song.take_to_heart(edit self, mood: Mood) {
   current = @course.current()
   if current == :farewell { return }
   earliest: Movement = if mood == :wounded { current } else { :greeting }
-  @course = course.plan(@lines_left(), Wishes { greeting: @course.greeting, earliest, mood })
+  revised = course.plan(@lines_left(), Wishes { greeting: @course.greeting, earliest, mood })
+
+  // Late in the praise, even a wounded meter's share of it can be more than is left.
+  is_warmer = revised.praise > @course.praise or revised.jealousy < @course.jealousy
+  if mood != :wounded or not is_warmer { @course = revised }
 }
 
 pub fn Song.remark_on(edit self, occasion: Occasion) { @retort = occasion.aside() }
