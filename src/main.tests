@@ -1369,6 +1369,41 @@ test "a song can be discarded only once this visit has finished it" with scenari
   })
 }
 
+test "a number with a leading point pays nothing, gives no notice and discards no song"
+    with scenarios {
+  typed = ".50 dollars/.5 dollar/nickel/discard .1/read .1/discard 1.5/songs/...2 dimes/"
+    + "leave in .5/listen .5/discard 1./leave"
+  no_coin =
+    "No coin went in. Just name one. A nickel buys 2 lines, a dime 4, a quarter 10, a dollar 40.\n"
+  on_a_machine(() => {
+    expect park("--date 2027-01-09 --seed 1", "red", typed.split('/').list()) == """
+      {no_coin}{no_coin}Clink! $0.05 buys 2 lines. It plans greeting 1, farewell 1.
+
+          A meter, humbly, begs to say hello.
+          Farewell. Check both your mirrors, love, and go.
+
+      [EXPIRED] Another coin buys an encore, or you can "leave".
+      {no_such_song.repeat(3)}Song 1, 2027-01-09, 2 lines: A meter, humbly, begs to say hello.
+      Clink! $0.20 buys 8 lines. It plans greeting 2, praise 3, jealousy 1, farewell 2.
+
+          I died, and live again! Be still, my heart!
+          The curb has brought us close. And so we meet.
+          The Louvre should hang your coat of red as art.
+
+      [5 lines left: praise 2, jealousy 1, farewell 2]
+      {leaving_when}Listen to how many lines? Try "listen 2" or "listen all".
+      Song 1 is discarded.
+      You give notice. It plans farewell 2.
+
+          You have to go, you say? O sore defeat!
+          Goodbye, my love. This song is your receipt.
+
+      You drive away, having heard 7 of the 10 lines you paid for.
+
+      """
+  })
+}
+
 test "discarding doesn't remove the row about songs that weren't kept" with scenarios {
   on_a_machine(() => {
     write_file(
