@@ -164,6 +164,63 @@ test "a question, or what only begins like discarding, acts as it would with ano
   expect parse(each("say discard 2", "don't discard 2")) is :say(_)
 }
 
+// Each command that takes a number, with a # in its place.
+const numbered: List<Text> = """
+  # dollars/# dime/here's # quarters and a nickel/a dime, # nickels/leave #/leave in #
+  I must go in # lines/goodbye #/goodbye in #/bye after # lines/ok bye in #/I want to leave in #
+  listen #/listen # lines/read #/discard #
+  """.split_in(ascii_set("/\n"))
+  .map(line => copy line)
+
+// What can stand on each side of a number without being part of it.
+const around_a_number: List<(Text, Text)> = [
+  ("", ""),
+  ("", "."),
+  ("", "..."),
+  ("", "…"),
+  ("", "!"),
+  (",", ""),
+  (":", ""),
+  (". ", " ."),
+  ("... ", ""),
+  (". . . ", ""),
+  ("(", ")"),
+  ("*", "*"),
+]
+
+test "a number with a point never pays, gives notice or discards" (
+  whole: u8?,
+  fraction: u8,
+  style: Style,
+) {
+  number = "{whole.map(digits => "{digits}") else ""}.{fraction}"
+  for form in numbered {
+    for (before, after) in around_a_number {
+      line = style.retype(form.replace("#", "{before}{number}{after}"))
+      expect (line, parse(line) is :unclear(_) | :say(_)) == (line, true)
+      expect (line, parse(line)) == (line, parse(form.replace("#", "{whole else 0}.{fraction}")))
+    }
+  }
+
+  for verb in ["read ", "read -", "discard ", "discard -"] {
+    expect parse("{verb}{number}") == :unclear(album.no_such_song)
+  }
+
+  expect parse("describe a van with no {number} inch dents") == :describe([:van])
+}
+
+test "a closing period or an ellipsis is no part of a number" (number: u8, style: Style) {
+  ellipses = ["..", "...", "....", "…", ". . ."].map(dots => (copy dots, copy ""))
+  for form in numbered {
+    for (before, after) in around_a_number + ellipses {
+      line = style.retype(form.replace("#", "{before}{number}{after}"))
+      expect (line, parse(line)) == (line, parse(form.replace("#", "{number}")))
+    }
+  }
+
+  expect parse("describe a van with no rust.2 dents") == :describe([:van, :dent])
+}
+
 test "a number can be spelled out" {
   for at, name in "one two three four five six seven eight nine ten".words().list() {
     expect parse("{name} dimes") == :feed(List.filled(at + 1, Coin.dime))

@@ -725,7 +725,7 @@ test "a command in place of a description doesn't make the meter forget the car"
 
 // What a driver may try before describing the car, with a # for any number.
 const early_commands: List<Text> = """
-  songs/Songs?/read/read #/read -#/read #,000/read ten/discard/discard #/Discard -#.
+  songs/Songs?/read/read #/read -#/read #.5/read #,000/read ten/discard/discard #/Discard -#.
   discard .#/discard #?/discard two/nickel/here's a dime, dear/99 dollars/leave/leave in #/exit
   I must go/goodbye/goodbye in # lines/ok bye/I want to leave/drive off/drive away/drive off now
   """.split_in(ascii_set("/\n"))
