@@ -59,6 +59,8 @@ None.
   two, so nothing in that line is paid. After `say`, `describe` or a goodbye, it's no coin at all.
 - A line that's only a sum, such as `$1`, `50c`, `0.25` or "fifty cents", is refused in any currency,
   and uses up no lines. A sum in a sentence, as in "here's $1", is a remark.
+- A number with a point in it never pays, gives notice or discards. `.5` is read as `0.5`, in a
+  description too. A period that touches the word before it, or ends an ellipsis, isn't a point.
 - One command feeds at most 99 coins. Any number of commands can.
 - The end of the input isn't a departure: the meter sings what it owes, up to any notice given.
 - A car is known by its plate, ignoring case. No kind of space or dash ever tells plates apart. A
@@ -114,9 +116,9 @@ None.
 - Every line is kept as it was sung. An encore is a new song, and a coin in mid-song extends the
   same one. A song is unfinished until its last line, the goodbye, is sung. Songs from before the
   meter kept them have no words and no numbers.
-- `read` with a number in figures is never a remark, even if it's negative or huge. Only "zero" to
-  "ten" can be spelled out, so "read eleven" is a remark, as is "read song 2". The same goes for
-  `discard`, except that with a question mark it's always a remark.
+- `read` with a number in figures is never a remark, even if it's negative, huge or has a point.
+  Only "zero" to "ten" can be spelled out, so "read eleven" is a remark, as is "read song 2". The
+  same goes for `discard`, except that with a question mark it's always a remark.
 - Parking just to read or discard is still an unpaid visit, and `--songs` isn't one.
 - Discarding changes nothing that I hear. The song's words stay in the memory file and still count as
   heard, and a rhyme that it left hanging is still answered.

@@ -26,7 +26,8 @@ Until the car is described, the meter refuses `songs`, `read`, `discard` and any
 give notice or drive off. It asks again, and nothing is done or saved for that line.
 
 Name the coins, and not their worth. `$1` and `50c` are refused, and so is "a quarter dollar", which
-could be one coin or two. "Quarter, dollar" pays both.
+could be one coin or two. "Quarter, dollar" pays both. A number with a point in it, such as `1.5` or
+`.5`, never pays, gives notice or discards.
 
 Some sentences act as commands too:
 - `stay`: "I will stay", "I'm going to stay" and "I want to stay".

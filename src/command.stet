@@ -99,9 +99,10 @@ fn parse_count(word: Str) -> Size? {
   Size.of(try word.to_int())
 }
 
-// As a number that's negative or too large for a count still is.
+// As a number that's negative, has a point or is too large for a count still is.
 fn is_in_figures(word: Str) -> Bool {
-  digits = word.trim_prefix("-")
+  (whole, fraction) = word.trim_prefix("-").cut('.')
+  digits = "{whole}{fraction else ""}"
   not digits.is_empty() and digits.bytes.all(byte => byte.is_digit())
 }
 

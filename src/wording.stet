@@ -31,7 +31,30 @@ pub fn in_plain_type(line: Str) -> Text {
     }
   }
 
-  plain
+  with_periods_read(plain)
+}
+
+const periods_and_spaces = ascii_set(". ")
+
+// Writes ".5" as "0.5", so that its point can't be taken for a period and dropped.
+fn with_periods_read(plain: Str) -> Text {
+  var written = "", rest = plain
+  while rest.find('.') is some(start) {
+    written.add(rest[..start])
+    end = rest.bytes.skip(start, periods_and_spaces)
+    run = rest[start..end]
+    rest = rest[end..]
+    has_point = rest.get(0) is some('0'..='9') and can_end_in_point(written, run)
+    written.add(if has_point { "{run.trim_suffix(".")}0." } else { copy run })
+  }
+
+  written + rest
+}
+
+// Says whether the last of these periods stands apart from any word, number or ellipsis.
+fn can_end_in_point(before: Str, run: Str) -> Bool {
+  if run != "." { return run.ends_with(" .") and run != ". . ." }
+  before.bytes.last() is none | some(' ' | ',' | ';' | ':' | '!' | '?' | '-')
 }
 
 fn is_inside_word(letters: [Char], at: Size) -> Bool {
