@@ -280,6 +280,30 @@ test "a dash or a phone's ellipsis ends a denial" with scenarios {
   })
 }
 
+test "a doubt is heard however its ellipsis, hyphen or apostrophe is typed" with scenarios {
+  (car, seen) = each(
+    ("a red van with no . . . rust", "red paint, a van's build"),
+    ("a blue van without rust.... dents.... or scratches", "blue paint, a van's build"),
+    ("an ex–diesel van", "a van's build"),
+    ("an *ex*-diesel sedan", "a sedan's lines"),
+    ("a red van. It hasn＇t any rust", "red paint, a van's build"),
+    ("a van with no dents. It has rust", "a van's build, rust"),
+  )
+  on_a_machine(() => {
+    expect visit(["describe {car}"], car).count("The meter takes in: {seen}.\n") == 2
+  })
+}
+
+test "a dash ends a denial however it's typed" with scenarios {
+  on_a_machine(() => {
+    printed = visit(["quarter", "No -I love you", "No‒I love you"], car: "red")
+    expect printed.lines().filter(row => row.contains(" It plans praise")) == [
+      "The meter blushes. It plans praise 5, jealousy 1, farewell 1.",
+      "The meter blushes. It plans praise 2, jealousy 1, farewell 1.",
+    ]
+  })
+}
+
 test "a doubt covers all that it's about" with scenarios {
   car = each(
     "a red van, not the 2.0 diesel",
