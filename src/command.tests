@@ -1,5 +1,5 @@
 import ./doubts
-import ./typing { Style }
+import ./typing { Hyphen, Style }
 
 test "coins can be named in plain words" {
   expect parse("quarter") == :feed([:quarter])
@@ -513,6 +513,38 @@ test "no mark lets one clause change the next" {
       }
     }
   }
+}
+
+// Every dash that Unicode has, and the minus sign.
+const dashes: List<Text> = List
+  .filled_by(0x11000, code => Char.of(u32(code)))
+  .filter_map(mark => mark)
+  .filter(mark => unicode.category(mark) == :dash_punctuation or mark == '\u{2212}')
+  .map(mark => "{mark}")
+
+test "any dash or ellipsis ends a clause, however it's spaced" (
+  first: Clause,
+  second: Clause,
+  wrapper: u8,
+) {
+  (open, close) = typing.wrappers[wrapper % typing.wrappers.size]
+  for mark in dashes + typing.ellipses {
+    for joint in [" {mark} ", " {mark}", "{mark} ", copy mark] {
+      // With no space on either side, a hyphen makes one word of two.
+      if Hyphen.all.any(kind => kind.typed == joint) { continue }
+      line = "{open}{first.words}{close}{joint}{open}{second.words}{close}"
+      expect (line, parse(line)) == (line, :say(tone_of_all([first, second])))
+    }
+  }
+}
+
+test "a hyphen within a word ends no clause, whatever is around it" {
+  (open, close) = each(typing.wrappers)
+  hyphen = each(Hyphen.all).typed
+  expect parse("you sing {open}non{close}{hyphen}{open}stop{close}") == :say(:plain)
+  expect parse("I don't half{hyphen}{open}heartedly{close} love you") == :say(:cruel)
+  expect parse("read{open} {hyphen}1{close}") == :unclear(album.no_such_song)
+  expect parse("read({hyphen}1)") == :unclear(album.no_such_song)
 }
 
 test "a line means the same in any style of typing" (style: Style, clause: Clause) {

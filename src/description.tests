@@ -3,7 +3,7 @@ import ./command
 import ./details { Detail }
 import ./doubts
 import ./reply
-import ./typing { Apostrophe, Style }
+import ./typing { Apostrophe, Hyphen, Style }
 
 fn found(description: Str) -> Text { features_in(description).map(named => named.name).join(" ") }
 
@@ -228,6 +228,54 @@ test "a description means the same in any style of typing" (style: Style, detail
       expect (doubted, found(doubted)) == (doubted, "")
     }
   }
+}
+
+test "an ellipsis is only a pause, however many periods and spaces it has" (
+  style: Style,
+  choice: u16,
+) {
+  form = doubts.forms[choice % doubts.forms.size]
+  pattern = "a red van# dice. {form.replace("*", "chrome# fins# or leather")}. It has rust"
+  twin = features_in(pattern.replace("#", "..."))
+  for dots in typing.ellipses {
+    for gap in ["", " "] {
+      typed = style.retype(pattern.replace("#", "{gap}{dots}"))
+      expect (typed, features_in(typed)) == (typed, twin)
+
+      denied = style.retype("a red van with no{gap}{dots}{gap}rust")
+      expect (denied, found(denied)) == (denied, "red van")
+    }
+  }
+}
+
+test "a hyphen joins two words in any style, and through any quotes or emphasis" (
+  detail: Detail,
+  wrapper: u8,
+) {
+  cue = detail.feature().cues.cut(' ').0.replace("_", " ")
+  compounds = doubts.affixes.filter(affix => affix.has('-')).map(affix => affix.replace("*", cue))
+    + ["{cue}-free", "non-{cue}", "off-white", "off-road", "one-door", "1-door"]
+  hyphens = Hyphen.all.map(kind => copy kind.typed) + [copy "–", copy "‒"]
+  (open, close) = typing.wrappers[wrapper % typing.wrappers.size]
+  for compound in compounds {
+    (first, some(second)) = compound.cut('-') else panic("each has a hyphen")
+    twin = features_in("a snazzy {compound} blue van")
+    for hyphen in hyphens {
+      for left in [copy first, "{open}{first}{close}"] {
+        for right in [copy second, "{open}{second}{close}"] {
+          typed = "a snazzy {left}{hyphen}{right} blue van"
+          expect (typed, features_in(typed)) == (typed, twin)
+          expect (typed, command.parse("describe {typed}")) == (typed, :describe(twin))
+        }
+      }
+    }
+  }
+}
+
+test "a long dash, or one with a space before it, joins nothing" {
+  dash = each("—", "―", " - ", " -", " – ", " –")
+  expect found("a red Civic EX{dash}diesel") == "red diesel"
+  expect found("a red van{dash}like a convertible") == "red van"
 }
 
 test "no mark or symbol hides a doubt by touching it" {

@@ -1,6 +1,6 @@
 // Ways to type the same words, as keyboards, phones and word processors do.
 
-const wrappers: List<(Text, Text)> = [
+pub const wrappers: List<(Text, Text)> = [
   ("", ""),
   ("\"", "\""),
   ("'", "'"),
@@ -13,6 +13,8 @@ const wrappers: List<(Text, Text)> = [
   ("\{", "}"),
   ("*", "*"),
   ("_", "_"),
+  ("**", "**"),
+  ("＇", "＇"),
 ]
 
 pub table Space | typed: Str {
@@ -29,6 +31,8 @@ pub table Hyphen | typed: Str {
   typeset        | "\u{2010}"
   no_break       | "\u{2011}"
   minus          | "\u{2212}"
+  small          | "\u{fe63}"
+  full_width     | "\u{ff0d}"
 }
 
 pub table Apostrophe | typed: Str {
@@ -38,7 +42,18 @@ pub table Apostrophe | typed: Str {
   acute              | "´"
   grave              | "`"
   letter             | "ʼ"
+  turned_letter      | "ʻ"
+  reversed           | "‛"
+  prime              | "′"
+  prime_letter       | "ʹ"
+  full_width         | "＇"
+  full_width_grave   | "\u{ff40}"
 }
+
+pub const ellipses: List<Text> = [
+  "..", "...", "....", ".....", ".......", ". .", ". . .", ". . . .", ". ...", "... .", "…", "….",
+  "……", "‥", "⋯",
+]
 
 pub data Style { wrapper: u8, space: Space, hyphen: Hyphen, apostrophe: Apostrophe }
 
