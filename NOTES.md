@@ -42,7 +42,9 @@ None.
   period, semicolon, colon, exclamation mark, question mark or dash. So "Why not? I love you" and
   "No - I love you" are kind. An apology or a rival that's denied counts for nothing.
 - Quotes, brackets and *emphasis* change nothing in what's typed, and nor does the style of a space,
-  a hyphen, an apostrophe or an ellipsis.
+  a hyphen, an apostrophe or an ellipsis. Two or more periods in a row, spaced or not, are an ellipsis.
+- A hyphen with a space before it and a word after it is a dash. An en dash or a figure dash is a
+  hyphen in a description, as in "ex–diesel", and a dash anywhere else. An em dash is always a dash.
 - More time or kind words take the song back to praise. Cruel words or talk of a rival give more of
   it to jealousy, and never bring more praise or less jealousy. Where a new plan would, the meter
   keeps the one before. It still answers, and its hurt still shapes the plan for a later coin or

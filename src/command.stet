@@ -85,7 +85,7 @@ const after_a_verb = ascii_set(" .,;:!?")
 
 // A comma may join the command to the description's first word, as in "describe,no rust".
 fn description_in(line: Str) -> Text {
-  plain = in_plain_type(line)
+  plain = description.as_plain_description(line)
   rest = plain.cut_text("describe").1 else panic("the line begins with that word")
   rest[rest.bytes.skip(0, after_a_verb)..]
 }

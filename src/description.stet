@@ -6,9 +6,12 @@ import ./wording { in_plain_type, is_denial, is_in }
 
 // In the order that they're mentioned.
 pub fn features_in(description: Str) -> List<Feature> {
-  plain = in_plain_type(description)
+  plain = as_plain_description(description)
   listed_in(plain) else guessed_from(plain)
 }
+
+// Here a short dash is a hyphen, as in "ex–diesel".
+pub fn as_plain_description(typed: Str) -> Text { in_plain_type(typed, short_dash: "-") }
 
 // The word that `features` shows for each feature, and its label.
 const exact_names: Map<Text, Feature> = Map.of_pairs(Feature.all.flat_map(named => [
@@ -115,7 +118,7 @@ fn sentences(description: Str) -> List<List<Text>> {
   for (compound, meaning) in hyphenated { lower = lower.replace(compound, meaning) }
 
   // An ellipsis is only a pause.
-  letters = lower.replace("...", ",").replace("..", ",").char_list()
+  letters = lower.replace("...", ",").char_list()
   var spaced = ""
   for at, letter in letters {
     match letter {

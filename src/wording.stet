@@ -13,30 +13,52 @@ pub fn is_denial(word: Str) -> Bool { is_in(denials, word) or word.ends_with("n'
 
 // The line in lower case, with one way to write each mark. Quotes, brackets and emphasis are
 // dropped, and a symbol is set apart, so that neither can hide the word that it touches.
-pub fn in_plain_type(line: Str) -> Text {
+//
+// A short dash, such as an en dash, is typed for both a dash and a hyphen. The caller says which.
+pub fn in_plain_type(line: Str, short_dash: Str = " - ") -> Text {
   lower = line.lower_ascii().replace("<3", "♥")  // Set apart, its 3 would be a number.
   letters = lower.char_list().filter(letter => not unicode.is_default_ignorable(letter))
-  var plain = ""
+  var plain = ""  // with a * for each quote, bracket or mark of emphasis
   for at, letter in letters {
     match letter {
-      '\'' | '’' | '‘' | '´' | '`' | 'ʼ' =>
-        plain.add(if is_inside_word(letters, at) { "'" } else { " " })
+      '\'' | '’' | '‘' | '‛' | '´' | '`' | 'ʼ' | 'ʻ' | '′' | 'ʹ' | '＇' | '\u{ff40}' =>
+        plain.add(if is_inside_word(letters, at) { "'" } else { "*" })
       '.' | ',' | ';' | ':' | '!' | '?' => plain.push_char(letter)
-      '-' | '\u{2010}' | '\u{2011}' | '\u{2212}' => plain.add("-")
-      '–' | '—' | '―' => plain.add(" - ")
-      '…' => plain.add("...")
-      _ if letter.is_space() or is_wrapper(letter) => plain.add(" ")
+      '-' | '\u{2010}' | '\u{2011}' | '\u{2212}' | '\u{fe63}' | '\u{ff0d}' => plain.add("-")
+      '—' | '―' | '⸺' | '⸻' => plain.add(" - ")
+      '…' | '‥' | '⋯' => plain.add("...")
+      _ if unicode.category(letter) == :dash_punctuation => plain.add(short_dash)
+      _ if letter.is_space() => plain.add(" ")
+      _ if is_wrapper(letter) => plain.add("*")
       _ if unicode.is_punctuation_or_symbol(letter) => plain.add(" {letter} ")
       else => plain.push_char(letter)
     }
   }
 
-  with_periods_read(plain)
+  with_periods_read(with_hyphens_read(plain).replace("*", " "))
+}
+
+// A hyphen joins a word to the one before it, even through emphasis, as in "*ex*-diesel". After a
+// space it's a dash, as in "no -I love you".
+fn with_hyphens_read(plain: Str) -> Text {
+  pieces = plain.split('-').list()
+  var written = copy pieces[0]
+  for piece in pieces[1..] {
+    word = piece[piece.bytes.skip(0, "*")..]
+    if word.get(0) is some('a'..='z') {
+      while written.ends_with("*") { _ = written.pop() }
+      written.add(if written.ends_with(" ") { "- {word}" } else { "-{word}" })
+    } else {
+      written.add("-{piece}")
+    }
+  }
+
+  written
 }
 
 const periods_and_spaces = ascii_set(". ")
 
-// Writes ".5" as "0.5", so that its point can't be taken for a period and dropped.
+// Writes any ellipsis as "...", and ".5" as "0.5", so that neither can be taken for a period.
 fn with_periods_read(plain: Str) -> Text {
   var written = "", rest = plain
   while rest.find('.') is some(start) {
@@ -45,7 +67,10 @@ fn with_periods_read(plain: Str) -> Text {
     run = rest[start..end]
     rest = rest[end..]
     has_point = rest.get(0) is some('0'..='9') and can_end_in_point(written, run)
-    written.add(if has_point { "{run.trim_suffix(".")}0." } else { copy run })
+    stops = if has_point { run.trim_suffix(".") } else { run }
+    ellipsis = if stops.has(' ') { "... " } else { "..." }
+    written.add(if stops.count(".") > 1 { ellipsis } else { stops })
+    if has_point { written.add("0.") }
   }
 
   written + rest
