@@ -126,3 +126,19 @@ expect_text 'The meter takes in: bulk, red paint.'
   echo 'van.'
 } | timeout 30 "$PROGRAM" --memory list.json > out
 expect_text "The meter takes in: a roar, bulk, a van's build."
+
+# So are very long runs of marks, before the description and after it.
+{
+  printf 'MARKS\nread '
+  yes '.5' | head -n 100000 | tr '\n' ' '
+  printf '\na van with no '
+  yes '.' | head -n 100000 | tr '\n' ' '
+  yes '*ex*-' | head -n 100000 | tr -d '\n'
+  printf 'diesel or rust\ndollar\ngoodbye '
+  yes 'my -love' | head -n 100000 | tr '\n' ' '
+  printf 'later\n'
+} | timeout 30 "$PROGRAM" --memory marks.json > out
+expect_text 'Describe your car first'
+expect_text "The meter takes in: a van's build."
+expect_text 'Leaving when?'
+expect_verses 40
