@@ -41,8 +41,10 @@ None.
 - In a remark, a denial covers the next three words, and reaches no further than the next comma,
   period, semicolon, colon, exclamation mark, question mark or dash. So "Why not? I love you" and
   "No - I love you" are kind. An apology or a rival that's denied counts for nothing.
-- Quotes, brackets and *emphasis* change nothing in what's typed, and nor does the style of a space,
-  a hyphen, an apostrophe or an ellipsis. Two or more periods in a row, spaced or not, are an ellipsis.
+- Quotes, brackets and *emphasis* around words change nothing in a command, a remark or a description,
+  and nor does the style of a space, a hyphen, an apostrophe or an ellipsis. Two or more periods in a
+  row, spaced or not, are an ellipsis. Emphasis within a word, as in `*dent*less`, makes two of it.
+  Full-width marks such as `？` and `，` aren't read as a question mark or a comma.
 - A hyphen with a space before it and a word after it is a dash. An en dash or a figure dash is a
   hyphen in a description, as in "ex–diesel", and a dash anywhere else. An em dash is always a dash.
 - More time or kind words take the song back to praise. Cruel words or talk of a rival give more of
@@ -59,15 +61,18 @@ None.
 - Lines that weren't sung aren't refunded or carried over to the next visit.
 - "Quarter" that's joined to "dollar" or "dollars" by only a space or a hyphen may be one coin or
   two, so nothing in that line is paid. After `say`, `describe` or a goodbye, it's no coin at all.
-- A line that's only a sum, such as `$1`, `50c`, `0.25` or "fifty cents", is refused in any currency,
-  and uses up no lines. A sum in a sentence, as in "here's $1", is a remark.
+- A line that's only a sum, such as `$1`, `50c`, `0.25` or "fifty cents", is refused, and uses up no
+  lines. That goes for any currency's sign, but the only names that the meter knows are cents, bucks,
+  dollars, USD, euros, pence and pounds. So `50 yen`, `20 quid` and `0,50` are remarks, as is a sum in
+  a sentence, such as "here's $1".
 - A number with a point in it never pays, gives notice or discards. `.5` is read as `0.5`, in a
   description too. A period that touches the word before it, or ends an ellipsis, isn't a point.
 - One command feeds at most 99 coins. Any number of commands can.
 - The end of the input isn't a departure: the meter sings what it owes, up to any notice given.
-- A car is known by its plate, ignoring case. No kind of space or dash ever tells plates apart. A
-  line that isn't UTF-8 is read as Latin-1. A visit counts once the car has been described, even if
-  nothing is paid.
+- A car is known by its plate, ignoring case. No kind of space or dash ever tells plates apart. Quotes,
+  brackets and the style of an apostrophe do, so `O’NEIL` isn't `O'NEIL`, and so do full-width letters
+  and a Turkish dotless ı. A line that isn't UTF-8 is read as Latin-1. A visit counts once the car has
+  been described, even if nothing is paid.
 - `help`, `features` and `quit` aren't taken as a plate or a description, even in capitals. A plate
   that spells one can be typed with a hyphen, as in `HE-LP`.
 - When the meter asks for a description, it refuses `read` and `discard` even with a question mark or
@@ -79,7 +84,9 @@ None.
   that sentence is ignored, as far as any "but". "Everything but", "anything but" and "all but" are
   doubts themselves. An ellipsis, the period in "2.0" or "e.g." and the "but" in "a small but shiny
   van" don't end a doubt. One that follows a list, as in "the radio, dice and spoiler are missing",
-  covers all of it. A doubt such as "never", "was" or "needs" also covers the phrase that it's in.
+  covers all of it only if the last item is joined on by "and" or "or" and the doubt comes next. Even
+  then, it can miss an item that names a make or a kind of car, as "the soft top" does, and any before
+  that. A doubt such as "never", "was" or "needs" also covers the phrase that it's in.
 - A prefix or a suffix, as in "ex-diesel" or "scratch-resistant", undoes just its own word. "Two
   weeks old" isn't age, and "rust-red" isn't rust.
 - In a description, "light" before a color is a shade, and off-white is white. A count of doors or
@@ -118,9 +125,10 @@ None.
 - Every line is kept as it was sung. An encore is a new song, and a coin in mid-song extends the
   same one. A song is unfinished until its last line, the goodbye, is sung. Songs from before the
   meter kept them have no words and no numbers.
-- `read` with a number in figures is never a remark, even if it's negative, huge or has a point.
-  Only "zero" to "ten" can be spelled out, so "read eleven" is a remark, as is "read song 2". The
-  same goes for `discard`, except that with a question mark it's always a remark.
+- `read` with a number in figures isn't a remark, even if it's huge, or has a point or a minus sign.
+  With a comma, a plus or a dash, as in `read 1,000`, `read +1` or `read –1`, it's a remark. Only
+  "zero" to "ten" can be spelled out, so "read eleven" is one too, as is "read song 2". The same goes
+  for `discard`, except that with a question mark it's always a remark.
 - Parking just to read or discard is still an unpaid visit, and `--songs` isn't one.
 - Discarding changes nothing that I hear. The song's words stay in the memory file and still count as
   heard, and a rhyme that it left hanging is still answered.

@@ -26,8 +26,9 @@ Until the car is described, the meter refuses `songs`, `read`, `discard` and any
 give notice or drive off. It asks again, and nothing is done or saved for that line.
 
 Name the coins, and not their worth. `$1` and `50c` are refused, and so is "a quarter dollar", which
-could be one coin or two. "Quarter, dollar" pays both. A number with a point in it, such as `1.5` or
-`.5`, never pays, gives notice or discards.
+could be one coin or two. "Quarter, dollar" pays both. A sum that the meter doesn't know, such as
+`50 yen`, is a remark. A number with a point in it, such as `1.5` or `.5`, never pays, gives notice
+or discards.
 
 Some sentences act as commands too:
 - `stay`: "I will stay", "I'm going to stay" and "I want to stay".
@@ -47,8 +48,9 @@ with "soon" or "today" and no number, such as "I have to leave soon". "Goodbye i
 remark.
 
 A description that's a sentence is read by keywords, and can be misread: "a sedan, my wife drives a
-van" gives a van too. So the meter says what it took in. To be exact, type only a list, with commas
-between, of words that `features` shows or names that "The meter takes in" prints:
+van" gives a van too, and "the soft top, radio and dice are missing" gives a folding top. So the
+meter says what it took in. To be exact, type only a list, with commas between, of words that
+`features` shows or names that "The meter takes in" prints:
 
     describe Red paint, convertible, a roar, bulk, red
     The meter takes in: red paint, a folding top, a roar, bulk.
@@ -60,7 +62,8 @@ Remarks are read by keywords, and can be misread. A denial stops at the end of i
 don't love you" is cruel and "Don't worry, I love you" is kind.
 
 A car is known by its plate. Capitals, spaces and hyphens never tell plates apart, so M-AB 123 and
-MA-B 123 are one car to the meter.
+MA-B 123 are one car to the meter. Quotes and the style of an apostrophe do tell them apart, and so
+does a Turkish dotless ı.
 
 Visits are kept in `~/.local/state/serenade/visits.json`, or under `$XDG_STATE_HOME` if that's set.
 `--memory FILE` keeps them elsewhere, `--date 2027-02-14` parks on another day, and `--seed N` makes
@@ -221,7 +224,8 @@ sung, and is tested too.
 - That a command which is refused before the description prints and saves nothing else.
 - Saving, including crashes, a failing disk and runs at the same time.
 - Reading commands, sums of money and remarks, and reading a plate, which drops its capitals, spaces
-  and dashes.
+  and dashes. Generated lines try the words after a goodbye, numbers with a point, and each style of
+  ellipsis, hyphen, dash and apostrophe.
 - That a list in the meter's own words is read exactly. Each word and each pair of them is tried,
   and so are longer lists that are generated.
 - Finding features in a sentence. Every word of doubt that it knows is tried on every feature. It
