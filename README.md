@@ -155,8 +155,8 @@ These are proved for any sequence of commands, as far as "Where the proofs stop"
 - A visit is recorded under your plate, with the money paid, the lines sung, how it ended and any
   rhyme left hanging. The record says whether your words were kind or cruel, by the latest remark
   that the meter took as either.
-- When the meter asks for a description, it never takes one from a line that would list, read or
-  discard a song, pay, give notice or drive off.
+- The answer that the meter accepts, when it asks for a description, is never a line that would list,
+  read or discard a song, pay, give notice or drive off.
 - A save is tried after every turn. Recording a visit changes no other that was in the file, and no
   other code writes a file.
 - The meter and the narrator are given all the visits that the file has for your plate, in order,
@@ -221,7 +221,8 @@ sung, and is tested too.
   model keeps its own counts from what's printed, and checks each line of the generated runs.
 - How rhymes are chosen: the red van's repeats and praise, and that a car with no kept songs hears
   what its seed always gave, for a few fixed visits.
-- That a command which is refused before the description prints and saves nothing else.
+- That a command which is refused before the description changes nothing, and that any other answer
+  is accepted and gives the car its features.
 - Saving, including crashes, a failing disk and runs at the same time.
 - Reading commands, sums of money and remarks, and reading a plate, which drops its capitals, spaces
   and dashes. Generated lines try the words after a goodbye, numbers with a point, and each style of
