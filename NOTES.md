@@ -29,6 +29,9 @@ None.
 15. A song that I discard stays out of my collection.
 16. Discarding a song never removes, alters or renumbers another, whether it's my car's or another
     car's.
+17. A goodbye with words that the meter doesn't expect never ends my visit.
+18. Cruel words or talk of a rival never bring more praise or less jealousy.
+19. A number with a point in it never pays, gives notice or discards.
 
 ## Other rules
 - Notice is two lines, the least that can close terza rima from any point. The meter states it on
@@ -48,15 +51,14 @@ None.
 - A hyphen with a space before it and a word after it is a dash. An en dash or a figure dash is a
   hyphen in a description, as in "ex–diesel", and a dash anywhere else. An em dash is always a dash.
 - More time or kind words take the song back to praise. Cruel words or talk of a rival give more of
-  it to jealousy, and never bring more praise or less jealousy. Where a new plan would, the meter
-  keeps the one before. It still answers, and its hurt still shapes the plan for a later coin or
-  notice. Once the farewell has begun, only more time changes the course.
+  it to jealousy, and where a new plan would be warmer, the meter keeps the one before. It still
+  answers, and its hurt still shapes the plan for a later coin or notice. Once the farewell has
+  begun, only more time changes the course.
 - Notice of less than two lines is refused, unless the song would be over by then anyway.
 - A line with a question mark never pays or leaves. A remark that ends with one is neither kind nor
   cruel.
-- A goodbye with words that the meter doesn't expect never ends my visit. A mark or a symbol, as in
-  "bye <3", isn't a word. What would be a remark, such as "goodbye soon?" or "ok bye for now", isn't
-  asked about.
+- After a goodbye, a mark or a symbol, as in "bye <3", isn't a word. What would be a remark, such as
+  "goodbye soon?" or "ok bye for now", isn't asked about.
 - A coin takes back a notice. A coin after the song has ended starts a new song.
 - Lines that weren't sung aren't refunded or carried over to the next visit.
 - "Quarter" that's joined to "dollar" or "dollars" by only a space or a hyphen may be one coin or
@@ -65,8 +67,8 @@ None.
   lines. That goes for any currency's sign, but the only names that the meter knows are cents, bucks,
   dollars, USD, euros, pence and pounds. So `50 yen`, `20 quid` and `0,50` are remarks, as is a sum in
   a sentence, such as "here's $1".
-- A number with a point in it never pays, gives notice or discards. `.5` is read as `0.5`, in a
-  description too. A period that touches the word before it, or ends an ellipsis, isn't a point.
+- `.5` is read as `0.5`, in a description too. A period that touches the word before it, or ends an
+  ellipsis, isn't a point.
 - One command feeds at most 99 coins. Any number of commands can.
 - The end of the input isn't a departure: the meter sings what it owes, up to any notice given.
 - A car is known by its plate, ignoring case. No kind of space or dash ever tells plates apart. Quotes,
