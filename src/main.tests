@@ -1,13 +1,14 @@
 // These tests run the real main on a simulated machine, and judge what it prints.
 import json
 import server/scenarios {
-  HostProcess, becomes_true, read_file, run_command, set_disk_fault, move_clock, start_command,
-  write_file,
+  HostProcess, becomes_true, read_file, read_file_bytes, run_command, set_disk_fault, move_clock,
+  start_command, write_file,
 }
 import ./driver { Action, Actions, Looks, Mention, Remark }
 import ./details { Detail }
 import ./ear
 import ./regulars { PastVisit }
+import ./scenes/memories
 import ./typing { Style }
 
 fn on_a_machine(scene: fn()) { scenarios.run(main, autostart: false, scene) }
@@ -601,13 +602,13 @@ test "the memory is read for the greeting once, when the plate is typed" with sc
 }
 
 test "a damaged memory is reported before any coin is taken, and is left alone" with scenarios {
-  damaged = each("\{\"visits\": [", "")
+  damaged = each(memories.cut_short, [])
   on_a_machine(() => {
     write_file("m.json", damaged)
     result = run_command("--memory m.json", input: "A\nred\ndime\n")
     expect result.exit_code == 1 and result.stderr.contains("can't be read")
     expect not result.stdout.contains("Clink")
-    expect read_file("m.json") == damaged
+    expect read_file_bytes("m.json") == damaged
   })
 }
 
@@ -639,22 +640,17 @@ test "a memory that's damaged in mid-visit isn't written over" with scenarios {
     process = start_command("--memory m.json")
     process.type_text("A\nred\nquarter\n")
     expect process.wait_for_exit(1s) is none
-    write_file("m.json", "\{\"visits\": [")
+    write_file("m.json", memories.cut_short)
     process.close_input()
     expect process.wait_for_exit(1s) == 1
     expect ear.verse_in(process.stdout()).size == 10
-    expect read_file("m.json") == "\{\"visits\": ["
+    expect read_file_bytes("m.json") == memories.cut_short
   })
 }
 
 test "a memory that an earlier version saved is still read" with scenarios {
   on_a_machine(() => {
-    write_file(
-      "m.json",
-      `{"visits":[{"arrival":{"id":"1","plate":"abc123","date":"2027-01-05"},"features":["red"],`
-        + `"cents":25,"lines_sung":3,"ending":"broke_off","manner":"kind",`
-        + `"loose_end":{"rhyme":"sigh","word":"sky"}}]}`,
-    )
+    write_file("m.json", memories.one_visit)
     expect recognition("ABC 123") == """
       The meter remembers you: 1 earlier visit, $0.25 paid, 3 lines sung.
       Last time, on 2027-01-05, you left in mid-song.
@@ -673,23 +669,17 @@ test "every line is saved after its turn, and only an encore begins another song
 
     verse = ear.verse_in(process.stdout())
     expect verse.size == 9
-    songs = `"songs":[{"lines":`
-      + json.encode(verse[..6])
-      + `,"is_finished":true},`
-      + `{"lines":`
-      + json.encode(verse[6..])
-      + `,"is_finished":false}]`
+    (first, encore) = (json.encode(verse[..6]), json.encode(verse[6..]))
+    songs = """
+      "songs":[\{"lines":{first},"is_finished":true},\{"lines":{encore},"is_finished":false}]
+      """
     expect read_file("m.json") is some(saved) and saved.contains(songs)
   })
 }
 
 test "a plate that an earlier version saved with its dash is still that car's" with scenarios {
   on_a_machine(() => {
-    write_file(
-      "m.json",
-      `{"visits":[{"arrival":{"id":"1","plate":"abc–123","date":"2027-01-05"},"features":[],`
-        + `"cents":5,"lines_sung":2,"ending":"heard_out"}]}`,
-    )
+    write_file("m.json", memories.dashed_plate)
     for plate in ["ABC–123", "abc123"] { expect recognition(plate).contains("1 earlier visit") }
     expect recognition("abc12").starts_with("The meter has never seen this car")
   })
@@ -774,12 +764,12 @@ test "commands before the description are refused, and change nothing that follo
   question = "Describe your car, or press Enter if it still has: red paint, a van's build.\n"
   options = "--memory m.json --date 2027-01-09 --seed 1"
   on_a_machine(() => {
-    write_file("m.json", two_collections)
+    write_file("m.json", memories.two_collections)
     _ = run_command(options, input: "LUV 123\n{tried}")
-    expect read_file("m.json") == two_collections
+    expect read_file_bytes("m.json") == memories.two_collections
 
     hasty = run_command(options, input: "LUV 123\n{tried}{rest}").stdout
-    write_file("m.json", two_collections)
+    write_file("m.json", memories.two_collections)
     patient = run_command(options, input: "LUV 123\n{rest}").stdout
     expect hasty
       == patient.replace(question, question + "{describe_first}{question}".repeat(early.size))
@@ -905,21 +895,8 @@ test "a hanging rhyme waits through unpaid visits, until a line is sung" with sc
 }
 
 test "a hanging rhyme waits through unpaid visits that were already saved" with scenarios {
-  unpaid = `"features":["green","wagon","fins"],"cents":0,"lines_sung":0,"ending":"paid_nothing"}`
   on_a_machine(() => {
-    write_file(
-      "m.json",
-      `{"visits":[{"arrival":{"id":"1","plate":"luv123","date":"2027-01-06"},`
-        + `"features":["green","wagon","fins"],"cents":25,"lines_sung":3,"ending":"broke_off",`
-        + `"loose_end":{"rhyme":"street","word":"concrete"}},`
-        + `{"arrival":{"id":"2","plate":"luv123","date":"2027-01-07"},`
-        + unpaid
-        + `,{"arrival":{"id":"3","plate":"van1","date":"2027-01-07"},`
-        + `"features":["red","van"],"cents":10,"lines_sung":4,"ending":"heard_out"},`
-        + `{"arrival":{"id":"4","plate":"luv123","date":"2027-01-08"},`
-        + unpaid
-        + "]}",
-    )
+    write_file("m.json", memories.unpaid_visits)
     back = run_command("--memory m.json --date 2027-01-09 --seed 1", input: "LUV 123\n\ndime\n")
     expect back.stdout.lines()[4..7] == [
       "The meter remembers you: 3 earlier visits, $0.25 paid, 3 lines sung.",
@@ -1035,26 +1012,10 @@ test "an old song reads as it was sung, for free, though the car has changed" wi
   })
 }
 
-// LUV 123 and VAN 1 have heard lines, and MUTE hasn't.
-fn write_memory_without_songs() {
-  unpaid = `"features":["green","wagon","fins"],"cents":0,"lines_sung":0,"ending":"paid_nothing"}`
-  visits: List<Text> = [
-    `{"arrival":{"id":"1","plate":"luv123","date":"2027-01-06"},`
-      + `"features":["green","wagon","fins"],"cents":25,"lines_sung":3,"ending":"broke_off",`
-      + `"loose_end":{"rhyme":"street","word":"concrete"}}`,
-    `{"arrival":{"id":"2","plate":"luv123","date":"2027-01-07"},` + unpaid,
-    `{"arrival":{"id":"3","plate":"van1","date":"2027-01-07"},`
-      + `"features":["red","van"],"cents":10,"lines_sung":4,"ending":"heard_out"}`,
-    `{"arrival":{"id":"4","plate":"luv123","date":"2027-01-08"},` + unpaid,
-    `{"arrival":{"id":"5","plate":"mute","date":"2027-01-08"},` + unpaid,
-  ]
-  write_file("m.json", `{"visits":[` + visits.join(",") + "]}")
-}
-
 test "songs that an earlier version didn't keep are owned up to, and get no numbers"
     with scenarios {
   on_a_machine(() => {
-    write_memory_without_songs()
+    write_file("m.json", memories.unpaid_visits)
     typed = ["songs", "read 1", "quarter", "leave in 6", "read", "songs", "read my lips"]
     printed = park("--date 2027-01-09 --seed 1", "", typed)
     expect printed.starts_with("{no_songs}{not_all_kept}{no_such_song}Clink!")
@@ -1139,7 +1100,7 @@ test "--songs prints all of a car's songs, and no other car's" with scenarios {
 
 test "--songs says when earlier songs weren't kept" with scenarios {
   on_a_machine(() => {
-    write_memory_without_songs()
+    write_file("m.json", memories.unpaid_visits)
     expect songs_of("MUTE") == no_songs
     expect songs_of("LUV 123") == "{no_songs}{not_all_kept}"
 
@@ -1150,14 +1111,12 @@ test "--songs says when earlier songs weren't kept" with scenarios {
 }
 
 test "--songs prints nothing from a damaged memory, and leaves it alone" with scenarios {
-  wordless = `{"visits":[{"arrival":{"id":"1","plate":"luv123","date":"2027-01-05"},"features":[],`
-    + `"cents":5,"lines_sung":2,"ending":"heard_out","songs":[{"lines":[],"is_finished":true}]}]}`
-  damaged = each(copy "\{\"visits\": [", copy "", wordless)
+  damaged = each(memories.cut_short, [], memories.wordless_song)
   on_a_machine(() => {
     write_file("m.json", damaged)
     result = run_command("--memory m.json --songs 'LUV 123'")
     expect (result.exit_code, result.stdout) == (1, "") and result.stderr.contains("can't be read")
-    expect read_file("m.json") == damaged
+    expect read_file_bytes("m.json") == damaged
   })
 }
 
@@ -1253,17 +1212,12 @@ test "what other cars heard makes no difference" with scenarios {
 }
 
 test "a car with no kept songs hears what it did before any were kept" with scenarios {
-  (manner, memory, jealousy) = each(
-    ("kind", "kind! O sweet delight!", "What low garage will have you for the night?"),
-    ("cruel", "cruel. O endless night!", "A valet, with your keys? I hope they bite."),
+  (saved, memory, jealousy) = each(
+    (memories.kind_visit, "kind! O sweet delight!", "What low garage will have you for the night?"),
+    (memories.cruel_visit, "cruel. O endless night!", "A valet, with your keys? I hope they bite."),
   )
   on_a_machine(() => {
-    write_file(
-      "m.json",
-      `{"visits":[{"arrival":{"id":"1","plate":"luv123","date":"2027-01-09"},`
-        + `"features":["green","wagon","fins"],"cents":25,"lines_sung":10,"ending":"heard_out",`
-        + "\"manner\":\"{manner}\"}]}",
-    )
+    write_file("m.json", saved)
     expect ear.verse_in(park("--date 2027-01-10 --seed 2", "", ["dime"])) == [
       "Last time your words were {memory}",
       "You're green, the very color that means go.",
@@ -1272,30 +1226,6 @@ test "a car with no kept songs hears what it did before any were kept" with scen
     ]
   })
 }
-
-// LUV 123 has four songs, of which the second is unfinished, and CAB 7 has two.
-const two_collections = `{"visits":[{"arrival":{"id":"1","plate":"luv123","date":"2027-01-04"},`
-  + `"features":["red","van"],"cents":10,"lines_sung":4,"ending":"heard_out","songs":[{"lines":[`
-  + `"A meter, humbly, begs to say hello.","O van! O inner life! O room to spare!",`
-  + `"The traffic light says stop, then winks you go.",`
-  + `"Farewell, my love, and do pull out with care."],"is_finished":true}]},`
-  + `{"arrival":{"id":"2","plate":"cab7","date":"2027-01-04"},"features":["yellow","sedan"],`
-  + `"cents":10,"lines_sung":4,"ending":"heard_out","songs":[{"lines":[`
-  + `"Who parks before me? O, arresting sight!","Farewell, my love, and signal left or right."],`
-  + `"is_finished":true},{"lines":["An encore, love? For me? O Cupid's dart!",`
-  + `"Farewell: no change is given by my heart."],"is_finished":true}]},`
-  + `{"arrival":{"id":"3","plate":"luv123","date":"2027-01-05"},"features":["red","van"],`
-  + `"cents":25,"lines_sung":3,"ending":"broke_off","loose_end":{"rhyme":"glow","word":"so"},`
-  + `"songs":[{"lines":["Hail, sweetest thing to leave the outside lane!",`
-  + `"You came just yesterday! I love you so!","Your second visit, love! Uncork champagne!"],`
-  + `"is_finished":false}]},`
-  + `{"arrival":{"id":"4","plate":"luv123","date":"2027-01-06"},"features":["red","van"],`
-  + `"cents":15,"lines_sung":6,"ending":"heard_out","songs":[{"lines":[`
-  + `"Last time you fled mid-song. My springs run low.",`
-  + `"Your coat of red would shame a beating heart.",`
-  + `"That warden chalks your tires a bit too slow.","Adieu, and may you never fail to start."],`
-  + `"is_finished":true},{"lines":["An encore, love? For me? O bliss untold!",`
-  + `"Adieu, and may your highways go untolled."],"is_finished":true}]}]}`
 
 const vans_rows: List<Text> = [
   "Song 1, 2027-01-04, 4 lines: A meter, humbly, begs to say hello.\n",
@@ -1343,7 +1273,7 @@ const left_unpaid = "You drive away, having heard 0 of the 0 lines you paid for.
 
 test "discarded songs stay out, and the others and their visits stay as they were" with scenarios {
   on_a_machine(() => {
-    write_file("m.json", two_collections)
+    write_file("m.json", memories.two_collections)
     typed = "songs/discard 2/songs/read 2/read 3/Discard four./read/leave"
     expect park("--date 2027-01-09 --seed 1", "", typed.split('/').list())
       == "{vans_contents([1, 2, 3, 4])}Song 2 is discarded.\n{vans_contents([1, 3, 4])}"
@@ -1430,15 +1360,7 @@ test "a number with a leading point pays nothing, gives no notice and discards n
 
 test "discarding doesn't remove the row about songs that weren't kept" with scenarios {
   on_a_machine(() => {
-    write_file(
-      "m.json",
-      `{"visits":[{"arrival":{"id":"1","plate":"luv123","date":"2027-01-02"},`
-        + `"features":["red","van"],"cents":25,"lines_sung":10,"ending":"heard_out","songs":[]},`
-        + `{"arrival":{"id":"2","plate":"luv123","date":"2027-01-03"},"features":["red","van"],`
-        + `"cents":5,"lines_sung":2,"ending":"heard_out","songs":[{"lines":[`
-        + `"You came just yesterday! I love you so!",`
-        + `"Farewell. Check both your mirrors, love, and go."],"is_finished":true}]}]}`,
-    )
+    write_file("m.json", memories.one_song_kept)
     expect park("--date 2027-01-09 --seed 1", "", ["songs", "discard 1", "songs", "leave"])
       == "Song 1, 2027-01-03, 2 lines: You came just yesterday! I love you so!\n{not_all_kept}"
         + "Song 1 is discarded.\n{no_songs}{not_all_kept}{left_unpaid}"
@@ -1517,7 +1439,7 @@ test "an earlier visit's encore isn't given a discarded song's number" with scen
 
 test "visits can discard the same songs, and others, at the same time" with scenarios {
   on_a_machine(() => {
-    write_file("m.json", two_collections)
+    write_file("m.json", memories.two_collections)
     processes = [10, 11, 12].map(day => park_and_wait(day, ""))
     for at, process in processes {
       process.type_text("discard 2\ndiscard {[1, 4, 1][at]}\n")
@@ -1535,7 +1457,7 @@ test "visits can discard the same songs, and others, at the same time" with scen
 
 test "no crash brings back a song once its discard is confirmed, or loses another" with scenarios {
   on_a_machine(() => {
-    write_file("m.json", two_collections)
+    write_file("m.json", memories.two_collections)
     _ = park("--date 2027-01-09", "", ["discard 2"])
     var is_confirmed = false
     simulate(() => {
@@ -1552,7 +1474,7 @@ test "no crash brings back a song once its discard is confirmed, or loses anothe
 
 test "a discard that can't be saved is reported, and is made good by a later save" with scenarios {
   on_a_machine(() => {
-    write_file("m.json", two_collections)
+    write_file("m.json", memories.two_collections)
     process = park_and_wait(10, "")
     set_disk_fault(:full)
     type_and_wait(process, "discard 2\ndiscard 4\n")
