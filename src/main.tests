@@ -1,7 +1,7 @@
 // These tests run the real main on a simulated machine, and judge what it prints.
 import json
 import server/scenarios {
-  HostProcess, becomes_true, read_file, read_file_bytes, run_command, set_disk_fault, move_clock,
+  CommandResult, HostProcess, read_file, read_file_bytes, run_command, set_disk_fault, move_clock,
   start_command, write_file,
 }
 import ./driver { Action, Actions, Looks, Mention, Remark }
@@ -13,15 +13,57 @@ import ./typing { Style }
 
 fn on_a_machine(scene: fn()) { scenarios.run(main, autostart: false, scene) }
 
-// Plays one visit, and returns what was printed.
-fn visit(typed: [Str], car: Str = "a red van") -> Text {
-  result = run_command(
-    "--seed 1 --memory m.json",
-    input: "ABC 123\n{car}\n" + typed.map(line => "{line}\n").join(""),
-  )
+// Types these lines, and then ends the input.
+fn run(typed: [Str], options: Str = "", memory: Str = "m.json") -> CommandResult {
+  run_command("--memory {memory} {options}", input: as_input(typed))
+}
+
+fn as_input(typed: [Str]) -> Text { typed.map(line => "{line}\n").join("") }
+
+// Parks and describes a car, types these lines, and returns all that was printed. Fails the test if
+// the program reports any trouble.
+fn visit(
+  typed: [Str],
+  car: Str = "a red van",
+  plate: Str = "LUV 123",
+  options: Str = "--seed 1",
+) -> Text {
+  result = run([plate, car] + typed, options)
   expect (result.exit_code, result.stderr) == (0, "")
   result.stdout
 }
+
+// The options for a visit on this day of January 2027.
+fn on_day(day: Int, seed: Int = 1) -> Text { "--date 2027-01-{day.zero_pad(2)} --seed {seed}" }
+
+// What a visit printed after the car was first described.
+fn replies_in(printed: Str) -> Text {
+  printed.cut_text("Try \"quarter\".\n").1 else panic("the meter begins unfed")
+}
+
+// Leaves the program waiting for a plate.
+fn start(options: Str = "") -> HostProcess { start_command("--memory m.json {options}") }
+
+fn type_and_wait(process: HostProcess, typed: [Str]) {
+  process.type_text(as_input(typed))
+  expect process.wait_for_exit(1s) is none
+}
+
+// Types these lines and ends the input, without waiting for the program.
+fn type_and_end(process: HostProcess, typed: [Str]) {
+  process.type_text(as_input(typed))
+  process.close_input()
+}
+
+// Parks LUV 123, which is red, and leaves its visit waiting for more input.
+fn park_and_wait(typed: [Str], options: Str = "") -> HostProcess {
+  process = start(options)
+  type_and_wait(process, ["LUV 123", "red"] + typed)
+  process
+}
+
+const no_coin =
+  "No coin went in. Just name one. A nickel buys 2 lines, a dime 4, a quarter 10, a dollar 40.\n"
 
 test "each coin buys its lines, which are sung even if the input ends" with scenarios {
   (coin, lines) = each(("nickel", 2), ("dime", 4), ("quarter", 10), ("dollar", 40))
@@ -40,12 +82,10 @@ test "nothing is sung for nothing" with scenarios {
 
 test "a sum of money or \"a quarter dollar\" costs neither money nor a stanza" with scenarios {
   sums: List<Str> = ["a quarter dollar", "quarter-dollar", "$1", "$0.25", "50c"]
-  refusal =
-    "No coin went in. Just name one. A nickel buys 2 lines, a dime 4, a quarter 10, a dollar 40.\n"
   on_a_machine(() => {
     printed = visit(sums + ["quarter, dollar", "25¢", "thanks, bye"])
-    expect printed.contains("{refusal.repeat(sums.size)}Clink! $1.25 buys 50 lines.")
-    expect printed.contains("farewell 3]\n{refusal}You give notice.")
+    expect printed.contains("{no_coin.repeat(sums.size)}Clink! $1.25 buys 50 lines.")
+    expect printed.contains("farewell 3]\n{no_coin}You give notice.")
     expect printed.ends_with("You drive away, having heard 5 of the 50 lines you paid for.\n")
   })
 }
@@ -114,7 +154,7 @@ test "a vague goodbye or notice is asked about, and changes nothing" with scenar
   ]
   plain = ["goodbye is a sad word", "goodbye in 9 lines", "Goodbye for now, my sweet meter!"]
   on_a_machine(() => {
-    printed = park("--date 2027-01-09 --seed 1", "a red van with dice", ["dollar"] + vague + plain)
+    printed = visit(["dollar"] + vague + plain, car: "a red van with dice")
     expect printed.ends_with("""
       [37 lines left: praise 20, jealousy 14, farewell 3]
       {leaving_when.repeat(8)}The meter listens. It plans praise 20, jealousy 14, farewell 3.
@@ -199,13 +239,12 @@ test "the plan for a driver who stays covers the lines sung with it" with scenar
 
 test "the meter waits for the player between stanzas" with scenarios {
   on_a_machine(() => {
-    process = start_command("--memory m.json")
-    process.type_text("ABC 123\na van\nquarter\n")
-    expect becomes_true(1s, () => process.stdout().contains("[7 lines left"))
+    process = park_and_wait(["quarter"])
+    expect process.stdout().contains("[7 lines left")
     expect ear.verse_in(process.stdout()).size == 3
 
-    process.type_text("listen 1\n\n")
-    expect becomes_true(1s, () => process.stdout().contains("[4 lines left"))
+    type_and_wait(process, ["listen 1", ""])
+    expect process.stdout().contains("[4 lines left")
     expect ear.verse_in(process.stdout()).size == 6
 
     process.close_input()
@@ -350,7 +389,7 @@ test "what's said of a part isn't the car's, however the part is joined on" with
 test "an electric car isn't praised for an engine" with scenarios {
   (car, coin) = each(("an electric car", "quarter"), ("a white electric car", "dollar"))
   on_a_machine(() => {
-    printed = run_command("--seed 6 --memory m.json", input: "EV 1\n{car}\n{coin}\n").stdout
+    printed = visit([coin], car, options: "--seed 6")
     expect printed.contains("electric drive.")
     for line in ear.verse_in(printed) {
       expect not [" idle", " exhaust", " engine ", " pump"].any(word => line.contains(word))
@@ -376,7 +415,7 @@ test "the meter answers in its next line, and changes course" with scenarios {
 test "cruel words late in the praise leave the plan as it was, and are answered" with scenarios {
   typed = ["dollar", "listen 17", "I hate you", "drive off"]
   on_a_machine(() => {
-    expect park("--date 2027-01-09 --seed 1", "red", typed).ends_with("""
+    expect visit(typed, car: "red").ends_with("""
       [20 lines left: praise 3, jealousy 14, farewell 3]
       The meter flinches. It plans praise 3, jealousy 14, farewell 3.
 
@@ -395,29 +434,27 @@ test "an answer never takes the farewell's place" with scenarios {
 }
 
 // What the meter says of a car, without parking it.
-fn recognition(plate: Str) -> Text {
-  run_command("--memory m.json", input: "{plate}\n").stdout.lines()[4..].join("\n")
-}
+fn recognition(plate: Str) -> Text { run([plate]).stdout.lines()[4..].join("\n") }
 
 test "each car's own visits are remembered" with scenarios {
   on_a_machine(() => {
-    _ = run_command("--memory m.json --date 2027-01-09", input: "abc-123\nred\ndime\n")
-    _ = run_command("--memory m.json --date 2027-01-10", input: "XYZ\nblue\ndollar\n")
-    _ = run_command("--memory m.json --date 2027-01-11", input: "ABC 123\nrusty\nquarter\nleave\n")
+    _ = visit(["dime"], car: "red", plate: "abc-123", options: on_day(9))
+    _ = visit(["dollar"], car: "blue", plate: "XYZ", options: on_day(10))
+    _ = visit(["quarter", "leave"], car: "rusty", plate: "ABC 123", options: on_day(11))
     expect recognition("abc123") == """
       The meter remembers you: 2 earlier visits, $0.35 paid, 9 lines sung.
       Last time, on 2027-01-11, you gave notice and left early.
       Describe your car, or press Enter if it still has: rust.
       """
     expect recognition("abc12").starts_with("The meter has never seen this car")
-    expect visit([], car: "").contains("The meter takes in: rust.")
+    expect visit([], car: "", plate: "ABC 123").contains("The meter takes in: rust.")
     expect recognition("abc123").contains("you paid nothing")
   })
 }
 
 test "a plate that's only part of another, or has it as a part, is a stranger's" with scenarios {
   on_a_machine(() => {
-    _ = visit(["dime"])
+    _ = visit(["dime"], plate: "ABC 123")
     for plate in ["BC 123", "ABC 12", "BC 12", "ZABC 123", "ABC 1234"] {
       expect (plate, recognition(plate).starts_with("The meter has never seen")) == (plate, true)
     }
@@ -426,7 +463,7 @@ test "a plate that's only part of another, or has it as a part, is a stranger's"
 
 test "a plate is known with a phone's dash or a pasted space" with scenarios {
   on_a_machine(() => {
-    _ = visit(["dime"])
+    _ = visit(["dime"], plate: "ABC 123")
     for plate in ["ABC–123", "ABC\u{2011}123", "ABC\u{a0}123"] {
       expect (plate, recognition(plate).contains("1 earlier visit, $0.10")) == (plate, true)
     }
@@ -472,13 +509,10 @@ fn expect_true_trip(trip: Trip, past: [PastVisit], day: Int, seed: u64) -> PastV
 
   plate = trip.car.plates.split('/').list()[trip.spelling % 3]
   described = trip.looks.map(looks => driver.description_of(looks)) else ""
-  result = run_command(
-    "--memory m.json --seed {seed} --date {regulars.date_of(day)}",
-    input: "{plate}\n{described}\n" + actions.map(action => "{action.typed()}\n").join(""),
-  )
-  expect (result.exit_code, result.stderr) == (0, "")
+  typed = actions.map(action => action.typed())
+  printed = visit(typed, described, plate, options: "--seed {seed} --date {regulars.date_of(day)}")
 
-  rows = result.stdout.lines()[4..].map(row => copy row)
+  rows = printed.lines()[4..].map(row => copy row)
   var model = regulars.expect_recognized(rows, past, day)
   model.describe(trip.looks.map(looks => driver.stated_in(looks)) else regulars.last_features(past))
   for action in actions {
@@ -557,21 +591,17 @@ test "any four visits that flee, pay nothing or hear the song out are remembered
 
 test "a visit is remembered as far as it got, if the program is killed" with scenarios {
   on_a_machine(() => {
-    process = start_command("--memory m.json")
-    process.type_text("A\nred\nquarter\n\n")
-    expect process.wait_for_exit(1s) is none
-    process.signal(:kill)
-    expect recognition("A").contains("1 earlier visit, $0.25 paid, 6 lines sung")
-    expect recognition("A").contains("you left in mid-song")
+    park_and_wait(["quarter", ""]).signal(:kill)
+    expect recognition("LUV 123").contains("1 earlier visit, $0.25 paid, 6 lines sung")
+    expect recognition("LUV 123").contains("you left in mid-song")
   })
 }
 
 test "visits at the same time are all remembered" with scenarios {
   on_a_machine(() => {
     processes = ["A", "A", "B"].map(plate => {
-      process = start_command("--memory m.json")
-      process.type_text("{plate}\nred\ndime\ndime\n")
-      process.close_input()
+      process = start()
+      type_and_end(process, [plate, "red", "dime", "dime"])
       process
     })
 
@@ -588,16 +618,15 @@ test "visits at the same time are all remembered" with scenarios {
 
 test "the memory is read for the greeting once, when the plate is typed" with scenarios {
   on_a_machine(() => {
-    process = start_command("--memory m.json")
-    process.type_text("ABC 123\n")
-    expect becomes_true(1s, () => process.stdout().contains("never seen this car"))
+    process = start()
+    type_and_wait(process, ["LUV 123"])
+    expect process.stdout().contains("never seen this car")
     _ = visit(["dime"])
 
-    process.type_text("red\ndollar\n")
-    process.close_input()
+    type_and_end(process, ["red", "dollar"])
     expect process.wait_for_exit(1m) == 0
     expect not process.stdout().contains("Last time")
-    expect recognition("ABC 123").contains("2 earlier visits")
+    expect recognition("LUV 123").contains("2 earlier visits")
   })
 }
 
@@ -605,7 +634,7 @@ test "a damaged memory is reported before any coin is taken, and is left alone" 
   damaged = each(memories.cut_short, [])
   on_a_machine(() => {
     write_file("m.json", damaged)
-    result = run_command("--memory m.json", input: "A\nred\ndime\n")
+    result = run(["A", "red", "dime"])
     expect result.exit_code == 1 and result.stderr.contains("can't be read")
     expect not result.stdout.contains("Clink")
     expect read_file_bytes("m.json") == damaged
@@ -614,7 +643,7 @@ test "a damaged memory is reported before any coin is taken, and is left alone" 
 
 test "a song that's paid for is finished even if it can't be saved" with scenarios {
   on_a_machine(() => {
-    result = run_command("--memory missing/m.json", input: "A\nred\nquarter\n")
+    result = run(["A", "red", "quarter"], memory: "missing/m.json")
     expect result.exit_code == 1 and result.stderr.count("can't be remembered") == 1
     expect ear.verse_in(result.stdout).size == 10
   })
@@ -622,10 +651,9 @@ test "a song that's paid for is finished even if it can't be saved" with scenari
 
 test "a save that fails is made good by a later one" with scenarios {
   on_a_machine(() => {
-    process = start_command("--memory m.json")
+    process = start()
     set_disk_fault(:full)
-    process.type_text("A\nred\nquarter\n")
-    expect process.wait_for_exit(1s) is none
+    type_and_wait(process, ["A", "red", "quarter"])
     expect process.stderr().count("can't be remembered") == 1
 
     set_disk_fault(:ok)
@@ -637,9 +665,7 @@ test "a save that fails is made good by a later one" with scenarios {
 
 test "a memory that's damaged in mid-visit isn't written over" with scenarios {
   on_a_machine(() => {
-    process = start_command("--memory m.json")
-    process.type_text("A\nred\nquarter\n")
-    expect process.wait_for_exit(1s) is none
+    process = park_and_wait(["quarter"])
     write_file("m.json", memories.cut_short)
     process.close_input()
     expect process.wait_for_exit(1s) == 1
@@ -662,9 +688,7 @@ test "a memory that an earlier version saved is still read" with scenarios {
 
 test "every line is saved after its turn, and only an encore begins another song" with scenarios {
   on_a_machine(() => {
-    process = start_command("--memory m.json")
-    process.type_text("A\nred\ndime\nnickel\nquarter\n")
-    expect process.wait_for_exit(1s) is none
+    process = park_and_wait(["dime", "nickel", "quarter"])
     process.signal(:kill)
 
     verse = ear.verse_in(process.stdout())
@@ -693,13 +717,13 @@ test "help, features and quit aren't a plate or a description" with scenarios {
     ("\"help\"", "“features”", "'quit'"),
   )
   on_a_machine(() => {
-    for given_up in ["", "{quit}\nA\nred\n", "A\n", "A\n{quit}\nred\n"] {
-      expect run_command("--memory m.json", input: given_up).exit_code == 0
+    ways_to_give_up: List<List<Str>> = [[], [quit, "A", "red"], ["A"], ["A", quit, "red"]]
+    for typed in ways_to_give_up {
+      expect run(typed).exit_code == 0
       expect read_file("m.json") is none
     }
 
-    typed = "{help}\n{features}\n - \nA\n{help}\n{features}\nred\n{help}\n{features}\n"
-    printed = run_command("--memory m.json", input: typed).stdout
+    printed = run([help, features, " - ", "A", help, features, "red", help, features]).stdout
     expect printed.count("take your notice back") == 3 and printed.count("knows these words") == 3
     expect printed.count("The meter takes in: red paint.") == 1
     expect recognition("A").contains("1 earlier visit, $0.00 paid, 0 lines sung")
@@ -709,9 +733,9 @@ test "help, features and quit aren't a plate or a description" with scenarios {
 test "\"Quit\" at the description's prompt doesn't make the meter forget the car" with scenarios {
   on_a_machine(() => {
     _ = visit(["dime"])
-    before = recognition("ABC 123")
+    before = recognition("LUV 123")
     _ = visit([], car: "Quit")
-    expect recognition("ABC 123") == before
+    expect recognition("LUV 123") == before
   })
 }
 
@@ -720,15 +744,14 @@ const describe_first = "Describe your car first, or type \"quit\".\n"
 test "a command in place of a description doesn't make the meter forget the car" with scenarios {
   question = "Describe your car, or press Enter if it still has: red paint, a van's build, dice.\n"
   commands = "songs/read/read 1/discard/Discard one./quarter/2 dimes and a nickel/leave/drive off"
-  options = "--memory m.json --date 2027-01-09 --seed 1"
   on_a_machine(() => {
-    _ = park("--date 2027-01-09 --seed 1", "a red van with dice", ["dollar", "leave"])
+    _ = visit(["dollar", "leave"], car: "a red van with dice", options: on_day(9))
     saved = read_file("m.json")
-    refused = run_command(options, input: "LUV 123\n{commands.replace("/", "\n")}\nquit\n")
+    refused = run("LUV 123/{commands}/quit".split('/').list(), on_day(9))
     expect refused.stdout.ends_with("early.\n{question}" + "{describe_first}{question}".repeat(9))
     expect refused.exit_code == 0 and read_file("m.json") == saved
 
-    expect run_command(options, input: "LUV 123\nsongs\n\nsongs\nleave\n").stdout.ends_with("""
+    expect run(["LUV 123", "songs", "", "songs", "leave"], on_day(9)).stdout.ends_with("""
       {question}{describe_first}{question}The meter takes in: red paint, a van's build, dice.
       [EXPIRED] The meter is mute until it's fed. Try "quarter".
       Song 1, 2027-01-09, 5 lines: A meter, humbly, begs to say hello.
@@ -752,25 +775,22 @@ test "commands before the description are refused, and change nothing that follo
   looks: Looks?,
   actions: Actions,
 ) with scenarios {
-  tried = early
-    .map(((choice, number, style)) => {
-      line = early_commands[choice % early_commands.size].replace("#", "{number % 1000}")
-      "{style.retype(line)}\n"
-    })
-    .join("")
+  tried = early.map(((choice, number, style)) => {
+    style.retype(early_commands[choice % early_commands.size].replace("#", "{number % 1000}"))
+  })
 
   described = looks.map(each => driver.description_of(each)) else ""
-  rest = "{described}\n" + actions.map(action => "{action.typed()}\n").join("")
+  rest = [described] + actions.map(action => action.typed())
   question = "Describe your car, or press Enter if it still has: red paint, a van's build.\n"
-  options = "--memory m.json --date 2027-01-09 --seed 1"
+  plate: List<Text> = ["LUV 123"]
   on_a_machine(() => {
     write_file("m.json", memories.two_collections)
-    _ = run_command(options, input: "LUV 123\n{tried}")
+    _ = run(plate + tried, on_day(9))
     expect read_file_bytes("m.json") == memories.two_collections
 
-    hasty = run_command(options, input: "LUV 123\n{tried}{rest}").stdout
+    hasty = run(plate + tried + rest, on_day(9)).stdout
     write_file("m.json", memories.two_collections)
-    patient = run_command(options, input: "LUV 123\n{rest}").stdout
+    patient = run(plate + rest, on_day(9)).stdout
     expect hasty
       == patient.replace(question, question + "{describe_first}{question}".repeat(early.size))
   })
@@ -778,9 +798,9 @@ test "commands before the description are refused, and change nothing that follo
 
 test "a command is still a plate, and a description can still name a coin" with scenarios {
   question = "Describe your car, as in \"a rusty red hatchback with fuzzy dice\".\n"
-  typed = "SONGS\ndollar\nA van with a quarter panel dent\nleave\n"
+  typed = ["SONGS", "dollar", "A van with a quarter panel dent", "leave"]
   on_a_machine(() => {
-    expect run_command("--memory m.json", input: typed).stdout.ends_with("""
+    expect run(typed).stdout.ends_with("""
       The meter has never seen this car before, and is smitten.
       {question}{describe_first}{question}The meter takes in: a van's build, a dent.
       [EXPIRED] The meter is mute until it's fed. Try "quarter".
@@ -792,7 +812,7 @@ test "a command is still a plate, and a description can still name a coin" with 
 test "without --date, a visit is dated by the clock" with scenarios {
   on_a_machine(() => {
     _ = visit(["dime"])
-    expect recognition("ABC 123").contains("Last time, on 2027-03-01,")
+    expect recognition("LUV 123").contains("Last time, on 2027-03-01,")
     move_clock(48h)
     expect ear.verse_in(visit(["dime"]))[0].starts_with("Since Monday I have pined.")
   })
@@ -800,9 +820,8 @@ test "without --date, a visit is dated by the clock" with scenarios {
 
 test "a returning car hears of its last visit, in the first song only" with scenarios {
   on_a_machine(() => {
-    _ = run_command("--memory m.json --date 2027-01-05", input: "A\nred\ndollar\nshut up\nleave\n")
-    back = run_command("--memory m.json --date 2027-01-09", input: "A\n\ndollar\nall\ndollar\n")
-    verse = ear.verse_in(back.stdout)
+    _ = visit(["dollar", "shut up", "leave"], car: "red", options: on_day(5))
+    verse = ear.verse_in(visit(["dollar", "all", "dollar"], car: "", options: on_day(9)))
     expect verse[1..5].map(line => line.split_in(ascii_set(".!")).first() else "") == [
       "Last time you left too soon",
       "Last time your words were cruel",
@@ -813,16 +832,16 @@ test "a returning car hears of its last visit, in the first song only" with scen
     ear.expect_whole_song(verse[..40])
     ear.expect_whole_song(verse[40..])
 
-    brief = run_command("--memory m.json --date 2027-01-10", input: "A\n\nnickel\n")
-    expect ear.verse_in(brief.stdout)[0].starts_with("You came just yesterday!")
+    brief = visit(["nickel"], car: "", options: on_day(10))
+    expect ear.verse_in(brief)[0].starts_with("You came just yesterday!")
   })
 }
 
 test "a memory is worth a repeat" with scenarios {
   on_a_machine(() => {
-    _ = park("--date 2027-01-09 --seed 1", "a red van", ["nickel"])
+    _ = visit(["nickel"], options: on_day(9))
     for day in 10..15 {
-      verse = ear.verse_in(park("--date 2027-01-{day} --seed 1", "", ["nickel"]))
+      verse = ear.verse_in(visit(["nickel"], car: "", options: on_day(day)))
       expect verse[0].starts_with("You came just yesterday!")
     }
   })
@@ -890,23 +909,22 @@ test "a hanging rhyme waits through unpaid visits, until a line is sung" with sc
     paid = visit(["dime"])
     expect paid.lines().has(saving)
     expect ear.sound(ear.verse_in(paid)[0]) == ear.sound("concrete")
-    expect not recognition("ABC 123").contains("saving")
+    expect not recognition("LUV 123").contains("saving")
   })
 }
 
 test "a hanging rhyme waits through unpaid visits that were already saved" with scenarios {
   on_a_machine(() => {
     write_file("m.json", memories.unpaid_visits)
-    back = run_command("--memory m.json --date 2027-01-09 --seed 1", input: "LUV 123\n\ndime\n")
-    expect back.stdout.lines()[4..7] == [
+    back = visit(["dime"], car: "", options: on_day(9))
+    expect back.lines()[4..7] == [
       "The meter remembers you: 3 earlier visits, $0.25 paid, 3 lines sung.",
       "Last time, on 2027-01-08, you paid nothing.",
       "It has been saving a rhyme for \"concrete\" ever since.",
     ]
-    expect ear.verse_in(back.stdout)[0] == "Last time you paid me naught. O sore defeat!"
+    expect ear.verse_in(back)[0] == "Last time you paid me naught. O sore defeat!"
 
-    again =
-      run_command("--memory m.json --date 2027-01-10", input: "LUV 123\n\ntime to go\n").stdout
+    again = visit(["time to go"], car: "", options: on_day(10))
     expect again.contains("you heard the song out.\nDescribe your car")
     expect again.ends_with("You drive away, having heard 0 of the 0 lines you paid for.\n")
   })
@@ -915,8 +933,8 @@ test "a hanging rhyme waits through unpaid visits that were already saved" with 
 test "no crash or disk failure loses an earlier visit" with scenarios {
   on_a_machine(() => {
     first_song = ear.verse_in(visit(["dime"]))
-    simulate(() => { _ = run_command("--memory m.json", input: "B\nblue\ndime\n") })
-    expect recognition("ABC 123").contains("1 earlier visit, $0.10 paid, 4 lines sung")
+    simulate(() => { _ = run(["B", "blue", "dime"]) })
+    expect recognition("LUV 123").contains("1 earlier visit, $0.10 paid, 4 lines sung")
 
     // The visit that was hit is remembered as it stood after one of its turns.
     remembered = recognition("B")
@@ -929,17 +947,10 @@ test "no crash or disk failure loses an earlier visit" with scenarios {
 
     // Its words are kept as far as its lines are counted. One run shows both, since a later power
     // cut may still undo the turn that was being saved.
-    back = run_command("--memory m.json", input: "B\n\nread\n").stdout
+    back = run(["B", "", "read"]).stdout
     expect back.contains("never seen") or back.contains(" {ear.verse_in(back).size} lines sung")
-    expect ear.verse_in(run_command("--memory m.json --songs ABC123").stdout) == first_song
+    expect ear.verse_in(run([], "--songs LUV123").stdout) == first_song
   })
-}
-
-// Plays one visit by LUV 123, and returns what was printed after the car was first described.
-fn park(options: Str, car: Str, typed: [Str]) -> Text {
-  result = run_command("--memory m.json {options}", input: "LUV 123\n{car}\n{typed.join("\n")}\n")
-  expect (result.exit_code, result.stderr) == (0, "")
-  result.stdout.cut_text("Try \"quarter\".\n").1 else panic("the meter begins unfed")
 }
 
 const wagons_first_song = """
@@ -976,7 +987,7 @@ const not_all_kept = "Some earlier songs weren't kept.\n"
 
 fn wagons_first_visit() -> Text {
   typed = "songs/read/dime/songs/read/dime/listen all/read 1/quarter/songs/read 3/read 0/drive off"
-  park("--date 2027-01-09 --seed 1", "a green wagon with fins", typed.split('/').list())
+  replies_in(visit(typed.split('/').list(), car: "a green wagon with fins", options: on_day(9)))
 }
 
 test "songs are listed and read as far as they've been sung" with scenarios {
@@ -1003,9 +1014,8 @@ test "songs are listed and read as far as they've been sung" with scenarios {
 test "an old song reads as it was sung, for free, though the car has changed" with scenarios {
   on_a_machine(() => {
     _ = wagons_first_visit()
-    expect park("--date 2027-01-10 --seed 2", "a blue wagon", [
-      "songs", "read one", "read", "leave",
-    ])
+    typed = ["songs", "read one", "read", "leave"]
+    expect replies_in(visit(typed, car: "a blue wagon", options: on_day(10, seed: 2)))
       == "{wagons_contents}\n{wagons_first_song}\n\n{wagons_encore}\n\n"
         + "You drive away, having heard 0 of the 0 lines you paid for.\n"
     expect recognition("LUV 123").contains("saving a rhyme for \"air\"")
@@ -1017,7 +1027,7 @@ test "songs that an earlier version didn't keep are owned up to, and get no numb
   on_a_machine(() => {
     write_file("m.json", memories.unpaid_visits)
     typed = ["songs", "read 1", "quarter", "leave in 6", "read", "songs", "read my lips"]
-    printed = park("--date 2027-01-09 --seed 1", "", typed)
+    printed = replies_in(visit(typed, car: "", options: on_day(9)))
     expect printed.starts_with("{no_songs}{not_all_kept}{no_such_song}Clink!")
     expect printed.ends_with("""
       [3 lines until you leave: jealousy 2, farewell 1]
@@ -1044,7 +1054,7 @@ test "songs that an earlier version didn't keep are owned up to, and get no numb
       """)
     expect recognition("LUV 123").contains("4 earlier visits, $0.50 paid, 12 lines sung")
     expect recognition("VAN 1").contains("1 earlier visit, $0.10 paid, 4 lines sung")
-    expect run_command("--memory m.json", input: "MUTE\n\nsongs\n").stdout.ends_with(no_songs)
+    expect visit(["songs"], car: "", plate: "MUTE").ends_with(no_songs)
   })
 }
 
@@ -1055,23 +1065,19 @@ fn headings_in(printed: Str) -> List<Text> {
 
 test "visits that overlap know only their own songs and those saved before" with scenarios {
   on_a_machine(() => {
-    first = start_command("--memory m.json --date 2027-01-10")
-    first.type_text("LUV 123\nred\nquarter\n")
-    expect first.wait_for_exit(1s) is none
-    second = start_command("--memory m.json --date 2027-01-09")
-    second.type_text("LUV 123\nred\nnickel\n")
-    expect second.wait_for_exit(1s) is none
+    first = park_and_wait(["quarter"], on_day(10))
+    second = park_and_wait(["nickel"], on_day(9))
 
-    first.type_text("listen all\ndime\nlisten all\nsongs\nleave\n")
+    first.type_text(as_input(["listen all", "dime", "listen all", "songs", "leave"]))
     expect first.wait_for_exit(1s) == 0
-    second.type_text("songs\nleave\n")
+    second.type_text(as_input(["songs", "leave"]))
     expect second.wait_for_exit(1s) == 0
 
     expect headings_in(first.stdout())
       == ["Song 1, 2027-01-10, 10 lines", "Song 2, 2027-01-10, 4 lines"]
     expect headings_in(second.stdout())
       == ["Song 1, 2027-01-10, 3 lines, unfinished", "Song 2, 2027-01-09, 2 lines"]
-    expect ear.verse_in(park("--seed 1", "", ["read 1", "read 2", "read 3"]))
+    expect ear.verse_in(visit(["read 1", "read 2", "read 3"], car: ""))
       == ear.verse_in(first.stdout()) + ear.verse_in(second.stdout())
   })
 }
@@ -1079,7 +1085,7 @@ test "visits that overlap know only their own songs and those saved before" with
 // What --songs prints, given input that would park a car.
 fn songs_of(plate: Str) -> Text {
   before = read_file("m.json")
-  result = run_command("--memory m.json --songs '{plate}'", input: "LUV 123\nred\ndime\n")
+  result = run(["LUV 123", "red", "dime"], "--songs '{plate}'")
   expect (result.exit_code, result.stderr) == (0, "")
   expect read_file("m.json") == before
   result.stdout
@@ -1089,7 +1095,7 @@ test "--songs prints all of a car's songs, and no other car's" with scenarios {
   on_a_machine(() => {
     expect songs_of("LUV 123") == no_songs
     _ = wagons_first_visit()
-    _ = visit(["dime"])
+    _ = visit(["dime"], plate: "ABC 123")
     for plate in ["luv-123", "LUV 123", "Luv–123"] {
       expect songs_of(plate) == "{wagons_first_song}\n\n{wagons_encore}\n\n"
     }
@@ -1104,7 +1110,8 @@ test "--songs says when earlier songs weren't kept" with scenarios {
     expect songs_of("MUTE") == no_songs
     expect songs_of("LUV 123") == "{no_songs}{not_all_kept}"
 
-    [first, last] = ear.verse_in(park("--date 2027-01-09", "", ["nickel"])) else panic("a couplet")
+    [first, last] =
+      ear.verse_in(visit(["nickel"], car: "", options: on_day(9))) else panic("a couplet")
     expect songs_of("LUV 123")
       == "Song 1, 2027-01-09, 2 lines\n\n    {first}\n    {last}\n\n{not_all_kept}"
   })
@@ -1114,7 +1121,7 @@ test "--songs prints nothing from a damaged memory, and leaves it alone" with sc
   damaged = each(memories.cut_short, [], memories.wordless_song)
   on_a_machine(() => {
     write_file("m.json", damaged)
-    result = run_command("--memory m.json --songs 'LUV 123'")
+    result = run([], "--songs 'LUV 123'")
     expect (result.exit_code, result.stdout) == (1, "") and result.stderr.contains("can't be read")
     expect read_file_bytes("m.json") == damaged
   })
@@ -1122,7 +1129,7 @@ test "--songs prints nothing from a damaged memory, and leaves it alone" with sc
 
 test "--songs needs a plate" with scenarios {
   on_a_machine(() => {
-    result = run_command("--memory m.json --songs '{each("", " - ")}'")
+    result = run([], "--songs '{each("", " - ")}'")
     expect (result.exit_code, result.stdout) == (2, "")
   })
 }
@@ -1182,10 +1189,10 @@ const vans_first_visit = """
 test "a returning car hears the lines that it hasn't, in the rhyme that it left" with scenarios {
   on_a_machine(() => {
     typed = ["3 nickels", "shut up", "dollar", "listen 30", "drive off"]
-    first = ear.verse_in(park("--date 2027-01-09 --seed 93", "a red van", typed))
+    first = ear.verse_in(visit(typed, options: on_day(9, seed: 93)))
     expect first.join("\n") == vans_first_visit
 
-    back = park("--date 2027-01-10 --seed {each(1..=5)}", "", ["read 1", "nickel", "songs"])
+    back = visit(["read 1", "nickel", "songs"], car: "", options: on_day(10, seed: each(1..=5)))
     expect ear.verse_in(back)
       == first[..6] + [
         "Last time you fled mid-song. Alas, my heart!",
@@ -1201,11 +1208,11 @@ test "a returning car hears the lines that it hasn't, in the rhyme that it left"
 
 test "what other cars heard makes no difference" with scenarios {
   on_a_machine(() => {
-    for day in ["09", "10", "11"] {
-      options = "--date 2027-01-{day} --seed 1"
-      _ = run_command("--memory m.json {options}", input: "UV 123\na red van\ndollar\n")
-      among_others = run_command("--memory m.json {options}", input: "LUV 123\nred, van\ndollar\n")
-      alone = run_command("--memory alone.json {options}", input: "LUV 123\nred, van\ndollar\n")
+    typed = ["LUV 123", "red, van", "dollar"]
+    for day in 9..=11 {
+      _ = visit(["dollar"], plate: "UV 123", options: on_day(day))
+      among_others = run(typed, on_day(day))
+      alone = run(typed, on_day(day), memory: "alone.json")
       expect among_others == alone
     }
   })
@@ -1218,7 +1225,7 @@ test "a car with no kept songs hears what it did before any were kept" with scen
   )
   on_a_machine(() => {
     write_file("m.json", saved)
-    expect ear.verse_in(park("--date 2027-01-10 --seed 2", "", ["dime"])) == [
+    expect ear.verse_in(visit(["dime"], car: "", options: on_day(10, seed: 2))) == [
       "Last time your words were {memory}",
       "You're green, the very color that means go.",
       jealousy,
@@ -1275,7 +1282,7 @@ test "discarded songs stay out, and the others and their visits stay as they wer
   on_a_machine(() => {
     write_file("m.json", memories.two_collections)
     typed = "songs/discard 2/songs/read 2/read 3/Discard four./read/leave"
-    expect park("--date 2027-01-09 --seed 1", "", typed.split('/').list())
+    expect replies_in(visit(typed.split('/').list(), car: "", options: on_day(9)))
       == "{vans_contents([1, 2, 3, 4])}Song 2 is discarded.\n{vans_contents([1, 3, 4])}"
         + "{no_such_song}{vans_third_song}\n\nSong 4 is discarded.\n{vans_third_song}\n\n"
         + left_unpaid
@@ -1287,13 +1294,13 @@ test "discarded songs stay out, and the others and their visits stay as they wer
       + "songs/discard 1/discard 3/songs/read/leave"
     unanswered = "The meter longs to answer, and has no lines to do it with.\n"
       + "[EXPIRED] The meter is mute until it's fed. Try \"quarter\".\n"
-    expect park("--date 2027-01-10 --seed 1", "", again.split('/').list())
+    expect replies_in(visit(again.split('/').list(), car: "", options: on_day(10)))
       == "{vans_contents([1, 3])}{no_such_song.repeat(4)}Discard which? Try \"discard 2\".\n"
         + "{unanswered.repeat(2)}{vans_contents([1, 3])}Song 1 is discarded.\nSong 3 is discarded.\n"
         + "{no_songs}{no_such_song}{left_unpaid}"
     expect songs_of("LUV 123") == no_songs
 
-    expect headings_in(park("--date 2027-01-11", "", ["nickel", "songs"]))
+    expect headings_in(visit(["nickel", "songs"], car: "", options: on_day(11)))
       == ["Song 5, 2027-01-11, 2 lines"]
   })
 }
@@ -1301,7 +1308,7 @@ test "discarded songs stay out, and the others and their visits stay as they wer
 test "a song can be discarded only once this visit has finished it" with scenarios {
   typed = ["discard 1", "dime", "discard 1", "", "discard 1", "songs", "leave"]
   on_a_machine(() => {
-    expect park("--date 2027-01-09 --seed 3", "a blue pickup", typed) == """
+    expect replies_in(visit(typed, car: "a blue pickup", options: on_day(9, seed: 3))) == """
       There's no such song. See "songs".
       Clink! $0.10 buys 4 lines. It plans greeting 1, praise 1, jealousy 1, farewell 1.
 
@@ -1327,10 +1334,8 @@ test "a number with a leading point pays nothing, gives no notice and discards n
     with scenarios {
   typed = ".50 dollars/.5 dollar/nickel/discard .1/read .1/discard 1.5/songs/...2 dimes/"
     + "leave in .5/listen .5/discard 1./leave"
-  no_coin =
-    "No coin went in. Just name one. A nickel buys 2 lines, a dime 4, a quarter 10, a dollar 40.\n"
   on_a_machine(() => {
-    expect park("--date 2027-01-09 --seed 1", "red", typed.split('/').list()) == """
+    expect replies_in(visit(typed.split('/').list(), car: "red", options: on_day(9))) == """
       {no_coin}{no_coin}Clink! $0.05 buys 2 lines. It plans greeting 1, farewell 1.
 
           A meter, humbly, begs to say hello.
@@ -1361,7 +1366,8 @@ test "a number with a leading point pays nothing, gives no notice and discards n
 test "discarding doesn't remove the row about songs that weren't kept" with scenarios {
   on_a_machine(() => {
     write_file("m.json", memories.one_song_kept)
-    expect park("--date 2027-01-09 --seed 1", "", ["songs", "discard 1", "songs", "leave"])
+    typed = ["songs", "discard 1", "songs", "leave"]
+    expect replies_in(visit(typed, car: "", options: on_day(9)))
       == "Song 1, 2027-01-03, 2 lines: You came just yesterday! I love you so!\n{not_all_kept}"
         + "Song 1 is discarded.\n{no_songs}{not_all_kept}{left_unpaid}"
     expect songs_of("LUV 123") == "{no_songs}{not_all_kept}"
@@ -1372,28 +1378,16 @@ test "discarding every song changes nothing that's heard, not even a saved rhyme
   on_a_machine(() => {
     _ = wagons_first_visit()
     write_file("whole.json", read_file("m.json") else panic("the visit was saved"))
-    _ = park("--date 2027-01-10", "", ["discard 1", "discard 2"])
-    _ = run_command("--memory whole.json --date 2027-01-10", input: "LUV 123\n\n")
+    _ = visit(["discard 1", "discard 2"], car: "", options: on_day(10))
+    _ = run(["LUV 123", ""], on_day(10), memory: "whole.json")
     expect songs_of("LUV 123") == no_songs
 
     [discarded, whole] = ["m", "whole"].map(name => {
-      run_command("--memory {name}.json --date 2027-01-11 --seed 1", input: "LUV 123\n\ndollar\n")
+      run(["LUV 123", "", "dollar"], on_day(11), memory: "{name}.json")
     }) else panic("two were run")
 
     expect discarded == whole and whole.stdout.contains("saving a rhyme for \"air\"")
   })
-}
-
-// Leaves a visit by LUV 123 waiting for more input.
-fn park_and_wait(day: Int, typed: Str) -> HostProcess {
-  process = start_command("--memory m.json --date 2027-01-{day}")
-  type_and_wait(process, "LUV 123\nred\n{typed}")
-  process
-}
-
-fn type_and_wait(process: HostProcess, typed: Str) {
-  process.type_text(typed)
-  expect process.wait_for_exit(1s) is none
 }
 
 fn saved_headings() -> List<Text> { headings_in(songs_of("LUV 123")) }
@@ -1401,9 +1395,10 @@ fn saved_headings() -> List<Text> { headings_in(songs_of("LUV 123")) }
 test "a song that's still being sung elsewhere stays out, and its visit loses nothing"
     with scenarios {
   on_a_machine(() => {
-    singer = park_and_wait(10, "quarter\n")
-    expect park("--date 2027-01-11", "", ["discard 1"]) == "Song 1 is discarded.\n"
-    type_and_wait(singer, "listen all\nnickel\n")
+    singer = park_and_wait(["quarter"], on_day(10))
+    expect replies_in(visit(["discard 1"], car: "", options: on_day(11)))
+      == "Song 1 is discarded.\n"
+    type_and_wait(singer, ["listen all", "nickel"])
     expect saved_headings() == ["Song 2, 2027-01-10, 2 lines"]
     expect recognition("LUV 123").contains("2 earlier visits, $0.30 paid, 12 lines sung")
   })
@@ -1411,12 +1406,12 @@ test "a song that's still being sung elsewhere stays out, and its visit loses no
 
 test "a discard takes the song that was listed, though its number has since risen" with scenarios {
   on_a_machine(() => {
-    first = park_and_wait(10, "nickel\n")
-    second = park_and_wait(11, "nickel\ndime\n\n")
-    type_and_wait(first, "quarter\nlisten all\n")
+    first = park_and_wait(["nickel"], on_day(10))
+    second = park_and_wait(["nickel", "dime", ""], on_day(11))
+    type_and_wait(first, ["quarter", "listen all"])
     [one, two, _, four] = saved_headings() else panic("four were sung")
 
-    type_and_wait(second, "discard 2\nsongs\n")
+    type_and_wait(second, ["discard 2", "songs"])
     expect headings_in(second.stdout())
       == ["Song 2 is discarded.", "Song 1, 2027-01-10, 2 lines", "Song 3, 2027-01-11, 4 lines"]
     expect saved_headings() == [one, two, four]
@@ -1425,10 +1420,10 @@ test "a discard takes the song that was listed, though its number has since rise
 
 test "an earlier visit's encore isn't given a discarded song's number" with scenarios {
   on_a_machine(() => {
-    first = park_and_wait(10, "nickel\n")
-    second = park_and_wait(11, "nickel\ndiscard 2\n")
-    type_and_wait(first, "dime\n\n")
-    type_and_wait(second, "nickel\n")
+    first = park_and_wait(["nickel"], on_day(10))
+    second = park_and_wait(["nickel", "discard 2"], on_day(11))
+    type_and_wait(first, ["dime", ""])
+    type_and_wait(second, ["nickel"])
     expect saved_headings() == [
       "Song 1, 2027-01-10, 2 lines",
       "Song 3, 2027-01-10, 4 lines",
@@ -1440,10 +1435,9 @@ test "an earlier visit's encore isn't given a discarded song's number" with scen
 test "visits can discard the same songs, and others, at the same time" with scenarios {
   on_a_machine(() => {
     write_file("m.json", memories.two_collections)
-    processes = [10, 11, 12].map(day => park_and_wait(day, ""))
+    processes = [10, 11, 12].map(day => park_and_wait([], on_day(day)))
     for at, process in processes {
-      process.type_text("discard 2\ndiscard {[1, 4, 1][at]}\n")
-      process.close_input()
+      type_and_end(process, ["discard 2", "discard {[1, 4, 1][at]}"])
     }
 
     for process in processes {
@@ -1458,30 +1452,30 @@ test "visits can discard the same songs, and others, at the same time" with scen
 test "no crash brings back a song once its discard is confirmed, or loses another" with scenarios {
   on_a_machine(() => {
     write_file("m.json", memories.two_collections)
-    _ = park("--date 2027-01-09", "", ["discard 2"])
+    _ = visit(["discard 2"], car: "", options: on_day(9))
     var is_confirmed = false
     simulate(() => {
-      result = run_command("--memory m.json", input: "LUV 123\n\ndiscard 4\nsongs\n")
+      result = run(["LUV 123", "", "discard 4", "songs"])
       is_confirmed = result.stdout.contains("Song 4 is discarded.") and result.stderr.is_empty()
     })
 
-    left = run_command("--memory m.json --songs LUV123").stdout
+    left = run([], "--songs LUV123").stdout
     rest = left.strip_prefix("{vans_first_song}\n\n{vans_third_song}\n\n")
     expect rest == "" or (not is_confirmed and rest?.starts_with("Song 4,") == true)
-    expect run_command("--memory m.json --songs CAB7").stdout == "{cabs_songs}\n\n"
+    expect run([], "--songs CAB7").stdout == "{cabs_songs}\n\n"
   })
 }
 
 test "a discard that can't be saved is reported, and is made good by a later save" with scenarios {
   on_a_machine(() => {
     write_file("m.json", memories.two_collections)
-    process = park_and_wait(10, "")
+    process = park_and_wait([], on_day(10))
     set_disk_fault(:full)
-    type_and_wait(process, "discard 2\ndiscard 4\n")
+    type_and_wait(process, ["discard 2", "discard 4"])
     expect process.stderr().count("can't be remembered") == 1
 
     set_disk_fault(:ok)
-    type_and_wait(process, "songs\n")
+    type_and_wait(process, ["songs"])
     expect process.stdout().ends_with(vans_contents([1, 3]))
     expect songs_of("LUV 123") == "{vans_first_song}\n\n{vans_third_song}\n\n"
   })
