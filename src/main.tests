@@ -1,28 +1,29 @@
-// These tests run the real main on a simulated machine, and judge what it prints.
+// Runs the real main on a simulated machine, with its memory in m.json. The tests that use these
+// helpers are in scenes/, with a file for each subject.
 import json
 import server/scenarios {
-  CommandResult, HostProcess, read_file, read_file_bytes, run_command, set_disk_fault, move_clock,
+  CommandResult, HostProcess, move_clock, read_file, read_file_bytes, run_command, set_disk_fault,
   start_command, write_file,
 }
-import ./driver { Action, Actions, Looks, Mention, Remark }
 import ./details { Detail }
+import ./driver { Action, Actions, Looks, Mention, Remark }
 import ./ear
 import ./regulars { PastVisit }
-import ./scenes/memories
 import ./typing { Style }
+import ./scenes/memories
 
-fn on_a_machine(scene: fn()) { scenarios.run(main, autostart: false, scene) }
+pub fn on_a_machine(scene: fn()) { scenarios.run(main, autostart: false, scene) }
 
 // Types these lines, and then ends the input.
-fn run(typed: [Str], options: Str = "", memory: Str = "m.json") -> CommandResult {
+pub fn run(typed: [Str], options: Str = "", memory: Str = "m.json") -> CommandResult {
   run_command("--memory {memory} {options}", input: as_input(typed))
 }
 
-fn as_input(typed: [Str]) -> Text { typed.map(line => "{line}\n").join("") }
+pub fn as_input(typed: [Str]) -> Text { typed.map(line => "{line}\n").join("") }
 
 // Parks and describes a car, types these lines, and returns all that was printed. Fails the test if
 // the program reports any trouble.
-fn visit(
+pub fn visit(
   typed: [Str],
   car: Str = "a red van",
   plate: Str = "LUV 123",
@@ -34,407 +35,65 @@ fn visit(
 }
 
 // The options for a visit on this day of January 2027.
-fn on_day(day: Int, seed: Int = 1) -> Text { "--date 2027-01-{day.zero_pad(2)} --seed {seed}" }
+pub fn on_day(day: Int, seed: Int = 1) -> Text { "--date 2027-01-{day.zero_pad(2)} --seed {seed}" }
 
 // What a visit printed after the car was first described.
-fn replies_in(printed: Str) -> Text {
+pub fn replies_in(printed: Str) -> Text {
   printed.cut_text("Try \"quarter\".\n").1 else panic("the meter begins unfed")
 }
 
 // Leaves the program waiting for a plate.
-fn start(options: Str = "") -> HostProcess { start_command("--memory m.json {options}") }
+pub fn start(options: Str = "") -> HostProcess { start_command("--memory m.json {options}") }
 
-fn type_and_wait(process: HostProcess, typed: [Str]) {
+pub fn type_and_wait(process: HostProcess, typed: [Str]) {
   process.type_text(as_input(typed))
   expect process.wait_for_exit(1s) is none
 }
 
 // Types these lines and ends the input, without waiting for the program.
-fn type_and_end(process: HostProcess, typed: [Str]) {
+pub fn type_and_end(process: HostProcess, typed: [Str]) {
   process.type_text(as_input(typed))
   process.close_input()
 }
 
 // Parks LUV 123, which is red, and leaves its visit waiting for more input.
-fn park_and_wait(typed: [Str], options: Str = "") -> HostProcess {
+pub fn park_and_wait(typed: [Str], options: Str = "") -> HostProcess {
   process = start(options)
   type_and_wait(process, ["LUV 123", "red"] + typed)
   process
 }
 
-const no_coin =
-  "No coin went in. Just name one. A nickel buys 2 lines, a dime 4, a quarter 10, a dollar 40.\n"
-
-test "each coin buys its lines, which are sung even if the input ends" with scenarios {
-  (coin, lines) = each(("nickel", 2), ("dime", 4), ("quarter", 10), ("dollar", 40))
-  on_a_machine(() => {
-    verse = ear.verse_in(visit([coin]))
-    expect verse.size == lines
-    ear.expect_whole_song(verse)
-  })
-}
-
-test "nothing is sung for nothing" with scenarios {
-  on_a_machine(() => {
-    expect ear.verse_in(visit(["", "listen all", "penny", "help"])) == []
-  })
-}
-
-test "a sum of money or \"a quarter dollar\" costs neither money nor a stanza" with scenarios {
-  sums: List<Str> = ["a quarter dollar", "quarter-dollar", "$1", "$0.25", "50c"]
-  on_a_machine(() => {
-    printed = visit(sums + ["quarter, dollar", "25¢", "thanks, bye"])
-    expect printed.contains("{no_coin.repeat(sums.size)}Clink! $1.25 buys 50 lines.")
-    expect printed.contains("farewell 3]\n{no_coin}You give notice.")
-    expect printed.ends_with("You drive away, having heard 5 of the 50 lines you paid for.\n")
-  })
-}
-
-test "a coin lengthens the song, or buys an encore if it's over" with scenarios {
-  on_a_machine(() => {
-    verse = ear.verse_in(visit(["dime", "dime", "listen all", "nickel"]))
-    expect verse.size == 10
-    ear.expect_whole_song(verse[..8])
-    ear.expect_whole_song(verse[8..])
-  })
-}
-
-test "with notice, the song is whole wherever the driver leaves it" with scenarios {
-  heard = each(1..=6)
-  notice = each(2..=5)
-  on_a_machine(() => {
-    verse = ear.verse_in(visit(["dollar", "listen {heard}", "leave {notice}"]))
-    expect verse.size == 3 + heard + notice
-    ear.expect_whole_song(verse)
-  })
-}
-
-test "too little notice is refused, and driving off needs none" with scenarios {
-  on_a_machine(() => {
-    printed = visit(["quarter", "leave 1", "drive off", "quarter"])
-    expect printed.contains("The meter needs 2 lines to finish.")
-    expect printed.ends_with(
-      "You drive off in mid-song, having heard 3 of the 10 lines you paid for.\n"
-    )
-  })
-}
-
-test "notice can be taken back, and never buys extra lines" with scenarios {
-  on_a_machine(() => {
-    expect ear.verse_in(visit(["dollar", "leave 5", "stay"])).size == 40
-    expect ear.verse_in(visit(["dollar", "leave 5", "nickel"])).size == 42
-    expect ear.verse_in(visit(["quarter", "leave 50"])).size == 10
-    expect ear.verse_in(visit(["dime", "leave"])).size == 4
-  })
-}
-
-test "a question or a musing doesn't end the song, or pay for more" with scenarios {
-  said = each("Must I go?", "Farewell? Never!", "Farewell is such a sad word", "is it a dollar?")
-  on_a_machine(() => { expect ear.verse_in(visit(["quarter", said])).size == 10 })
-}
-
-test "a goodbye gives the notice that it names" with scenarios {
-  on_a_machine(() => {
-    expect ear.verse_in(visit(["dollar", "goodbye in 7 lines"])).size == 10
-  })
-}
-
-const leaving_when = "Leaving when? Try \"leave\", or \"leave in 5\" for five more lines.\n"
-
-test "a vague goodbye or notice is asked about, and changes nothing" with scenarios {
-  vague = [
-    "goodbye after this song",
-    "goodbye in an hour",
-    "Goodbye in twelve.",
-    "bye, just kidding",
-    "farewell songs make me cry",
-    "I have to leave soon",
-    "I'll be leaving today",
-    "I want to leave soon",
-  ]
-  plain = ["goodbye is a sad word", "goodbye in 9 lines", "Goodbye for now, my sweet meter!"]
-  on_a_machine(() => {
-    printed = visit(["dollar"] + vague + plain, car: "a red van with dice")
-    expect printed.ends_with("""
-      [37 lines left: praise 20, jealousy 14, farewell 3]
-      {leaving_when.repeat(8)}The meter listens. It plans praise 20, jealousy 14, farewell 3.
-
-          I hang on every word. Hip, hip, hooray!
-          O van! O inner life! O room to spare!
-          Your dice have hypnotized me with their sway.
-
-      [34 lines left: praise 17, jealousy 14, farewell 3]
-      You give notice. It plans praise 5, jealousy 2, farewell 2.
-
-          You're leaving me so soon? O blank despair!
-          Your coat of red would shame a beating heart.
-          No vehicle on record is so fair.
-
-      [6 lines until you leave: praise 2, jealousy 2, farewell 2]
-      You give notice. It plans farewell 2.
-
-          So that's my notice, then. O, how I smart!
-          Goodbye. Release your brakes, and me. Depart.
-
-      You drive away, having heard 11 of the 40 lines you paid for.
-
-      """)
-  })
-}
-
-test "a driver who says \"I will stay\" hears all that was paid for" with scenarios {
-  on_a_machine(() => {
-    printed = visit(["quarter", "leave in 5", "I will stay"], car: "a green wagon with fins")
-    expect printed.contains("You'll stay. It plans praise 2, jealousy 1, farewell 1.")
-    expect ear.verse_in(printed).size == 10
-  })
-}
-
-test "a driver can change plans, and drive off, in whole sentences" with scenarios {
-  typed = [
-    "dollar",
-    "I'm going to leave in 9",
-    "I'm going to stay",
-    "I've got to go in 9",
-    "I want to stay",
-    "drive off now",
-  ]
-  on_a_machine(() => {
-    printed = visit(typed, car: "a green wagon with fins")
-    expect printed.count("You give notice.") == 2 and printed.count("You'll stay.") == 2
-    expect printed.ends_with("mid-song, having heard 15 of the 40 lines you paid for.\n")
-  })
-}
-
-test "a denial or a question changes no notice, and \"ok bye\" does" with scenarios {
-  typed = [
-    "dollar",
-    "leave in 20",
-    "I will not stay",
-    "I'm going to the garage",
-    "I want to leave?",
-    "ok bye",
-  ]
-  on_a_machine(() => {
-    printed = visit(typed, car: "a green wagon with fins")
-    for reaction in ["listens", "stiffens", "ponders"] {
-      expect printed.contains("The meter {reaction}.")
-    }
-
-    expect printed.ends_with("You drive away, having heard 17 of the 40 lines you paid for.\n")
-  })
-}
-
-test "the plan for a driver who stays covers the lines sung with it" with scenarios {
-  (coins, notice, plan, lines) = each(
-    ("quarter", "leave in 5", "praise 2, jealousy 1, farewell 1", 4),
-    ("2 dimes", "leave in 4", "praise 1, farewell 1", 2),
-  )
-  on_a_machine(() => {
-    printed = visit([coins, notice, "stay"], car: "a green wagon with fins")
-    (_, rest) = printed.cut_text("\nYou'll stay. It plans {plan}.\n")
-    expect rest is some(after) and ear.verse_in(after).size == lines
-  })
-}
-
-test "the meter waits for the player between stanzas" with scenarios {
-  on_a_machine(() => {
-    process = park_and_wait(["quarter"])
-    expect process.stdout().contains("[7 lines left")
-    expect ear.verse_in(process.stdout()).size == 3
-
-    type_and_wait(process, ["listen 1", ""])
-    expect process.stdout().contains("[4 lines left")
-    expect ear.verse_in(process.stdout()).size == 6
-
-    process.close_input()
-    expect process.wait_for_exit(1s) == 0
-  })
-}
-
-test "praise follows the description, even if that's corrected in mid-song" with scenarios {
-  on_a_machine(() => {
-    typed = ["2 dollars", "listen 20", "describe green, with a sunroof"]
-    verse = ear.verse_in(visit(typed, car: "rusty, with no sunroof"))
-    (early, late) = (verse[..23].join(" "), verse[23..].join(" "))
-    expect early.contains(" rust") and not early.contains("roof") and not early.contains("green")
-    expect late.contains("roof") and late.contains("green") and not late.contains(" rust")
-  })
-}
-
-test "a description is corrected in the meter's own words" with scenarios {
-  (listed, seen) = each(
-    ("a sedan's lines", "a sedan's lines"),
-    ("age, green paint, a wagon's length", "age, green paint, a wagon's length"),
-    ("Red paint, convertible, a roar, bulk, red", "red paint, a folding top, a roar, bulk"),
-    ("van, electric, blue, roof rack", "a van's build, electric drive, blue paint, a roof rack"),
-    ("a blue van, no dirt", "blue paint, a van's build"),
-  )
-  on_a_machine(() => {
-    expect visit(["describe {listed}"]).contains("The meter takes in: {seen}.\n")
-    expect seen_in(listed) == seen
-  })
-}
-
-test "everyday descriptions keep their color, and a part's isn't the car's" with scenarios {
-  (car, seen) = each(
-    ("a light blue hatchback", "blue paint, a hatchback"),
-    ("a blue four-door sedan", "blue paint, a sedan's lines"),
-    ("a red two-door coupe", "red paint"),
-    ("a black four-wheel-drive pickup", "black paint, a pickup's bed"),
-    ("an off-white sedan", "white paint, a sedan's lines"),
-    ("a green off-road Jeep", "green paint"),
-    ("a big, red Dodge Ram", "bulk, red paint"),
-    ("an old, light gray van", "age, gray paint, a van's build"),
-    ("a blue van with a red door", "blue paint, a van's build"),
-    ("a white sedan with light blue seats", "white paint, a sedan's lines"),
-    ("a green van with a red light", "green paint, a van's build"),
-    ("a black van, the spoiler fell off", "black paint, a van's build"),
-    ("a gray sedan, pink flamingo on the dash", "gray paint, a sedan's lines"),
-  )
-  on_a_machine(() => {
-    expect visit(["describe {car}"], car).count("The meter takes in: {seen}.\n") == 2
-  })
-}
-
-// What the meter says that it found in a description.
-fn seen_in(car: Str) -> Text {
-  (visit([], car).cut_text("The meter takes in: ").1 else return "").cut('.').0
-}
-
-test "a denial is heard through quotes, brackets and a phone's punctuation" with scenarios {
-  car = each(
-    "a red van, “no rust or dents”",
-    "a red van [no rust or dents]",
-    "a red van with *no* rust",
-    "a red van…no rust",
-    "a red van, isn´t rusty",
-  )
-  on_a_machine(() => { expect seen_in(car) == "red paint, a van's build" })
-}
-
-test "a dash or a phone's ellipsis ends a denial" with scenarios {
-  said = each("Don't worry… I love you", "Don't worry—I love you", "No - I love you")
-  on_a_machine(() => {
-    expect visit(["quarter", said]).contains("The meter blushes.")
-  })
-}
-
-test "a doubt is heard however its ellipsis, hyphen or apostrophe is typed" with scenarios {
-  (car, seen) = each(
-    ("a red van with no . . . rust", "red paint, a van's build"),
-    ("a blue van without rust.... dents.... or scratches", "blue paint, a van's build"),
-    ("an ex–diesel van", "a van's build"),
-    ("an *ex*-diesel sedan", "a sedan's lines"),
-    ("a red van. It hasn＇t any rust", "red paint, a van's build"),
-    ("a van with no dents. It has rust", "a van's build, rust"),
-  )
-  on_a_machine(() => {
-    expect visit(["describe {car}"], car).count("The meter takes in: {seen}.\n") == 2
-  })
-}
-
-test "a dash ends a denial however it's typed" with scenarios {
-  on_a_machine(() => {
-    printed = visit(["quarter", "No -I love you", "No‒I love you"], car: "red")
-    expect printed.lines().filter(row => row.contains(" It plans praise")) == [
-      "The meter blushes. It plans praise 5, jealousy 1, farewell 1.",
-      "The meter blushes. It plans praise 2, jealousy 1, farewell 1.",
-    ]
-  })
-}
-
-test "a doubt covers all that it's about" with scenarios {
-  car = each(
-    "a red van, not the 2.0 diesel",
-    "a red van with no extras, e.g. a sunroof",
-    "a red van with no rust... or dents",
-    "a red van. I want a small but shiny convertible",
-    "a red van. The radio, spoiler and sunroof are missing",
-    "a red van, rust, dent and scratch free",
-    "a red van, radio & dice stolen",
-  )
-  on_a_machine(() => { expect seen_in(car) == "red paint, a van's build" })
-}
-
-test "a word that's only near a feature isn't praised as one" with scenarios {
-  car = each(
-    "a red van with 0 dents",
-    "a red ex-diesel van",
-    "a red van, scratch-resistant, with vegan leather",
-    "a two-week-old red van",
-    "a rust-red van",
-    "a red van, I got rid of the rust",
-    "a red van, I'll add a spoiler",
-    "a red van with every extra apart from a sunroof",
-    "a red van parked by a blue sedan",
-    "a red van. My other car is a convertible",
-  )
-  on_a_machine(() => { expect seen_in(car) == "red paint, a van's build" })
-}
-
-test "what's said of a part isn't the car's, however the part is joined on" with scenarios {
-  car = each(
-    "a red van w/ blue lettering",
-    "a red van - blue lettering",
-    "a red van (blue lettering)",
-    "a red van w/ a new clutch",
-    "a red van whose clutch is new",
-    "a red van full of pink roses",
-    "a black-roofed red van",
-  )
-  on_a_machine(() => { expect seen_in(car) == "red paint, a van's build" })
-}
-
-test "an electric car isn't praised for an engine" with scenarios {
-  (car, coin) = each(("an electric car", "quarter"), ("a white electric car", "dollar"))
-  on_a_machine(() => {
-    printed = visit([coin], car, options: "--seed 6")
-    expect printed.contains("electric drive.")
-    for line in ear.verse_in(printed) {
-      expect not [" idle", " exhaust", " engine ", " pump"].any(word => line.contains(word))
-    }
-  })
-}
-
-test "the meter answers in its next line, and changes course" with scenarios {
-  on_a_machine(() => {
-    printed = visit(["2 quarters", "shut up", "I love you"])
-    expect printed.contains("[17 lines left: praise 8, jealousy 6, farewell 3]")
-    expect printed.contains("flinches. It plans praise 3, jealousy 11, farewell 3.")
-    expect printed.contains("blushes. It plans praise 10, jealousy 2, farewell 2.")
-
-    verse = ear.verse_in(printed)
-    expect ["wound", "Such words", "only tin"].any(words => verse[3].contains(words))
-    expect ["tender", "flatter", "again"].any(words => verse[6].contains(words))
-    expect verse.size == 20
-    ear.expect_whole_song(verse)
-  })
-}
-
-test "cruel words late in the praise leave the plan as it was, and are answered" with scenarios {
-  typed = ["dollar", "listen 17", "I hate you", "drive off"]
-  on_a_machine(() => {
-    expect visit(typed, car: "red").ends_with("""
-      [20 lines left: praise 3, jealousy 14, farewell 3]
-      The meter flinches. It plans praise 3, jealousy 14, farewell 3.
-
-          You wound me to the bolts. What grief is mine!
-
-      [19 lines left: praise 2, jealousy 14, farewell 3]
-      The word "peer" hangs in the air, unanswered.
-      You drive off in mid-song, having heard 21 of the 40 lines you paid for.
-
-      """)
-  })
-}
-
-test "an answer never takes the farewell's place" with scenarios {
-  on_a_machine(() => ear.expect_whole_song(ear.verse_in(visit(["dime", "I hate you"]))))
-}
-
 // What the meter says of a car, without parking it.
-fn recognition(plate: Str) -> Text { run([plate]).stdout.lines()[4..].join("\n") }
+pub fn recognition(plate: Str) -> Text { run([plate]).stdout.lines()[4..].join("\n") }
+
+// What --songs prints, given input that would park a car.
+pub fn songs_of(plate: Str) -> Text {
+  before = read_file("m.json")
+  result = run(["LUV 123", "red", "dime"], "--songs '{plate}'")
+  expect (result.exit_code, result.stderr) == (0, "")
+  expect read_file("m.json") == before
+  result.stdout
+}
+
+// The rows that `songs` printed, up to each one's first line.
+pub fn headings_in(printed: Str) -> List<Text> {
+  printed.lines().filter(row => row.starts_with("Song ")).map(row => copy row.cut(':').0)
+}
+
+// Leaves LUV 123 with a finished song, an unfinished encore and a rhyme for "air".
+pub fn wagons_first_visit() -> Text {
+  typed = "songs/read/dime/songs/read/dime/listen all/read 1/quarter/songs/read 3/read 0/drive off"
+  replies_in(visit(typed.split('/').list(), car: "a green wagon with fins", options: on_day(9)))
+}
+
+pub const no_songs = "The meter has kept no songs for this car.\n"
+pub const no_such_song = "There's no such song. See \"songs\".\n"
+pub const not_all_kept = "Some earlier songs weren't kept.\n"
+pub const left_unpaid = "You drive away, having heard 0 of the 0 lines you paid for.\n"
+pub const leaving_when = "Leaving when? Try \"leave\", or \"leave in 5\" for five more lines.\n"
+
+pub const no_coin =
+  "No coin went in. Just name one. A nickel buys 2 lines, a dime 4, a quarter 10, a dollar 40.\n"
 
 test "each car's own visits are remembered" with scenarios {
   on_a_machine(() => {
@@ -847,41 +506,6 @@ test "a memory is worth a repeat" with scenarios {
   })
 }
 
-test "a remark is remembered as it was meant, whatever was denied before it" with scenarios {
-  blushes = "The meter blushes. It plans praise 5, jealousy 1, farewell 1."
-  flinches = "The meter flinches. It plans praise 2, jealousy 4, farewell 1."
-  (said, reaction, manner) = each(
-    ("Don't worry, I love you", blushes, "kind"),
-    ("No, I love you", blushes, "kind"),
-    ("Don't cry. I love you.", blushes, "kind"),
-    ("not bad", blushes, "kind"),
-    ("No, shut up", flinches, "cruel"),
-    ("Oh no, that's awful", flinches, "cruel"),
-    ("I don't love you", flinches, "cruel"),
-  )
-  on_a_machine(() => {
-    expect visit(["quarter", said], car: "a green wagon with fins").lines().has(reaction)
-    next_song = ear.verse_in(visit(["dime"], car: ""))
-    expect next_song[0].starts_with("Last time your words were {manner}")
-  })
-}
-
-test "a denial isn't remembered as its opposite" with scenarios {
-  (said, manner) = each(
-    ("I cannot love you", some("cruel")),
-    ("that isnt good", some("cruel")),
-    ("it isnt bad", some("kind")),
-    ("What's not to like? It is lovely.", some("kind")),
-    ("I'm not sorry", none),
-    ("I will never forgive you", none),
-  )
-  on_a_machine(() => {
-    _ = visit(["quarter", said])
-    recalled = visit(["dollar"]).cut_text("Last time your words were ").1
-    expect (said, recalled?.split_in(ascii_set(".!")).first()) == (said, manner)
-  })
-}
-
 test "a rhyme that's left hanging is answered on the next visit" with scenarios {
   (heard, hanging_line) = each((1, none), (2, some(4)), (3, some(4)))
   on_a_machine(() => {
@@ -981,15 +605,6 @@ const wagons_contents = """
   Song 2, 2027-01-09, 3 lines, unfinished: I died, and live again! My springs take flight!
   """
 
-const no_songs = "The meter has kept no songs for this car.\n"
-const no_such_song = "There's no such song. See \"songs\".\n"
-const not_all_kept = "Some earlier songs weren't kept.\n"
-
-fn wagons_first_visit() -> Text {
-  typed = "songs/read/dime/songs/read/dime/listen all/read 1/quarter/songs/read 3/read 0/drive off"
-  replies_in(visit(typed.split('/').list(), car: "a green wagon with fins", options: on_day(9)))
-}
-
 test "songs are listed and read as far as they've been sung" with scenarios {
   on_a_machine(() => {
     printed = wagons_first_visit()
@@ -1058,11 +673,6 @@ test "songs that an earlier version didn't keep are owned up to, and get no numb
   })
 }
 
-// The rows that `songs` printed, up to each one's first line.
-fn headings_in(printed: Str) -> List<Text> {
-  printed.lines().filter(row => row.starts_with("Song ")).map(row => copy row.cut(':').0)
-}
-
 test "visits that overlap know only their own songs and those saved before" with scenarios {
   on_a_machine(() => {
     first = park_and_wait(["quarter"], on_day(10))
@@ -1080,15 +690,6 @@ test "visits that overlap know only their own songs and those saved before" with
     expect ear.verse_in(visit(["read 1", "read 2", "read 3"], car: ""))
       == ear.verse_in(first.stdout()) + ear.verse_in(second.stdout())
   })
-}
-
-// What --songs prints, given input that would park a car.
-fn songs_of(plate: Str) -> Text {
-  before = read_file("m.json")
-  result = run(["LUV 123", "red", "dime"], "--songs '{plate}'")
-  expect (result.exit_code, result.stderr) == (0, "")
-  expect read_file("m.json") == before
-  result.stdout
 }
 
 test "--songs prints all of a car's songs, and no other car's" with scenarios {
@@ -1276,8 +877,6 @@ const cabs_songs = """
       Farewell: no change is given by my heart.
   """
 
-const left_unpaid = "You drive away, having heard 0 of the 0 lines you paid for.\n"
-
 test "discarded songs stay out, and the others and their visits stay as they were" with scenarios {
   on_a_machine(() => {
     write_file("m.json", memories.two_collections)
@@ -1325,39 +924,6 @@ test "a song can be discarded only once this visit has finished it" with scenari
       Song 1 is discarded.
       The meter has kept no songs for this car.
       You drive away, having heard 4 of the 4 lines you paid for.
-
-      """
-  })
-}
-
-test "a number with a leading point pays nothing, gives no notice and discards no song"
-    with scenarios {
-  typed = ".50 dollars/.5 dollar/nickel/discard .1/read .1/discard 1.5/songs/...2 dimes/"
-    + "leave in .5/listen .5/discard 1./leave"
-  on_a_machine(() => {
-    expect replies_in(visit(typed.split('/').list(), car: "red", options: on_day(9))) == """
-      {no_coin}{no_coin}Clink! $0.05 buys 2 lines. It plans greeting 1, farewell 1.
-
-          A meter, humbly, begs to say hello.
-          Farewell. Check both your mirrors, love, and go.
-
-      [EXPIRED] Another coin buys an encore, or you can "leave".
-      {no_such_song.repeat(3)}Song 1, 2027-01-09, 2 lines: A meter, humbly, begs to say hello.
-      Clink! $0.20 buys 8 lines. It plans greeting 2, praise 3, jealousy 1, farewell 2.
-
-          I died, and live again! Be still, my heart!
-          The curb has brought us close. And so we meet.
-          The Louvre should hang your coat of red as art.
-
-      [5 lines left: praise 2, jealousy 1, farewell 2]
-      {leaving_when}Listen to how many lines? Try "listen 2" or "listen all".
-      Song 1 is discarded.
-      You give notice. It plans farewell 2.
-
-          You have to go, you say? O sore defeat!
-          Goodbye, my love. This song is your receipt.
-
-      You drive away, having heard 7 of the 10 lines you paid for.
 
       """
   })
