@@ -1,15 +1,10 @@
 // Runs the real main on a simulated machine, with its memory in m.json. The tests that use these
 // helpers are in scenes/, with a file for each subject.
-import json
 import server/scenarios {
-  CommandResult, HostProcess, move_clock, read_file, read_file_bytes, run_command, set_disk_fault,
+  CommandResult, HostProcess, read_file, read_file_bytes, run_command, set_disk_fault,
   start_command, write_file,
 }
-import ./details { Detail }
-import ./driver { Action, Actions, Looks, Mention, Remark }
 import ./ear
-import ./regulars { PastVisit }
-import ./typing { Style }
 import ./scenes/memories
 
 pub fn on_a_machine(scene: fn()) { scenarios.run(main, autostart: false, scene) }
@@ -94,488 +89,6 @@ pub const leaving_when = "Leaving when? Try \"leave\", or \"leave in 5\" for fiv
 
 pub const no_coin =
   "No coin went in. Just name one. A nickel buys 2 lines, a dime 4, a quarter 10, a dollar 40.\n"
-
-test "each car's own visits are remembered" with scenarios {
-  on_a_machine(() => {
-    _ = visit(["dime"], car: "red", plate: "abc-123", options: on_day(9))
-    _ = visit(["dollar"], car: "blue", plate: "XYZ", options: on_day(10))
-    _ = visit(["quarter", "leave"], car: "rusty", plate: "ABC 123", options: on_day(11))
-    expect recognition("abc123") == """
-      The meter remembers you: 2 earlier visits, $0.35 paid, 9 lines sung.
-      Last time, on 2027-01-11, you gave notice and left early.
-      Describe your car, or press Enter if it still has: rust.
-      """
-    expect recognition("abc12").starts_with("The meter has never seen this car")
-    expect visit([], car: "", plate: "ABC 123").contains("The meter takes in: rust.")
-    expect recognition("abc123").contains("you paid nothing")
-  })
-}
-
-test "a plate that's only part of another, or has it as a part, is a stranger's" with scenarios {
-  on_a_machine(() => {
-    _ = visit(["dime"], plate: "ABC 123")
-    for plate in ["BC 123", "ABC 12", "BC 12", "ZABC 123", "ABC 1234"] {
-      expect (plate, recognition(plate).starts_with("The meter has never seen")) == (plate, true)
-    }
-  })
-}
-
-test "a plate is known with a phone's dash or a pasted space" with scenarios {
-  on_a_machine(() => {
-    _ = visit(["dime"], plate: "ABC 123")
-    for plate in ["ABC–123", "ABC\u{2011}123", "ABC\u{a0}123"] {
-      expect (plate, recognition(plate).contains("1 earlier visit, $0.10")) == (plate, true)
-    }
-  })
-}
-
-// Each car's plate can be typed in three ways, and is nearly another's.
-table Car  | plates: Str {
-  first    | "ABC 123/abc-123/ A b C 1-2-3"
-  shorter  | "ABC 12/abc12/ABC--12"
-  accented | "ÄBC 123/äbc123/Äbc-123"
-}
-
-table Gap  | days: Int {
-  same_day | 0
-  day      | 1
-  few_days | 3
-  week     | 7
-  weeks    | 30
-  months   | 200
-  years    | 800
-  backward | -5
-}
-
-// One run of the program.
-data Trip {
-  car: Car,
-  spelling: u8 = 0,
-  gap: Gap,              // since any car's last trip
-  looks: Looks? = none,  // or Enter, for the same as last time
-  pays_well: Bool,       // before the actions, so that there's room for every memory
-  actions: Actions = [],
-  drives_off: Bool,  // after the actions, or else the input ends
-}
-
-type Trips = List<Trip> where it.size <= 16
-
-// Plays the trip, checks every row that's printed, and returns what should be remembered of it.
-fn expect_true_trip(trip: Trip, past: [PastVisit], day: Int, seed: u64) -> PastVisit {
-  var actions = copy trip.actions
-  if trip.pays_well { actions.insert(0, :handful) }
-  if trip.drives_off { actions.push(:drive_off) }
-
-  plate = trip.car.plates.split('/').list()[trip.spelling % 3]
-  described = trip.looks.map(looks => driver.description_of(looks)) else ""
-  typed = actions.map(action => action.typed())
-  printed = visit(typed, described, plate, options: "--seed {seed} --date {regulars.date_of(day)}")
-
-  rows = printed.lines()[4..].map(row => copy row)
-  var model = regulars.expect_recognized(rows, past, day)
-  model.describe(trip.looks.map(looks => driver.stated_in(looks)) else regulars.last_features(past))
-  for action in actions {
-    if not model.is_gone { model.follow(action) }
-  }
-
-  if not model.is_gone and model.owed > 0 { model.follow(:listen_all) }
-  expect model.unread.first() is none
-  PastVisit { day, seen: model }
-}
-
-fn expect_true_trips(trips: [Trip], seed: u64) {
-  on_a_machine(() => {
-    var pasts = Car.all.map(_ => List<PastVisit>()), day = 0
-    for number, trip in trips {
-      day += trip.gap.days
-      edit past = pasts[Int(trip.car)]
-      past.push(expect_true_trip(trip, past, day, seed +% u64(number)))
-    }
-  })
-}
-
-test "cars that come and go each hear the truth about all their own visits" (
-  trips: Trips,
-  seed: u64,
-) with scenarios {
-  expect_true_trips(trips, seed)
-}
-
-// Generated trips seldom bring one car back ten times.
-test "three regulars are remembered truly for a dozen visits each" with scenarios {
-  endings: List<List<Action>> = [[], [:listen(1)], [:leave(2)], [:listen(2)], [:listen_all]]
-  trips = List.filled_by(36, number => Trip {
-    car: Car.all[number % 3],
-    spelling: u8(number / 3),
-    gap: Gap.all[number / 4 % Gap.all.size],
-    looks: if number % 4 == 0 {
-      none
-    } else {
-      some([Mention { detail: Detail.all[number], wording: 0, doubt: none }])
-    },
-    pays_well: true,
-    actions: [Action.listen(3), :say(Remark.all[number % 7 % 6]), :songs, :read(number % 8)]
-      + endings[number % 5],
-    drives_off: number % 5 != 4,
-  })
-
-  expect_true_trips(trips, seed: 1)
-}
-
-// Generated trips seldom discard a song that's there, and then come back.
-test "regulars who discard songs are remembered truly, and hear no more repeats" with scenarios {
-  step = each(1, 3, 5)
-  trips = List.filled_by(12, number => Trip {
-    car: Car.all[number % 2],
-    gap: :day,
-    pays_well: false,
-    actions: [Action.nickel, :dime, :discard(number * step % 8), :songs, :read(none)],
-    drives_off: number % 3 != 0,
-  })
-
-  expect_true_trips(trips, seed: 1)
-}
-
-// Generated trips seldom leave a rhyme, and then stay unpaid for long.
-test "any four visits that flee, pay nothing or hear the song out are remembered truly"
-    with scenarios {
-  kinds = [
-    Trip { car: :first, gap: :day, pays_well: false, actions: [:dime], drives_off: true },
-    Trip { car: :first, gap: :day, pays_well: false, drives_off: true },
-    Trip { car: :first, gap: :day, pays_well: false, actions: [:nickel], drives_off: false },
-  ]
-  order = [each(0..3), each(0..3), each(0..3), each(0..3)]
-  expect_true_trips(order.map(kind => kinds[kind]) + [kinds[2]], seed: 1)
-}
-
-test "a visit is remembered as far as it got, if the program is killed" with scenarios {
-  on_a_machine(() => {
-    park_and_wait(["quarter", ""]).signal(:kill)
-    expect recognition("LUV 123").contains("1 earlier visit, $0.25 paid, 6 lines sung")
-    expect recognition("LUV 123").contains("you left in mid-song")
-  })
-}
-
-test "visits at the same time are all remembered" with scenarios {
-  on_a_machine(() => {
-    processes = ["A", "A", "B"].map(plate => {
-      process = start()
-      type_and_end(process, [plate, "red", "dime", "dime"])
-      process
-    })
-
-    for process in processes { expect process.wait_for_exit(1m) == 0 }
-    expect recognition("A").contains("2 earlier visits, $0.40 paid, 16 lines sung")
-    expect recognition("B").contains("1 earlier visit, $0.20 paid, 8 lines sung")
-
-    [one, other, third] =
-      processes.map(process => ear.verse_in(process.stdout())) else panic("three were started")
-    expect [one + other, other + one].has(ear.verse_in(songs_of("A")))
-    expect ear.verse_in(songs_of("B")) == third
-  })
-}
-
-test "the memory is read for the greeting once, when the plate is typed" with scenarios {
-  on_a_machine(() => {
-    process = start()
-    type_and_wait(process, ["LUV 123"])
-    expect process.stdout().contains("never seen this car")
-    _ = visit(["dime"])
-
-    type_and_end(process, ["red", "dollar"])
-    expect process.wait_for_exit(1m) == 0
-    expect not process.stdout().contains("Last time")
-    expect recognition("LUV 123").contains("2 earlier visits")
-  })
-}
-
-test "a damaged memory is reported before any coin is taken, and is left alone" with scenarios {
-  damaged = each(memories.cut_short, [])
-  on_a_machine(() => {
-    write_file("m.json", damaged)
-    result = run(["A", "red", "dime"])
-    expect result.exit_code == 1 and result.stderr.contains("can't be read")
-    expect not result.stdout.contains("Clink")
-    expect read_file_bytes("m.json") == damaged
-  })
-}
-
-test "a song that's paid for is finished even if it can't be saved" with scenarios {
-  on_a_machine(() => {
-    result = run(["A", "red", "quarter"], memory: "missing/m.json")
-    expect result.exit_code == 1 and result.stderr.count("can't be remembered") == 1
-    expect ear.verse_in(result.stdout).size == 10
-  })
-}
-
-test "a save that fails is made good by a later one" with scenarios {
-  on_a_machine(() => {
-    process = start()
-    set_disk_fault(:full)
-    type_and_wait(process, ["A", "red", "quarter"])
-    expect process.stderr().count("can't be remembered") == 1
-
-    set_disk_fault(:ok)
-    process.close_input()
-    expect process.wait_for_exit(1s) == 0
-    expect recognition("A").contains("1 earlier visit, $0.25 paid, 10 lines sung")
-  })
-}
-
-test "a memory that's damaged in mid-visit isn't written over" with scenarios {
-  on_a_machine(() => {
-    process = park_and_wait(["quarter"])
-    write_file("m.json", memories.cut_short)
-    process.close_input()
-    expect process.wait_for_exit(1s) == 1
-    expect ear.verse_in(process.stdout()).size == 10
-    expect read_file_bytes("m.json") == memories.cut_short
-  })
-}
-
-test "a memory that an earlier version saved is still read" with scenarios {
-  on_a_machine(() => {
-    write_file("m.json", memories.one_visit)
-    expect recognition("ABC 123") == """
-      The meter remembers you: 1 earlier visit, $0.25 paid, 3 lines sung.
-      Last time, on 2027-01-05, you left in mid-song.
-      It has been saving a rhyme for "sky" ever since.
-      Describe your car, or press Enter if it still has: red paint.
-      """
-  })
-}
-
-test "every line is saved after its turn, and only an encore begins another song" with scenarios {
-  on_a_machine(() => {
-    process = park_and_wait(["dime", "nickel", "quarter"])
-    process.signal(:kill)
-
-    verse = ear.verse_in(process.stdout())
-    expect verse.size == 9
-    (first, encore) = (json.encode(verse[..6]), json.encode(verse[6..]))
-    songs = """
-      "songs":[\{"lines":{first},"is_finished":true},\{"lines":{encore},"is_finished":false}]
-      """
-    expect read_file("m.json") is some(saved) and saved.contains(songs)
-  })
-}
-
-test "a plate that an earlier version saved with its dash is still that car's" with scenarios {
-  on_a_machine(() => {
-    write_file("m.json", memories.dashed_plate)
-    for plate in ["ABC–123", "abc123"] { expect recognition(plate).contains("1 earlier visit") }
-    expect recognition("abc12").starts_with("The meter has never seen this car")
-  })
-}
-
-test "help, features and quit aren't a plate or a description" with scenarios {
-  (help, features, quit) = each(
-    ("help", "features", "quit"),
-    ("Help", "Features", "Quit"),
-    ("HELP!", " FEATURES? ", "QUIT."),
-    ("\"help\"", "“features”", "'quit'"),
-  )
-  on_a_machine(() => {
-    ways_to_give_up: List<List<Str>> = [[], [quit, "A", "red"], ["A"], ["A", quit, "red"]]
-    for typed in ways_to_give_up {
-      expect run(typed).exit_code == 0
-      expect read_file("m.json") is none
-    }
-
-    printed = run([help, features, " - ", "A", help, features, "red", help, features]).stdout
-    expect printed.count("take your notice back") == 3 and printed.count("knows these words") == 3
-    expect printed.count("The meter takes in: red paint.") == 1
-    expect recognition("A").contains("1 earlier visit, $0.00 paid, 0 lines sung")
-  })
-}
-
-test "\"Quit\" at the description's prompt doesn't make the meter forget the car" with scenarios {
-  on_a_machine(() => {
-    _ = visit(["dime"])
-    before = recognition("LUV 123")
-    _ = visit([], car: "Quit")
-    expect recognition("LUV 123") == before
-  })
-}
-
-const describe_first = "Describe your car first, or type \"quit\".\n"
-
-test "a command in place of a description doesn't make the meter forget the car" with scenarios {
-  question = "Describe your car, or press Enter if it still has: red paint, a van's build, dice.\n"
-  commands = "songs/read/read 1/discard/Discard one./quarter/2 dimes and a nickel/leave/drive off"
-  on_a_machine(() => {
-    _ = visit(["dollar", "leave"], car: "a red van with dice", options: on_day(9))
-    saved = read_file("m.json")
-    refused = run("LUV 123/{commands}/quit".split('/').list(), on_day(9))
-    expect refused.stdout.ends_with("early.\n{question}" + "{describe_first}{question}".repeat(9))
-    expect refused.exit_code == 0 and read_file("m.json") == saved
-
-    expect run(["LUV 123", "songs", "", "songs", "leave"], on_day(9)).stdout.ends_with("""
-      {question}{describe_first}{question}The meter takes in: red paint, a van's build, dice.
-      [EXPIRED] The meter is mute until it's fed. Try "quarter".
-      Song 1, 2027-01-09, 5 lines: A meter, humbly, begs to say hello.
-      {left_unpaid}
-      """)
-  })
-}
-
-// What a driver may try before describing the car, with a # for any number.
-const early_commands: List<Text> = """
-  songs/Songs?/read/read #/read -#/read #.5/read #,000/read ten/discard/discard #/Discard -#.
-  discard .#/discard #?/discard two/nickel/here's a dime, dear/99 dollars/leave/leave in #/exit
-  I must go/goodbye/goodbye in # lines/ok bye/I want to leave/drive off/drive away/drive off now
-  """.split_in(ascii_set("/\n"))
-  .map(line => copy line)
-
-type EarlyCommands = List<(u8, u64, Style)> where it.size <= 6
-
-test "commands before the description are refused, and change nothing that follows or is saved" (
-  early: EarlyCommands,
-  looks: Looks?,
-  actions: Actions,
-) with scenarios {
-  tried = early.map(((choice, number, style)) => {
-    style.retype(early_commands[choice % early_commands.size].replace("#", "{number % 1000}"))
-  })
-
-  described = looks.map(each => driver.description_of(each)) else ""
-  rest = [described] + actions.map(action => action.typed())
-  question = "Describe your car, or press Enter if it still has: red paint, a van's build.\n"
-  plate: List<Text> = ["LUV 123"]
-  on_a_machine(() => {
-    write_file("m.json", memories.two_collections)
-    _ = run(plate + tried, on_day(9))
-    expect read_file_bytes("m.json") == memories.two_collections
-
-    hasty = run(plate + tried + rest, on_day(9)).stdout
-    write_file("m.json", memories.two_collections)
-    patient = run(plate + rest, on_day(9)).stdout
-    expect hasty
-      == patient.replace(question, question + "{describe_first}{question}".repeat(early.size))
-  })
-}
-
-test "a command is still a plate, and a description can still name a coin" with scenarios {
-  question = "Describe your car, as in \"a rusty red hatchback with fuzzy dice\".\n"
-  typed = ["SONGS", "dollar", "A van with a quarter panel dent", "leave"]
-  on_a_machine(() => {
-    expect run(typed).stdout.ends_with("""
-      The meter has never seen this car before, and is smitten.
-      {question}{describe_first}{question}The meter takes in: a van's build, a dent.
-      [EXPIRED] The meter is mute until it's fed. Try "quarter".
-      {left_unpaid}
-      """)
-  })
-}
-
-test "without --date, a visit is dated by the clock" with scenarios {
-  on_a_machine(() => {
-    _ = visit(["dime"])
-    expect recognition("LUV 123").contains("Last time, on 2027-03-01,")
-    move_clock(48h)
-    expect ear.verse_in(visit(["dime"]))[0].starts_with("Since Monday I have pined.")
-  })
-}
-
-test "a returning car hears of its last visit, in the first song only" with scenarios {
-  on_a_machine(() => {
-    _ = visit(["dollar", "shut up", "leave"], car: "red", options: on_day(5))
-    verse = ear.verse_in(visit(["dollar", "all", "dollar"], car: "", options: on_day(9)))
-    expect verse[1..5].map(line => line.split_in(ascii_set(".!")).first() else "") == [
-      "Last time you left too soon",
-      "Last time your words were cruel",
-      "Since Tuesday I have pined",
-      "Your second visit, love",
-    ]
-    expect verse.count(line => line.contains("Last time")) == 2
-    ear.expect_whole_song(verse[..40])
-    ear.expect_whole_song(verse[40..])
-
-    brief = visit(["nickel"], car: "", options: on_day(10))
-    expect ear.verse_in(brief)[0].starts_with("You came just yesterday!")
-  })
-}
-
-test "a memory is worth a repeat" with scenarios {
-  on_a_machine(() => {
-    _ = visit(["nickel"], options: on_day(9))
-    for day in 10..15 {
-      verse = ear.verse_in(visit(["nickel"], car: "", options: on_day(day)))
-      expect verse[0].starts_with("You came just yesterday!")
-    }
-  })
-}
-
-test "a rhyme that's left hanging is answered on the next visit" with scenarios {
-  (heard, hanging_line) = each((1, none), (2, some(4)), (3, some(4)))
-  on_a_machine(() => {
-    printed = visit(["dollar", "listen {heard}", "drive off"])
-    again = visit(["dime"])
-    expect printed.contains("hangs in the air") == (hanging_line is not none)
-    expect again.contains("saving a rhyme") == (hanging_line is not none)
-
-    hanging = ear.verse_in(printed)[hanging_line else return]
-    answer = ear.verse_in(again)[0]
-    expect printed.contains("\"{ear.end_word(hanging)}\" hangs")
-    expect ear.sound(answer) == ear.sound(hanging) and ear.end_word(answer) != ear.end_word(hanging)
-  })
-}
-
-test "a hanging rhyme waits through unpaid visits, until a line is sung" with scenarios {
-  saving = "It has been saving a rhyme for \"concrete\" ever since."
-  on_a_machine(() => {
-    fled = visit(["quarter", "drive off"], car: "a green wagon with fins")
-    expect fled.contains("The word \"concrete\" hangs")
-    for unpaid in ["leave", "drive off", "I love you"] {
-      expect visit([unpaid]).lines().has(saving)
-    }
-
-    paid = visit(["dime"])
-    expect paid.lines().has(saving)
-    expect ear.sound(ear.verse_in(paid)[0]) == ear.sound("concrete")
-    expect not recognition("LUV 123").contains("saving")
-  })
-}
-
-test "a hanging rhyme waits through unpaid visits that were already saved" with scenarios {
-  on_a_machine(() => {
-    write_file("m.json", memories.unpaid_visits)
-    back = visit(["dime"], car: "", options: on_day(9))
-    expect back.lines()[4..7] == [
-      "The meter remembers you: 3 earlier visits, $0.25 paid, 3 lines sung.",
-      "Last time, on 2027-01-08, you paid nothing.",
-      "It has been saving a rhyme for \"concrete\" ever since.",
-    ]
-    expect ear.verse_in(back)[0] == "Last time you paid me naught. O sore defeat!"
-
-    again = visit(["time to go"], car: "", options: on_day(10))
-    expect again.contains("you heard the song out.\nDescribe your car")
-    expect again.ends_with("You drive away, having heard 0 of the 0 lines you paid for.\n")
-  })
-}
-
-test "no crash or disk failure loses an earlier visit" with scenarios {
-  on_a_machine(() => {
-    first_song = ear.verse_in(visit(["dime"]))
-    simulate(() => { _ = run(["B", "blue", "dime"]) })
-    expect recognition("LUV 123").contains("1 earlier visit, $0.10 paid, 4 lines sung")
-
-    // The visit that was hit is remembered as it stood after one of its turns.
-    remembered = recognition("B")
-    expect [
-      "The meter has never seen",
-      "The meter remembers you: 1 earlier visit, $0.00 paid, 0 lines sung",
-      "The meter remembers you: 1 earlier visit, $0.10 paid, 3 lines sung",
-      "The meter remembers you: 1 earlier visit, $0.10 paid, 4 lines sung",
-    ].any(account => remembered.starts_with(account))
-
-    // Its words are kept as far as its lines are counted. One run shows both, since a later power
-    // cut may still undo the turn that was being saved.
-    back = run(["B", "", "read"]).stdout
-    expect back.contains("never seen") or back.contains(" {ear.verse_in(back).size} lines sung")
-    expect ear.verse_in(run([], "--songs LUV123").stdout) == first_song
-  })
-}
 
 const wagons_first_song = """
   Song 1, 2027-01-09, 8 lines
@@ -732,15 +245,6 @@ test "--songs needs a plate" with scenarios {
   on_a_machine(() => {
     result = run([], "--songs '{each("", " - ")}'")
     expect (result.exit_code, result.stdout) == (2, "")
-  })
-}
-
-test "help tells how to read and discard" with scenarios {
-  on_a_machine(() => {
-    rows = visit(["help"]).lines().map(row => copy row)
-    for start in ["songs ", "read, read 2 ", "discard 2 ", "--songs PLATE "] {
-      expect rows.any(row => row.starts_with(start))
-    }
   })
 }
 
