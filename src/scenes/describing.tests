@@ -130,3 +130,38 @@ test "an electric car isn't praised for an engine" with scenarios {
     }
   })
 }
+
+const unfed = "[EXPIRED] The meter is mute until it's fed. Try \"quarter\".\n"
+
+test "one description replaces another, whatever its marks, compounds and doubts" with scenarios {
+  typed = [
+    "describe a red van w/ blue lettering",
+    "describe a two-week-old rust-red Civic EX diesel",
+    "describe a blue van, two doors, red",
+    "describe a red van. The radio, spoiler and sunroof are missing. It has a 1.25 in. hitch",
+    "describe a white sedan with everything but a sunroof, though it has fins",
+    "describe a black-roofed gray wagon, scratch-resistant. My other car is a convertible",
+    "describe,no rust",
+    "describe big, red Rambler",
+    "describe Is it rusty? It has chrome & leather",
+    "leave",
+  ]
+  on_a_machine(() => {
+    printed = visit(typed, car: "a small but shiny red Zastava... dice")
+    expect printed.count(unfed) == 10
+    expect printed.replace(unfed, "").ends_with("""
+      The meter takes in: smallness, a shine, red paint, dice.
+      The meter takes in: red paint, a van's build.
+      The meter takes in: red paint, a diesel.
+      The meter takes in: blue paint, a van's build.
+      The meter takes in: red paint, a van's build, a tow hitch.
+      The meter takes in: white paint, a sedan's lines, fins.
+      The meter takes in: gray paint, a wagon's length.
+      The meter makes out no details, and loves you anyway. See "features" and "describe".
+      The meter takes in: bulk.
+      The meter takes in: chrome, leather.
+      You drive away, having heard 0 of the 0 lines you paid for.
+
+      """)
+  })
+}

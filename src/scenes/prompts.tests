@@ -1,7 +1,7 @@
 // The questions about the plate and the car, and help.
 import server/scenarios { read_file, read_file_bytes, write_file }
 import ../driver { Actions, Looks }
-import ../main { left_unpaid, on_a_machine, on_day, recognition, run, visit }
+import ../main { left_unpaid, no_coin, on_a_machine, on_day, recognition, run, visit }
 import ../typing { Style }
 import ./memories
 
@@ -111,5 +111,63 @@ test "a command is still a plate, and a description can still name a coin" with 
       [EXPIRED] The meter is mute until it's fed. Try "quarter".
       {left_unpaid}
       """)
+  })
+}
+
+const help_page = """
+  quarter, 2 dimes, ...   feed the meter a nickel, a dime, a quarter or a dollar
+  (Enter)                 hear the next stanza
+  listen 5, listen all    hear that many lines
+  you're so sweet         answer back in any words, after "say" if they're a command
+  leave, leave in 7       give notice: 2 lines, or as many more as you like
+  stay                    take your notice back, as another coin also does
+  drive off               go at once, whatever is left unsung
+  describe a red van      describe your car afresh
+  features                list what the meter can praise
+  songs                   list the songs that your car has heard
+  read, read 2            read the latest song, or that one, for free
+  discard 2               take that song out of your collection for good, for free
+  --songs PLATE           start the program with this to print all of a car's songs
+  """
+
+const known_words = """
+  The meter knows these words, and others like them:
+  red, blue, green, yellow, white, black, silver, gray, gold, orange
+  brown, pink, purple, beige, dirty, shiny, old, new, small, big
+  electric, diesel, manual, loud, convertible, pickup, van, hatchback, wagon, sedan
+  suv, rust, dent, scratch, sunroof, spoiler, chrome, leather, sticker, dice
+  roof rack, hitch, radio, tinted, stripes, fins, alloy
+  """
+
+test "a driver who never gets a coin in is told what to type at every turn" with scenarios {
+  typed = "Help/ - /HE-LP/features/a red van/features/describe/listen 0/penny/100 dimes/"
+    + "is it a dollar?/twenty-five cents/50 yen/stay/leave"
+  on_a_machine(() => {
+    result = run(typed.split('/').list(), on_day(9))
+    expect (result.exit_code, result.stderr) == (0, "")
+    expect result.stdout == """
+      SERENADE UNTIL TIME EXPIRES
+      A nickel buys 2 lines, a dime 4, a quarter 10, a dollar 40.
+      Leaving early? Give 2 lines' notice. No refunds. For instructions, type "help".
+      You pull in to the curb. What's your license plate?
+      {help_page}
+      You pull in to the curb. What's your license plate?
+      You pull in to the curb. What's your license plate?
+      The meter has never seen this car before, and is smitten.
+      Describe your car, as in "a rusty red hatchback with fuzzy dice".
+      {known_words}
+      Describe your car, as in "a rusty red hatchback with fuzzy dice".
+      The meter takes in: red paint, a van's build.
+      [EXPIRED] The meter is mute until it's fed. Try "quarter".
+      {known_words}
+      Describe it how? Try "describe a blue van with a dent".
+      Listen to how many lines? Try "listen 2" or "listen all".
+      {no_coin}A hand holds from 1 to 99 coins at a time.
+      {no_coin.repeat(2)}The meter longs to answer, and has no lines to do it with.
+      [EXPIRED] The meter is mute until it's fed. Try "quarter".
+      [EXPIRED] The meter is mute until it's fed. Try "quarter".
+      You drive away, having heard 0 of the 0 lines you paid for.
+
+      """
   })
 }

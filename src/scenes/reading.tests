@@ -161,6 +161,6 @@ test "--songs prints nothing from a damaged memory, and leaves it alone" with sc
 test "--songs needs a plate" with scenarios {
   on_a_machine(() => {
     result = run([], "--songs '{each("", " - ")}'")
-    expect (result.exit_code, result.stdout) == (2, "")
+    expect (result.exit_code, result.stdout) == (2, "") and result.stderr.contains("plate")
   })
 }

@@ -1,7 +1,9 @@
 // What the meter remembers of a car that comes back.
 import server/scenarios { move_clock, write_file }
 import ../ear
-import ../main { on_a_machine, on_day, recognition, start, type_and_end, type_and_wait, visit }
+import ../main {
+  on_a_machine, on_day, recognition, replies_in, start, type_and_end, type_and_wait, visit,
+}
 import ./memories
 
 test "each car's own visits are remembered" with scenarios {
@@ -155,5 +157,86 @@ test "a hanging rhyme waits through unpaid visits that were already saved" with 
     again = visit(["time to go"], car: "", options: on_day(10))
     expect again.contains("you heard the song out.\nDescribe your car")
     expect again.ends_with("You drive away, having heard 0 of the 0 lines you paid for.\n")
+  })
+}
+
+test "a driver who was cruel and left early is reminded of both" with scenarios {
+  on_a_machine(() => {
+    typed = ["quarter", "shut up", "leave"]
+    first = visit(typed, car: "a silver SUV", plate: "OLD 1", options: on_day(5))
+    expect replies_in(first) == """
+      Clink! $0.25 buys 10 lines. It plans greeting 2, praise 4, jealousy 2, farewell 2.
+
+          Hail, traveler! How good to have you here.
+          You park, and all my purpose is made plain.
+          So silver, you outshine a chandelier.
+
+      [7 lines left: praise 3, jealousy 2, farewell 2]
+      The meter flinches. It plans praise 2, jealousy 4, farewell 1.
+
+          I'm only tin, you know. It looks like rain.
+          You're silver as a dime, and twice as fine.
+          I know about you and the passing lane.
+
+      [4 lines left: jealousy 3, farewell 1]
+      You give notice. It plans farewell 2.
+
+          So that's my notice, then. What grief is mine!
+          Adieu, my dear four-wheeling valentine.
+
+      You drive away, having heard 8 of the 10 lines you paid for.
+
+      """
+
+    // None of these numbers finds a song, and some of the lines are remarks.
+    again = "dollar/listen 3/read 1,000/read -1/read eleven/discard 1?/"
+      + "discard 99999999999999999999/drive off"
+    back = visit(again.split('/').list(), car: "", plate: "old-1", options: on_day(9, seed: 2))
+    expect back.ends_with("""
+      The meter remembers you: 1 earlier visit, $0.25 paid, 8 lines sung.
+      Last time, on 2027-01-05, you gave notice and left early.
+      Describe your car, or press Enter if it still has: silver paint, an SUV's height.
+      The meter takes in: silver paint, an SUV's height.
+      [EXPIRED] The meter is mute until it's fed. Try "quarter".
+      Clink! $1.00 buys 40 lines. It plans greeting 5, praise 20, jealousy 12, farewell 3.
+
+          Who parks before me? O, arresting sight!
+          Last time you left too soon. I want to cry.
+          Last time your words were cruel. O bitter spite!
+
+      [37 lines left: greeting 2, praise 20, jealousy 12, farewell 3]
+
+          Since Tuesday I have pined. O why, O why?
+          Your second visit, love! O sweet refrain!
+          O SUV, how gloriously high!
+
+      [34 lines left: praise 19, jealousy 12, farewell 3]
+      The meter listens. It plans praise 19, jealousy 12, farewell 3.
+
+          Go on, I love your voice. Joy floods my brain!
+          Your silver coat should daily be extolled.
+          O SUV, I'd be your rough terrain.
+
+      [31 lines left: praise 16, jealousy 12, farewell 3]
+      There's no such song. See "songs".
+      The meter listens. It plans praise 16, jealousy 12, farewell 3.
+
+          You spoke! You spoke to me! I am consoled!
+          You gild the whole unworthy avenue.
+          Your silver coat could cure the common cold.
+
+      [28 lines left: praise 13, jealousy 12, farewell 3]
+      The meter ponders. It plans praise 13, jealousy 12, farewell 3.
+
+          You ask? The answer's love. Can it be true?
+          Your three-point turn is practically ballet.
+          Your silver coat would calm a rush-hour queue.
+
+      [25 lines left: praise 10, jealousy 12, farewell 3]
+      There's no such song. See "songs".
+      The word "ballet" hangs in the air, unanswered.
+      You drive off in mid-song, having heard 15 of the 40 lines you paid for.
+
+      """)
   })
 }

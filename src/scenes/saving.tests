@@ -3,8 +3,8 @@ import json
 import server/scenarios { read_file, read_file_bytes, set_disk_fault, write_file }
 import ../ear
 import ../main {
-  on_a_machine, park_and_wait, recognition, run, songs_of, start, type_and_end, type_and_wait,
-  visit,
+  on_a_machine, on_day, park_and_wait, recognition, replies_in, run, songs_of, start, type_and_end,
+  type_and_wait, visit,
 }
 import ./memories
 
@@ -77,6 +77,27 @@ test "a song that's paid for is finished even if it can't be saved" with scenari
     result = run(["A", "red", "quarter"], memory: "missing/m.json")
     expect result.exit_code == 1 and result.stderr.count("can't be remembered") == 1
     expect ear.verse_in(result.stdout).size == 10
+  })
+}
+
+test "a visit that can't be saved prints just what any other would" with scenarios {
+  on_a_machine(() => {
+    result = run(["LOST 1", "a pink convertible", "dime"], on_day(9), memory: "missing/m.json")
+    expect result.exit_code == 1 and result.stderr.contains("can't be remembered")
+    expect replies_in(result.stdout) == """
+      Clink! $0.10 buys 4 lines. It plans greeting 1, praise 1, jealousy 1, farewell 1.
+
+          A meter, humbly, begs to say hello.
+          Your top comes down. I'm trying not to stare.
+          The traffic light says stop, then winks you go.
+
+      [1 line left: farewell 1]
+
+          Farewell, my love, and do pull out with care.
+
+      [EXPIRED] Another coin buys an encore, or you can "leave".
+
+      """
   })
 }
 
