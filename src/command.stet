@@ -4,9 +4,10 @@ import ./album
 import ./coin { Coin, Handful }
 import ./description
 import ./feature { Feature }
+import ./marks { PlainLine }
 import ./remark { Tone }
 import ./scheme
-import ./wording { clause_ends, in_plain_type, is_in, split_words }
+import ./wording { is_in }
 
 pub type Command =
   | describe(List<Feature>)
@@ -34,9 +35,10 @@ pub fn parse(line: Str) -> Command {
     result is not :feed(_) | :leave(_) | :drive_off | :discard(_)
   }
 
-  match as_statement(line) {
+  plain = marks.read_line(line)
+  match as_statement(line, plain) {
     :feed(_) if line.has('?') => which_coin()
-    :leave(_) | :drive_off if line.has('?') => :say(remark.tone_of(line))
+    :leave(_) | :drive_off if line.has('?') => :say(remark.tone_of(plain))
     command => command
   }
 }
@@ -48,13 +50,13 @@ pub fn needs_described_car(line: Str) -> Bool {
   }
 
   // These are refused even with no number, or one that no song could have.
-  words = split_words(line)
+  words = marks.read_line(line).words()
   words.first() is some("read" | "discard")
     and words[1..].all(word => parse_count(word) is not none or is_in_figures(word))
 }
 
-fn as_statement(line: Str) -> Command {
-  words = split_words(line)
+fn as_statement(line: Str, plain: PlainLine) -> Command {
+  words = plain.words()
   match words.map(word => word[..]) {
     [] | ["listen"] | ["wait"] | ["more"] | ["go", "on"] => :listen(:stanza)
     ["listen", "all"] | ["all"] => :listen(:everything)
@@ -65,29 +67,21 @@ fn as_statement(line: Str) -> Command {
     ["i", "will", "stay"] | ["i", "want", "to", "stay"] | ["i'm", "going", "to", "stay"]
       if not line.has('?') => :stay
     ["describe"] => :unclear("Describe it how? Try \"describe a blue van with a dent\".")
-    ["describe", ..] => :describe(description.features_in(description_in(line)))
+    ["describe", ..] =>
+      :describe(description.features_of(marks.read_description_after("describe", line)))
     ["features"] => :list_features
     ["songs"] => :list_songs
     ["read"] => :read(none)
     ["read", word] if parse_count(word) is some(number) => :read(number)
     ["read", word] if is_in_figures(word) => :unclear(album.no_such_song)
     ["discard", ..] if not line.has('?') and parse_discard(words[1..]) is some(command) => command
-    ["say", ..] => :say(remark.tone_of(line))
+    ["say", ..] => :say(remark.tone_of(plain))
     ["help"] => :help
     else => parse_leaving_phrase(line, words)
       else parse_departure(line, words)
-      else parse_money(line, words)
-      else :say(remark.tone_of(line))
+      else parse_money(plain, words)
+      else :say(remark.tone_of(plain))
   }
-}
-
-const after_a_verb = ascii_set(" .,;:!?")
-
-// A comma may join the command to the description's first word, as in "describe,no rust".
-fn description_in(line: Str) -> Text {
-  plain = description.as_plain_description(line)
-  rest = plain.cut_text("describe").1 else panic("the line begins with that word")
-  rest[rest.bytes.skip(0, after_a_verb)..]
 }
 
 const number_names: List<Text> = [
@@ -133,7 +127,7 @@ fn gist_of(words: [Text]) -> List<Str> {
 
 const leaving_phrases: List<List<Text>> = [
   "I'm going to leave", "I want to leave", "I've got to go", "time to go", "ok bye", "thanks, bye",
-].map(phrase => split_words(phrase))
+].map(phrase => marks.read_line(phrase).words())
 
 // Returns none if the line says more than when, as "I want to leave you for a valet" does.
 fn parse_leaving_phrase(line: Str, words: [Text]) -> Command? {
@@ -179,7 +173,7 @@ fn names_a_delay(words: [Text]) -> Bool {
 // For a departure that names no number of lines. It leaves no turn in which to stay, so the meter
 // doesn't guess. A question isn't asked about, since `parse` makes a remark of it.
 fn leave_unless_vague(line: Str) -> Command {
-  if is_vague(split_words(line)) and not line.has('?') { return leaving_when() }
+  if is_vague(marks.read_line(line).words()) and not line.has('?') { return leaving_when() }
   :leave(scheme.notice)
 }
 
@@ -187,14 +181,7 @@ fn is_vague(words: [Text]) -> Bool {
   goodbye = words.find_where(word => is_in(words_of_goodbye, word))
     else return words.has("soon") or words.has("today")
 
-  // A mark or a symbol, such as a dash or a heart, isn't a word.
-  unicode
-    .split_where(words[goodbye + 1..].join(" "), letter => is_between_words(letter))
-    .any(word => not word.is_empty() and not is_in(words_after_goodbye, word))
-}
-
-fn is_between_words(letter: Char) -> Bool {
-  letter == ' ' or unicode.is_punctuation_or_symbol(letter)
+  marks.without_symbols(words[goodbye + 1..]).any(word => not is_in(words_after_goodbye, word))
 }
 
 fn leaving_when() -> Command {
@@ -202,17 +189,20 @@ fn leaving_when() -> Command {
 }
 
 // Returns none if the line is about something else.
-fn parse_money(line: Str, words: [Text]) -> Command? {
+fn parse_money(line: PlainLine, words: [Text]) -> Command? {
   if names_quarter_dollar(line) { return which_coin() }
   parse_coins(words) else if is_only_a_sum(words) { which_coin() } else { none }
 }
 
 // That may be one coin or two. With a comma or another mark between the words, it's two.
-fn names_quarter_dollar(line: Str) -> Bool {
-  in_plain_type(line).replace("-", " ").split_in(clause_ends).any(clause => {
-    spaced = " {clause.words().list().join(" ")} "
-    spaced.contains(" quarter dollar ") or spaced.contains(" quarter dollars ")
-  })
+fn names_quarter_dollar(line: PlainLine) -> Bool {
+  for run in line.runs() {
+    for at, word in run {
+      if word == "quarter" and run.get(at + 1) is some("dollar" | "dollars") { return true }
+    }
+  }
+
+  false
 }
 
 const figures = ascii_set("0123456789.")
@@ -231,7 +221,7 @@ fn is_only_a_sum(words: [Text]) -> Bool {
   }
 
   var has_amount = false, has_unit = false
-  for word in words.join(" ").replace("-", " ").words() {
+  for word in marks.unhyphenated(words) {
     unit = word[word.bytes.skip(0, figures)..]
     if unit.is_empty() or parse_count(word) is not none or is_in(other_amounts, word) {
       has_amount = true

@@ -547,6 +547,12 @@ test "a hyphen within a word ends no clause, whatever is around it" {
   expect parse("read({hyphen}1)") == :unclear(album.no_such_song)
 }
 
+test "a hyphen that touches a spaced ellipsis hides no word in a remark, or after \"describe\"" {
+  expect parse("oh. .-love") == :say(:kind)
+  expect parse("than you know. .-garage") == :say(:faithless)
+  expect parse("describe a van. .-like a convertible") == :describe([:van])
+}
+
 test "a line means the same in any style of typing" (style: Style, clause: Clause) {
   expect parse(style.retype(clause.words)) == :say(clause.tone)
   for line in ["here's 2 dimes", "-1 dimes", "I'm leaving in 5", "describe an off-white van"] {

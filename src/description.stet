@@ -2,34 +2,30 @@
 // exactly, and anything else by keywords. Praising something that isn't there is worse than missing
 // something that is, so whatever is in doubt is left out.
 import ./feature { Feature, Scope }
-import ./wording { in_plain_type, is_denial, is_in }
+import ./marks { PlainDescription }
+import ./wording { is_denial, is_in }
+
+pub fn features_in(typed: Str) -> List<Feature> { features_of(marks.read_description(typed)) }
 
 // In the order that they're mentioned.
-pub fn features_in(description: Str) -> List<Feature> {
-  plain = as_plain_description(description)
+pub fn features_of(plain: PlainDescription) -> List<Feature> {
   listed_in(plain) else guessed_from(plain)
 }
-
-// Here a short dash is a hyphen, as in "ex–diesel".
-pub fn as_plain_description(typed: Str) -> Text { in_plain_type(typed, short_dash: "-") }
 
 // The word that `features` shows for each feature, and its label.
 const exact_names: Map<Text, Feature> = Map.of_pairs(Feature.all.flat_map(named => [
   (named.word(), named),
-  (in_plain_type(named.label), named),
+  (named.label.lower_ascii(), named),
 ]))
 
 // Returns none unless it's only a list of the meter's own words, with commas between.
-fn listed_in(plain: Str) -> List<Feature>? {
+fn listed_in(plain: PlainDescription) -> List<Feature>? {
   var found = List<Feature>()
-  for item in plain.trim().trim_suffix(".").split(',') {
-    found.push_unique(try exact_names.get(item.words().list().join(" ")))
-  }
-
+  for item in plain.items() { found.push_unique(try exact_names.get(item)) }
   found
 }
 
-fn guessed_from(plain: Str) -> List<Feature> {
+fn guessed_from(plain: PlainDescription) -> List<Feature> {
   var found = List<Feature>()
   for number, sentence in sentences(plain) {
     var is_opening = number == 0, is_on_parts = false
@@ -111,49 +107,15 @@ const hyphenated: List<(Text, Text)> = [
   ("-like", " look"),
 ]
 
-// The description is in plain type. A comma counts as a word. A question states nothing, so it's
-// left out.
-fn sentences(description: Str) -> List<List<Text>> {
-  var lower = copy description
-  for (compound, meaning) in hyphenated { lower = lower.replace(compound, meaning) }
-
-  // An ellipsis is only a pause.
-  letters = lower.replace("...", ",").char_list()
-  var spaced = ""
-  for at, letter in letters {
-    match letter {
-      '.' if [at - 1, at + 1].all(side => letters.get(side) is some('0'..='9')) => spaced.add("_")
-      ';' | '!' => spaced.add(" . ")
-      '?' => spaced.add(" ? . ")
-      ',' => spaced.add(" , ")
-      '&' => spaced.add(" and ")
-      '-' | ':' | '/' => spaced.add(" ")
-      else => spaced.push_char(letter)
-    }
-  }
-
-  var plain = " {with_full_stops_apart(spaced.words().list()).join(" ")} "
+// A comma counts as a word. A question states nothing, so it's left out.
+fn sentences(description: PlainDescription) -> List<List<Text>> {
+  var plain = " {description.words(hyphenated).join(" ")} "
   for (idiom, meaning) in idioms { plain = plain.replace(" {idiom} ", " {meaning} ") }
 
   read_compounds(plain.words().list())
     .split_where(word => word is "." | "but" | "though" | "although")
     .filter(sentence => not sentence.has("?"))
     .map(sentence => copy sentence)
-}
-
-const abbreviations = "approx. esp. incl. vs."
-
-// Makes a word of each period, but for those in "e.g.", "incl." and "2 in.", which end no sentence.
-fn with_full_stops_apart(words: [Str]) -> List<Text> {
-  var parted = List<Text>()
-  for at, word in words {
-    is_initials = word.count(".") > 1 and word.split('.').all(piece => piece.size <= 1)
-    is_inches = word == "in." and at > 0 and words[at - 1].bytes.any(byte => byte.is_digit())
-    period = if is_initials or is_inches or is_in(abbreviations, word) { "" } else { " . " }
-    for piece in word.replace(".", period).words() { parted.push(piece) }
-  }
-
-  parted
 }
 
 // Makes one word of each phrase whose meaning depends on the words around it.

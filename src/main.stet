@@ -10,11 +10,11 @@ import ./album
 import ./command { Command }
 import ./description
 import ./feature { Feature }
+import ./marks
 import ./memory
 import ./meter { Meter }
 import ./reply
 import ./visit { Arrival, Plate, Visit }
-import ./wording
 
 // A parking meter serenades your car. Type "help" once you've parked.
 data Options {
@@ -82,7 +82,7 @@ fn ask(edit input: io.Reader, question: Str) -> Text? {
   loop {
     Console.print(question)
     answer = decode(try input.read_line())
-    match wording.split_words(answer) {
+    match marks.read_line(answer).words() {
       ["help"] => print_all(reply.help())
       ["features"] => print_all(reply.known_features())
       ["quit"] => return none

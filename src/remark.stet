@@ -1,8 +1,9 @@
 // Works out how the meter takes what the player says to it.
 import ./aside { Occasion }
 import ./course { Mood }
+import ./marks { PlainLine }
 import ./visit { Manner }
-import ./wording { clause_ends, in_plain_type, is_denial, is_in, split_words }
+import ./wording { is_denial, is_in }
 
 pub table Tone | mood: Mood? | manner: Manner? | occasion: Occasion | reaction: Str {
   kind         | :adored     | :kind           | :flattery          | "The meter blushes."
@@ -29,15 +30,12 @@ const rivals = """
 
 const apologies = "sorry forgive apologies"
 
-pub fn tone_of(line: Str) -> Tone {
-  // A dash ends a clause as a comma does.
-  plain = in_plain_type(line).replace("--", ",").replace("- ", ",")
-  if plain.trim().ends_with("?") { return :curious }
+pub fn tone_of(line: PlainLine) -> Tone {
+  if line.ends_in_question() { return :curious }
 
   var is_kind = false, is_cruel = false, has_rival = false, is_sorry = false
   var earlier = List<Text>()  // in any clause, for "more than, say, the garage"
-  for clause in plain.split_in(clause_ends) {
-    words = split_words(clause)
+  for words in line.clauses() {
     for at, word in words {
       // A denial covers the next three words of its own clause.
       before = words[..at].last_items(3)
