@@ -1,10 +1,11 @@
 // Reads what the player types.
-import unicode
 import ./album
-import ./coin { Coin, Handful }
+import ./coin { Handful }
 import ./description
 import ./feature { Feature }
 import ./marks { PlainLine }
+import ./money { Payment }
+import ./number
 import ./remark { Tone }
 import ./scheme
 import ./wording { is_in }
@@ -25,9 +26,6 @@ pub type Command =
   | unclear(Text)  // holds a hint for the player
 
 pub type Span = stanza | lines(Size) | everything
-
-// This keeps a slip of the finger from buying a billion lines. Any number of handfuls can go in.
-const most_in_a_handful = 99
 
 pub fn parse(line: Str) -> Command {
   // What can't be taken back is never done on a question.
@@ -52,7 +50,7 @@ pub fn needs_described_car(line: Str) -> Bool {
   // These are refused even with no number, or one that no song could have.
   words = marks.read_line(line).words()
   words.first() is some("read" | "discard")
-    and words[1..].all(word => parse_count(word) is not none or is_in_figures(word))
+    and words[1..].all(word => number.read(word) is not none)
 }
 
 fn as_statement(line: Str, plain: PlainLine) -> Command {
@@ -72,46 +70,29 @@ fn as_statement(line: Str, plain: PlainLine) -> Command {
     ["features"] => :list_features
     ["songs"] => :list_songs
     ["read"] => :read(none)
-    ["read", word] if parse_count(word) is some(number) => :read(number)
-    ["read", word] if is_in_figures(word) => :unclear(album.no_such_song)
-    ["discard", ..] if not line.has('?') and parse_discard(words[1..]) is some(command) => command
+    ["read", word] if about_song(word, song => :read(song)) is some(command) => command
+    ["discard"] if not line.has('?') => :unclear("Discard which? Try \"discard 2\".")
+    ["discard", word]
+      if not line.has('?') and about_song(word, song => :discard(song)) is some(command) => command
     ["say", ..] => :say(remark.tone_of(plain))
     ["help"] => :help
     else => parse_leaving_phrase(line, words)
       else parse_departure(line, words)
-      else parse_money(plain, words)
+      else money.read(plain, words).map(payment => pay(payment))
       else :say(remark.tone_of(plain))
   }
 }
 
-const number_names: List<Text> = [
-  "zero", "one", "two", "three", "four", "five", "six", "seven", "eight", "nine", "ten",
-]
-
-fn parse_count(word: Str) -> Size? {
-  if number_names.find_where(name => name == word) is some(count) { return count }
-  Size.of(try word.to_int())
-}
-
-// As a number that's negative, has a point or is too large for a count still is.
-fn is_in_figures(word: Str) -> Bool {
-  (whole, fraction) = word.trim_prefix("-").cut('.')
-  digits = "{whole}{fraction else ""}"
-  not digits.is_empty() and digits.bytes.all(byte => byte.is_digit())
-}
-
-// Reads what follows "discard". Returns none if that's other words.
-fn parse_discard(words: [Text]) -> Command? {
-  match words {
-    [] => :unclear("Discard which? Try \"discard 2\".")
-    [word] if parse_count(word) is some(number) => :discard(number)
-    [word] if is_in_figures(word) => :unclear(album.no_such_song)
-    else => none
+// Reads the word after "read" or "discard". Returns none if it isn't a number.
+fn about_song(word: Str, command: fn(Size) -> Command) -> Command? {
+  match try number.read(word) {
+    :count(song) => command(song)
+    :other => :unclear(album.no_such_song)
   }
 }
 
 fn parse_listen(word: Str) -> Command {
-  if parse_count(word) is some(count) and count > 0 { return :listen(:lines(count)) }
+  if number.read_count(word) is some(count) and count > 0 { return :listen(:lines(count)) }
   :unclear("Listen to how many lines? Try \"listen 2\" or \"listen all\".")
 }
 
@@ -134,7 +115,7 @@ fn parse_leaving_phrase(line: Str, words: [Text]) -> Command? {
   phrase = try leaving_phrases.first_where(each => words.starts_with(each))
   match gist_of(words[phrase.size..]) {
     [] => leave_unless_vague(line)
-    [count] => :leave(try parse_count(count))
+    [count] => :leave(try number.read_count(count))
     else => none
   }
 }
@@ -146,7 +127,7 @@ fn parse_departure(line: Str, words: [Text]) -> Command? {
   match (words[verb][..], rest) {
     (word, _) if is_in(words_of_goodbye, word) => parse_goodbye(line, words[verb + 1..], rest)
     ("leave" | "leaving" | "go" | "going" | "quit" | "exit", []) => leave_unless_vague(line)
-    ("leave" | "leaving" | "go" | "going", [count]) if parse_count(count) is some(lines) =>
+    ("leave" | "leaving" | "go" | "going", [count]) if number.read_count(count) is some(lines) =>
       :leave(lines)
     ("leave" | "leaving", _) => leaving_when()
     else => none
@@ -157,14 +138,20 @@ fn parse_departure(line: Str, words: [Text]) -> Command? {
 fn parse_goodbye(line: Str, words: [Text], gist: [Str]) -> Command? {
   if words.first() is some("is" | "isn't" | "was" | "means") { return none }
   if not names_a_delay(words) { return leave_unless_vague(line) }
-  if gist is [count] and parse_count(count) is some(lines) { :leave(lines) } else { leaving_when() }
+  if gist is [count] and number.read_count(count) is some(lines) {
+    :leave(lines)
+  } else {
+    leaving_when()
+  }
 }
 
 // As "5", "in five" and "twenty lines" do, and "little one" doesn't.
 fn names_a_delay(words: [Text]) -> Bool {
   for at, word in words {
     if word is "line" | "lines" or word.to_int() is not none { return true }
-    if words[..at].last() is some("in" | "after") and parse_count(word) is not none { return true }
+    if words[..at].last() is some("in" | "after") and number.read_count(word) is not none {
+      return true
+    }
   }
 
   false
@@ -188,89 +175,12 @@ fn leaving_when() -> Command {
   :unclear("Leaving when? Try \"leave\", or \"leave in 5\" for five more lines.")
 }
 
-// Returns none if the line is about something else.
-fn parse_money(line: PlainLine, words: [Text]) -> Command? {
-  if names_quarter_dollar(line) { return which_coin() }
-  parse_coins(words) else if is_only_a_sum(words) { which_coin() } else { none }
-}
-
-// That may be one coin or two. With a comma or another mark between the words, it's two.
-fn names_quarter_dollar(line: PlainLine) -> Bool {
-  for run in line.runs() {
-    for at, word in run {
-      if word == "quarter" and run.get(at + 1) is some("dollar" | "dollars") { return true }
-    }
+fn pay(payment: Payment) -> Command {
+  match payment {
+    :coins(coins) => :feed(coins)
+    :wrong_count => :unclear("A hand holds from 1 to {money.most_in_a_handful} coins at a time.")
+    :unclear => which_coin()
   }
-
-  false
 }
-
-const figures = ascii_set("0123456789.")
-const units_of_money = "c cent cents buck bucks dollar dollars usd euro euros p pence pound pounds"
-
-// These follow on from the `number_names`.
-const other_amounts = """
-  a half eleven twelve thirteen fourteen fifteen sixteen seventeen eighteen nineteen twenty thirty
-  forty fifty sixty seventy eighty ninety hundred
-  """
-
-// As "$1", "50c", "twenty-five cents" and "0.25" are.
-fn is_only_a_sum(words: [Text]) -> Bool {
-  if words is [only] and only.cut('.') is (whole, some(cents)) and cents.size == 2 {
-    if "{whole}{cents}".bytes.all(byte => byte.is_digit()) { return true }
-  }
-
-  var has_amount = false, has_unit = false
-  for word in marks.unhyphenated(words) {
-    unit = word[word.bytes.skip(0, figures)..]
-    if unit.is_empty() or parse_count(word) is not none or is_in(other_amounts, word) {
-      has_amount = true
-    } else if is_unit_of_money(unit) {
-      has_unit = true
-      if unit != word { has_amount = true }
-    } else {
-      return false
-    }
-  }
-
-  has_amount and has_unit
-}
-
-fn is_unit_of_money(word: Str) -> Bool {
-  is_in(units_of_money, word)
-    or word.char_list().all(sign => unicode.category(sign) == :currency_symbol)
-}
-
-const words_around_coins = """
-  a add an and another darling dear drop feed for give have here here's i in insert into is it love
-  meter more my pay please put slot take the you
-  """
-
-// Reads a line such as "insert 2 quarters and a dime". Returns none if it's about something else.
-fn parse_coins(words: [Text]) -> Command? {
-  var coins = List<Coin>(), count: Int? = none
-  for word in words {
-    if coin_named(word) is some(named) {
-      many = count.take() else 1
-      if many < 1 or many > most_in_a_handful - coins.size {
-        return :unclear("A hand holds from 1 to {most_in_a_handful} coins at a time.")
-      }
-
-      coins.grow_by(many, named)
-    } else if count is none and (parse_count(word) else word.to_int()) is some(number) {
-      count = number
-    } else if word is "coin" | "coins" | "penny" | "pennies" | "cents" {
-      return which_coin()
-    } else if not is_in(words_around_coins, word) {
-      // It mustn't look as if a coin went in when none did.
-      return if words.any(each => coin_named(each) is not none) { which_coin() } else { none }
-    }
-  }
-
-  if count is not none { return which_coin() }
-  :feed(try Handful.of(coins))
-}
-
-fn coin_named(word: Str) -> Coin? { Coin.from_name(word.trim_suffix("s")) }
 
 fn which_coin() -> Command { :unclear("No coin went in. Just name one. {coin.tariff()}") }

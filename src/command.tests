@@ -1,3 +1,5 @@
+import unicode
+import ./coin { Coin }
 import ./doubts
 import ./typing { Hyphen, Style }
 
