@@ -1,14 +1,13 @@
 // Reads what the player types.
 import ./album
 import ./coin { Handful }
+import ./departure { Departure }
 import ./description
 import ./feature { Feature }
 import ./marks { PlainLine }
 import ./money { Payment }
 import ./number
 import ./remark { Tone }
-import ./scheme
-import ./wording { is_in }
 
 pub type Command =
   | describe(List<Feature>)
@@ -34,11 +33,10 @@ pub fn parse(line: Str) -> Command {
   }
 
   plain = marks.read_line(line)
-  match as_statement(line, plain) {
-    :feed(_) if line.has('?') => which_coin()
-    :leave(_) | :drive_off if line.has('?') => :say(remark.tone_of(plain))
-    command => command
-  }
+  words = plain.words()
+  parse_harmless(line, plain, words)
+    else (if line.has('?') { parse_question(plain, words) } else { parse_statement(plain, words) })
+    else :say(remark.tone_of(plain))
 }
 
 // Says whether the line is refused in place of a description.
@@ -53,34 +51,45 @@ pub fn needs_described_car(line: Str) -> Bool {
     and words[1..].all(word => number.read(word) is not none)
 }
 
-fn as_statement(line: Str, plain: PlainLine) -> Command {
-  words = plain.words()
+// These commands mean the same with a question mark or without.
+fn parse_harmless(line: Str, plain: PlainLine, words: [Text]) -> Command? {
   match words.map(word => word[..]) {
     [] | ["listen"] | ["wait"] | ["more"] | ["go", "on"] => :listen(:stanza)
     ["listen", "all"] | ["all"] => :listen(:everything)
     ["listen", count] | ["listen", count, "line" | "lines"] => parse_listen(count)
-    ["drive", "off" | "away"] | ["drive", "off", "now"] => :drive_off
     ["stay"] | ["i'll", "stay"] | ["i'm", "staying"] => :stay
-    // Unlike a bare "stay?", these are only remarks when they're asked.
-    ["i", "will", "stay"] | ["i", "want", "to", "stay"] | ["i'm", "going", "to", "stay"]
-      if not line.has('?') => :stay
     ["describe"] => :unclear("Describe it how? Try \"describe a blue van with a dent\".")
     ["describe", ..] =>
       :describe(description.features_of(marks.read_description_after("describe", line)))
     ["features"] => :list_features
     ["songs"] => :list_songs
     ["read"] => :read(none)
-    ["read", word] if about_song(word, song => :read(song)) is some(command) => command
-    ["discard"] if not line.has('?') => :unclear("Discard which? Try \"discard 2\".")
-    ["discard", word]
-      if not line.has('?') and about_song(word, song => :discard(song)) is some(command) => command
+    ["read", word] => about_song(word, song => :read(song))
     ["say", ..] => :say(remark.tone_of(plain))
     ["help"] => :help
-    else => parse_leaving_phrase(line, words)
-      else parse_departure(line, words)
-      else money.read(plain, words).map(payment => pay(payment))
-      else :say(remark.tone_of(plain))
+    else => none
   }
+}
+
+// These act only if they aren't asked.
+fn parse_statement(plain: PlainLine, words: [Text]) -> Command? {
+  match words.map(word => word[..]) {
+    ["drive", "off" | "away"] | ["drive", "off", "now"] => :drive_off
+    ["i", "will", "stay"] | ["i", "want", "to", "stay"] | ["i'm", "going", "to", "stay"] => :stay
+    ["discard"] => :unclear("Discard which? Try \"discard 2\".")
+    ["discard", word] if about_song(word, song => :discard(song)) is some(command) => command
+    else => departure.read(words).map(meant => give_notice(meant))
+      else money.read(plain, words).map(payment => pay(payment))
+  }
+}
+
+// A question gets at most a hint: about money, or about a delay that couldn't be read.
+fn parse_question(plain: PlainLine, words: [Text]) -> Command? {
+  if departure.read(words) is some(meant) {
+    return if meant == :unknown_delay { leaving_when() } else { none }
+  }
+
+  if (try money.read(plain, words)) == :wrong_count { wrong_count() } else { which_coin() }
 }
 
 // Reads the word after "read" or "discard". Returns none if it isn't a number.
@@ -96,79 +105,8 @@ fn parse_listen(word: Str) -> Command {
   :unclear("Listen to how many lines? Try \"listen 2\" or \"listen all\".")
 }
 
-const words_before_leaving = "am be better got gotta have i i'd i'll i'm must need sorry to will"
-const words_after_leaving = "after darling dear early in line lines love my now soon today"
-const words_of_goodbye = "adieu bye farewell goodbye"
-const words_after_goodbye = "bye darling dear for love meter my now sweet thanks"
-
-// The words that matter, of those that follow "leave" or its like.
-fn gist_of(words: [Text]) -> List<Str> {
-  words.map(word => word[..]).filter(word => not is_in(words_after_leaving, word))
-}
-
-const leaving_phrases: List<List<Text>> = [
-  "I'm going to leave", "I want to leave", "I've got to go", "time to go", "ok bye", "thanks, bye",
-].map(phrase => marks.read_line(phrase).words())
-
-// Returns none if the line says more than when, as "I want to leave you for a valet" does.
-fn parse_leaving_phrase(line: Str, words: [Text]) -> Command? {
-  phrase = try leaving_phrases.first_where(each => words.starts_with(each))
-  match gist_of(words[phrase.size..]) {
-    [] => leave_unless_vague(line)
-    [count] => :leave(try number.read_count(count))
-    else => none
-  }
-}
-
-// Reads a line such as "I must go in 5 lines". Returns none if it's about something else.
-fn parse_departure(line: Str, words: [Text]) -> Command? {
-  verb = try words.find_where(word => not is_in(words_before_leaving, word))
-  rest = gist_of(words[verb + 1..])
-  match (words[verb][..], rest) {
-    (word, _) if is_in(words_of_goodbye, word) => parse_goodbye(line, words[verb + 1..], rest)
-    ("leave" | "leaving" | "go" | "going" | "quit" | "exit", []) => leave_unless_vague(line)
-    ("leave" | "leaving" | "go" | "going", [count]) if number.read_count(count) is some(lines) =>
-      :leave(lines)
-    ("leave" | "leaving", _) => leaving_when()
-    else => none
-  }
-}
-
-// Reads what follows a goodbye. Returns none if the line only talks about one.
-fn parse_goodbye(line: Str, words: [Text], gist: [Str]) -> Command? {
-  if words.first() is some("is" | "isn't" | "was" | "means") { return none }
-  if not names_a_delay(words) { return leave_unless_vague(line) }
-  if gist is [count] and number.read_count(count) is some(lines) {
-    :leave(lines)
-  } else {
-    leaving_when()
-  }
-}
-
-// As "5", "in five" and "twenty lines" do, and "little one" doesn't.
-fn names_a_delay(words: [Text]) -> Bool {
-  for at, word in words {
-    if word is "line" | "lines" or word.to_int() is not none { return true }
-    if words[..at].last() is some("in" | "after") and number.read_count(word) is not none {
-      return true
-    }
-  }
-
-  false
-}
-
-// For a departure that names no number of lines. It leaves no turn in which to stay, so the meter
-// doesn't guess. A question isn't asked about, since `parse` makes a remark of it.
-fn leave_unless_vague(line: Str) -> Command {
-  if is_vague(marks.read_line(line).words()) and not line.has('?') { return leaving_when() }
-  :leave(scheme.notice)
-}
-
-fn is_vague(words: [Text]) -> Bool {
-  goodbye = words.find_where(word => is_in(words_of_goodbye, word))
-    else return words.has("soon") or words.has("today")
-
-  marks.without_symbols(words[goodbye + 1..]).any(word => not is_in(words_after_goodbye, word))
+fn give_notice(meant: Departure) -> Command {
+  if meant is :after(lines) { :leave(lines) } else { leaving_when() }
 }
 
 fn leaving_when() -> Command {
@@ -178,9 +116,13 @@ fn leaving_when() -> Command {
 fn pay(payment: Payment) -> Command {
   match payment {
     :coins(coins) => :feed(coins)
-    :wrong_count => :unclear("A hand holds from 1 to {money.most_in_a_handful} coins at a time.")
+    :wrong_count => wrong_count()
     :unclear => which_coin()
   }
+}
+
+fn wrong_count() -> Command {
+  :unclear("A hand holds from 1 to {money.most_in_a_handful} coins at a time.")
 }
 
 fn which_coin() -> Command { :unclear("No coin went in. Just name one. {coin.tariff()}") }

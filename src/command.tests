@@ -377,6 +377,12 @@ test "a notice for soon or today is asked about, unless it has a number" (
   expect parse("{each("quit", "exit")} {around} soon") == parse("leave later")
 }
 
+test "a question about leaving is a remark, unless its delay can't be read" {
+  expect parse(each("leave in 5?", "goodbye soon?", "bye, dime?", "quit 5?", "drive off?"))
+    == :say(:curious)
+  expect parse(each("leave later?", "goodbye in twenty lines?")) == parse("leave later")
+}
+
 test "all that follows \"describe\" is the description" {
   verb = each("describe ", "Describe: ", "describe,", "describe, ", "describe. ", "... DESCRIBE,")
   expect parse("{verb}red Zastava") == :describe([:red])
