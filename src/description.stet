@@ -1,6 +1,10 @@
 // Finds a car's features in the player's description of it. A list in the meter's own words is read
 // exactly, and anything else by keywords. Praising something that isn't there is worse than missing
 // something that is, so whatever is in doubt is left out.
+import ./description/vocabulary {
+  articles, can_be_adjective, cues, is_color, is_color_or_quality, is_known, is_make, is_neutral,
+  is_part, is_part_adjective, is_shape, joints, names_a_car, needs_noun, part_leads, parts,
+}
 import ./feature { Feature, Scope }
 import ./marks { PlainDescription }
 import ./wording { is_denial, is_in }
@@ -51,9 +55,6 @@ fn guessed_from(plain: PlainDescription) -> List<Feature> {
 
   found
 }
-
-const cues: Map<Text, Feature> =
-  Map.of_pairs(Feature.all.flat_map(named => named.cues.words().map(cue => (copy cue, named))))
 
 // Each of these means something that its words don't, taken one at a time.
 const idioms: List<(Text, Text)> = [
@@ -155,25 +156,23 @@ fn compound(before: [Str], words: [Str]) -> (Str, Int)? {
       ("n_doors", 2)
     [count, "wheel", "drive", ..] if is_in(counts, count) or count is "all" | "front" | "rear" =>
       ("n_wheel_drive", 3)
-    ["but", next, ..] if can_describe(next) and awaits_noun(before) => ("very", 1)
+    ["but", next, ..] if can_be_adjective(next) and awaits_noun(before) => ("very", 1)
     ["0", next, ..] if next == "to" or next.to_int() is not none => ("0_to", 1)  // as in "0-60"
     ["as", quality, "as", ..] if quality != "well" => ("like", 3)
     [unit, "old", ..] if is_in(units_of_age, unit.trim_suffix("s")) => ("years", 2)
     ["rust", color, ..] if is_color(color) => ("dark", 1)
     [prefix, cue, ..] if is_in(prefixes, prefix) and cues.has(cue) => ("other", 2)
     [cue, suffix, ..] if is_in(suffixes, suffix) and cues.has(cue) => ("other", 2)
-    [cue, part, ..] if is_in(having_a_part, part) and needs_subject(cue) => ("other", 2)
+    [cue, part, ..] if is_in(having_a_part, part) and is_color_or_quality(cue) => ("other", 2)
     [color, "striped", ..] if is_color(color) => ("striped", 2)
     ["2wd" | "4wd" | "awd", ..] => ("n_wheel_drive", 1)
     else => none
   }
 }
 
-fn is_color(word: Str) -> Bool { cues.get(word)?.scope == :paint }
-
-fn is_shape(word: Str) -> Bool { cues.get(word)?.scope == :shape }
-
-fn can_open(word: Str) -> Bool { is_in(articles, word) or word == "," or can_describe(word) }
+fn can_open(word: Str) -> Bool {
+  is_in(articles, word) or word == "," or can_be_adjective(word)
+}
 
 // It looks backward, so that a long description isn't read again for each "light".
 fn is_in_opening(before: [Str]) -> Bool {
@@ -182,11 +181,11 @@ fn is_in_opening(before: [Str]) -> Bool {
 
 // As "I want a small" does, so the "but" in "a small but shiny van" begins nothing new.
 fn awaits_noun(before: [Str]) -> Bool {
-  article = before.find_last_where(word => not can_describe(word)) else return false
+  article = before.find_last_where(word => not can_be_adjective(word)) else return false
   is_in(articles, before[article]) and needs_noun(before[article + 1..].map(word => copy word))
 }
 
-fn can_precede_adjective(word: Str) -> Bool { word == "." or can_open(word) or is_plain_word(word) }
+fn can_precede_adjective(word: Str) -> Bool { word == "." or can_open(word) or is_neutral(word) }
 
 // Reads "a big, red Dodge Ram" as "a big red Dodge Ram". The commas stay if the adjectives might
 // not share one noun, as in "blue, pink flamingo on the dash" or "a classic, new clutch".
@@ -213,14 +212,14 @@ fn with_name_closed(sentence: [Text]) -> List<Text> {
   var is_described = false, is_named = false
   for at, word in phrases(sentence)[0] {
     if is_part(word) { break }
-    if is_named and (needs_subject(word) or is_adjective(word)) {
+    if is_named and (is_color_or_quality(word) or is_part_adjective(word)) {
       return sentence[..at] + [copy ","] + sentence[at..]
     }
 
-    if needs_subject(word) { is_described = true }
+    if is_color_or_quality(word) { is_described = true }
 
     // "My car is a blue Zastava" has yet to name it at "car".
-    is_body = is_shape(word) and not can_describe(word)
+    is_body = is_shape(word) and not can_be_adjective(word)
     if is_body or (is_described and (is_make(word) or word is "car" | "coupe" | "truck")) {
       is_named = true
     }
@@ -233,51 +232,12 @@ fn with_name_closed(sentence: [Text]) -> List<Text> {
 // with no comma between them.
 fn find_noun(words: [Text]) -> Int? {
   for at, word in words {
-    if word is "," | "and" or can_describe(word) { continue }
-    if is_known(word) or (at > 0 and can_describe(words[at - 1])) { return at }
+    if word is "," | "and" or can_be_adjective(word) { continue }
+    if is_known(word) or (at > 0 and can_be_adjective(words[at - 1])) { return at }
   }
 
   none
 }
-
-// Says whether these words, after an article, are sure to be adjectives with a noun still to come.
-fn needs_noun(run: [Text]) -> Bool {
-  last = run.last() else return false
-  if run is ["little", _, ..] { return false }  // as in "a little rusty"
-  run.all(word => word == "and" or can_describe(word)) and not can_stand_for_a_car(last)
-}
-
-// As "Dodge Ram" and "delivery van" do, and "Honda engine" doesn't.
-fn names_a_car(words: [Text]) -> Bool {
-  last = words.last() else return false
-  is_body = is_shape(last) or last is "coupe" | "truck"
-  (is_make(words[0]) or is_body) and not words.any(word => is_part(word) or is_in(trinkets, word))
-}
-
-fn can_describe(word: Str) -> Bool {
-  needs_subject(word) or is_adjective(word) or is_in(adjectives, word) or can_stand_for_a_car(word)
-}
-
-// As in "a classic" or "a 911".
-fn can_stand_for_a_car(word: Str) -> Bool {
-  is_in(builds, word)
-    or word is "4x4" | "classic" | "compact" | "convertible" | "diesel" | "electric" | "ev"
-      | "manual"
-    or word.to_int() is not none
-}
-
-fn is_part(word: Str) -> Bool {
-  is_in(parts, word) or (cues.get(word)?.scope == :part and not is_adjective(word))
-}
-
-fn is_make(word: Str) -> Bool { is_in(everyday_makes, word) or is_in(other_makes, word) }
-
-fn is_known(word: Str) -> Bool {
-  cues.has(word) or is_plain_word(word) or is_part(word) or is_make(word)
-}
-
-const part_leads = "with has featuring carrying whose"
-const joints = ", and plus from on under at for"
 
 // Each phrase but the first begins with the word that joins it on.
 fn phrases(sentence: [Text]) -> List<List<Text>> {
@@ -287,16 +247,14 @@ fn phrases(sentence: [Text]) -> List<List<Text>> {
     is_pair = word == "and"
       and at > 0
       and at + 1 < sentence.size
-      and needs_subject(sentence[at - 1])
-      and needs_subject(sentence[at + 1])
+      and is_color_or_quality(sentence[at - 1])
+      and is_color_or_quality(sentence[at + 1])
     if is_in(part_leads, word) or (is_in(joints, word) and not is_pair) { found.push([]) }
     found[found.size - 1].push(word)
   }
 
   found
 }
-
-fn needs_subject(word: Str) -> Bool { cues.get(word)?.scope is some(:paint | :whole) }
 
 // These cast doubt on what follows, as in "a red car without rust or dents".
 const leading_doubts = """
@@ -353,58 +311,6 @@ fn start_of_last_item(words: [Text]) -> Int {
   words.find_last_where(word => word is "," | "with") else 0
 }
 
-const parts = """
-  seat seats interior inside upholstery dash dashboard carpet mats wheel wheels tire tires tyre
-  tyres rims hubcaps door doors window windows windshield windscreen mirror mirrors roof top hood
-  bonnet trunk boot bumper bumpers fender light lights headlights plate plates trim flaps horn
-  engine motor transmission gearbox battery brakes locks wipers exhaust stereo speakers trailer
-  owner driver dog
-  """
-
-const plain_words = """
-  a an the my it it's its is she's he's all bit of in still covered car auto automobile vehicle truck
-  coupe automatic body paint paintwork job color colour finish livery
-  """
-
-const articles = "a an the my our this"
-
-const adjectives = """
-  very quite rather really so brand bright dark pale deep metallic matte painted colored coloured
-  battered beat beautiful boxy cheap cool cute dear elegant fancy fast gorgeous handsome heavy little
-  long lovely low nice pretty reliable rugged shabby sleek slow sporty sturdy stylish sweet tall
-  trusty ugly up used wide
-  """
-
-// What read_compounds makes of "four-door", "four doors", "four-wheel-drive" and "off-road".
-const builds = "n_door n_doors n_wheel_drive off_road"
-
-// Makes and models. An everyday one is taken for the car wherever it comes, and the others only at
-// the start of a description, since "a van, red Ferrari on the dash" has a toy.
-const everyday_makes = """
-  audi bmw chevy fiat ford honda hyundai jeep kia mazda mercedes mini nissan peugeot renault saab
-  subaru tesla toyota volkswagen volvo vw beetle civic corolla mustang
-  """
-
-const other_makes = """
-  acura alfa bentley buick cadillac chevrolet chrysler citroen datsun dodge ferrari gmc hummer
-  infiniti jaguar lexus lincoln mitsubishi oldsmobile opel plymouth pontiac porsche ram rivian skoda
-  suzuki vauxhall accord camaro camry corvette miata prius silverado wrangler
-  """
-
-// With one of these, a make or a shape doesn't name a car.
-const trinkets = "badge badges emblem keychain keyring logo toy"
-
-// Says whether the word can stand beside a color without suggesting that it's something else's.
-fn is_plain_word(word: Str) -> Bool {
-  is_in(plain_words, word)
-    or is_in(adjectives, word)
-    or is_in(builds, word)
-    or is_in(everyday_makes, word)
-    or is_in(joints, word)
-    or is_in(part_leads, word)
-    or word.to_int() is some(1900..=2099)
-}
-
 // What a word such as "red" or "new" describes.
 type Subject = car | paint | other
 
@@ -412,8 +318,8 @@ type Subject = car | paint | other
 // its make or model.
 fn subject_of(phrase: [Text], is_opening: Bool, is_on_parts: Bool) -> Subject {
   is_plain = phrase.all(word => {
-    if cues.get(word) is some(named) { return named.scope != :part or is_adjective(word) }
-    is_plain_word(word) or (is_opening and not is_in(parts, word))
+    if cues.get(word) is some(named) { return named.scope != :part or is_part_adjective(word) }
+    is_neutral(word) or (is_opening and not is_in(parts, word))
   })
 
   if not is_plain { return :other }
@@ -427,8 +333,4 @@ fn applies(scope: Scope, subject: Subject, cue: Str) -> Bool {
     :whole => subject == :car or cue == "stick_shift"
     :shape | :part => true
   }
-}
-
-fn is_adjective(cue: Str) -> Bool {
-  cue is "rusty" | "rusted" | "rusting" | "dented" | "scratched" | "striped"
 }
