@@ -1,5 +1,6 @@
 // Finds the part of a sentence that's in doubt, because it's denied, wished for or of another car.
 import ../wording { is_denial, is_in }
+import ./stand_in
 import ./vocabulary { is_make, is_part, is_shape }
 
 // These cast doubt on what follows, as in "a red car without rust or dents".
@@ -7,6 +8,7 @@ const leading_doubts = """
   no without lack lacked lacking lacks devoid minus except excluding sans zero 0 non neither nor
   fake faux imitation synthetic vegan rid stole traded originally i'll plan planning
   like unlike than beside alongside between next behind near instead towing pulling hauling
+  {stand_in.leading_doubt}
   """
 
 // These and the other denials cast doubt on their own phrase too, as in "the radio was stolen".
@@ -14,7 +16,7 @@ const wider_doubts = """
   none nil nope nothing nowhere hardly barely scarcely free missing absent
   gone lost stolen removed repaired fixed fell off sold was were had once formerly previously
   wish wishes wishing want wants wanted wanting need needs needed needing hope hoping
-  would i'd will could should might if maybe perhaps someday soon
+  would i'd will could should might if maybe perhaps someday soon {stand_in.wider_doubt}
   """
 
 // The start of a sentence, up to where any doubt begins.

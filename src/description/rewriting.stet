@@ -1,6 +1,9 @@
-// Splits a description into sentences, and rewrites each phrase that its words alone would mislead.
+// Splits a description into sentences, and rewrites each phrase whose words would mislead one at a
+// time. A phrase becomes a `stand_in`, or else plainer words that mean the same. Those with a _ are
+// cues in the table of features.
 import ../marks { PlainDescription }
 import ../wording { is_in }
+import ./stand_in
 import ./vocabulary {
   articles, can_be_adjective, cues, is_color, is_color_or_quality, is_neutral, names_a_car,
   needs_noun,
@@ -9,42 +12,43 @@ import ./vocabulary {
 // Only the hyphen tells these from "it came off road racing" or "one door is red".
 const hyphenated: List<(Text, Text)> = [
   ("off-white", "white"),
-  ("off-road", "off_road"),
-  ("one-door", "n_door"),
-  ("1-door", "n_door"),
-  ("ex-", "ex_ "),  // unlike "Civic EX"
-  ("-like", " look"),
+  ("off-road", stand_in.off_road),
+  ("one-door", stand_in.n_door),
+  ("1-door", stand_in.n_door),
+  ("ex-", "{stand_in.prefix} "),  // unlike "Civic EX"
+  ("-like", " {stand_in.suffix}"),
 ]
 
-// Each of these means something that its words don't, taken one at a time.
+// Each of these means something that its words don't, taken one at a time. They're replaced in this
+// order, so "and no longer" becomes "and not" and then ", not".
 const idioms: List<(Text, Text)> = [
-  ("doesn't have", "without"),
-  ("does not have", "without"),
-  ("free of", "without"),
-  ("w o", "without"),  // typed as "w/o"
+  ("doesn't have", stand_in.leading_doubt),
+  ("does not have", stand_in.leading_doubt),
+  ("free of", stand_in.leading_doubt),
+  ("w o", stand_in.leading_doubt),  // typed as "w/o"
   ("w", "with"),
-  ("everything but", "except"),
-  ("anything but", "except"),
-  ("all but", "except"),
-  ("far from", "except"),
-  ("apart from", "except"),
-  ("aside from", "except"),
-  ("opposed to", "except"),
-  ("took out", "minus"),
-  ("going to", "i'll"),
-  ("dream of", "i'll"),
-  ("parked by", "beside"),
-  ("front of", "beside"),
-  ("size of", "like"),
-  ("other car", "unlike"),
-  ("another car", "unlike"),
+  ("everything but", stand_in.leading_doubt),
+  ("anything but", stand_in.leading_doubt),
+  ("all but", stand_in.leading_doubt),
+  ("far from", stand_in.leading_doubt),
+  ("apart from", stand_in.leading_doubt),
+  ("aside from", stand_in.leading_doubt),
+  ("opposed to", stand_in.leading_doubt),
+  ("took out", stand_in.leading_doubt),
+  ("going to", stand_in.leading_doubt),
+  ("dream of", stand_in.leading_doubt),
+  ("parked by", stand_in.leading_doubt),
+  ("front of", stand_in.leading_doubt),
+  ("size of", stand_in.leading_doubt),
+  ("other car", stand_in.leading_doubt),
+  ("another car", stand_in.leading_doubt),
   ("no longer", "not"),
   ("no more", "not"),
-  ("used to", "was"),
+  ("used to", stand_in.wider_doubt),
   ("and not", ", not"),
   (". or", ", or"),
-  ("rust colored", "colored"),
-  ("rust coloured", "colored"),
+  ("rust colored", stand_in.adjective),
+  ("rust coloured", stand_in.adjective),
   ("roof rack", "roof_rack"),
   ("sun roof", "sun_roof"),
   ("soft top", "soft_top"),
@@ -54,8 +58,8 @@ const idioms: List<(Text, Text)> = [
   ("manual gearbox", "stick_shift"),
   ("electric blue", "blue"),
   ("light metallic", "light"),
-  ("from scratch", "somehow"),
-  ("to scratch", "to standard"),
+  ("from scratch", stand_in.unknown),
+  ("to scratch", "to {stand_in.unknown}"),
 ]
 
 const counts = "two three four five six seven eight 2 3 4 5 6 7 8"
@@ -65,8 +69,8 @@ const units_of_age = "hour day week wk month mo year yr"
 const having_a_part = "rimmed roofed seated topped trimmed wheeled"
 
 // These undo the one word beside them, as in "ex-diesel" and "scratch-resistant".
-const prefixes = "anti de ex_ former un"
-const suffixes = "delete effect look proof proofed proofing protection resistant"
+const prefixes = "anti de former un {stand_in.prefix}"
+const suffixes = "delete effect look proof proofed proofing protection resistant {stand_in.suffix}"
 
 // A comma counts as a word. A question states nothing, so it's left out.
 pub fn sentences(description: PlainDescription) -> List<List<Text>> {
@@ -96,26 +100,30 @@ fn compound(before: [Str], words: [Str]) -> (Str, Int)? {
   previous = before.last() else "."
   is_apart = previous is "," | "." or names_a_car([copy previous])  // unlike "the back two doors"
   match words {
-    ["light", color, ..] if is_color(color) and not is_in(kinds_of_light, previous) => ("pale", 1)
-    ["light", ",", color, ..] if is_color(color) and is_in_opening(before) => ("pale", 1)
+    ["light", color, ..] if is_color(color) and not is_in(kinds_of_light, previous) =>
+      (stand_in.adjective, 1)
+    ["light", ",", color, ..] if is_color(color) and is_in_opening(before) =>
+      (stand_in.adjective, 1)
     ["off", "white", ..] if can_precede_adjective(previous) => ("white", 2)
-    ["off", "road", ..] if can_precede_adjective(previous) => ("off_road", 2)
+    ["off", "road", ..] if can_precede_adjective(previous) => (stand_in.off_road, 2)
     [_, "door", bit, ..] if is_in(bits_of_a_door, bit) => none
-    [count, "door", ..] if is_in(counts, count) => ("n_door", 2)
+    [count, "door", ..] if is_in(counts, count) => (stand_in.n_door, 2)
     [count, "doors"] | [count, "doors", "," | ".", ..] if is_in(counts, count) and is_apart =>
-      ("n_doors", 2)
+      (stand_in.n_doors, 2)
     [count, "wheel", "drive", ..] if is_in(counts, count) or count is "all" | "front" | "rear" =>
-      ("n_wheel_drive", 3)
-    ["but", next, ..] if can_be_adjective(next) and awaits_noun(before) => ("very", 1)
-    ["0", next, ..] if next == "to" or next.to_int() is not none => ("0_to", 1)  // as in "0-60"
-    ["as", quality, "as", ..] if quality != "well" => ("like", 3)
-    [unit, "old", ..] if is_in(units_of_age, unit.trim_suffix("s")) => ("years", 2)
-    ["rust", color, ..] if is_color(color) => ("dark", 1)
-    [prefix, cue, ..] if is_in(prefixes, prefix) and cues.has(cue) => ("other", 2)
-    [cue, suffix, ..] if is_in(suffixes, suffix) and cues.has(cue) => ("other", 2)
-    [cue, part, ..] if is_in(having_a_part, part) and is_color_or_quality(cue) => ("other", 2)
+      (stand_in.n_wheel_drive, 3)
+    ["but", next, ..] if can_be_adjective(next) and awaits_noun(before) => (stand_in.adjective, 1)
+    // The 0 in "0-60" denies nothing.
+    ["0", next, ..] if next == "to" or next.to_int() is not none => (stand_in.unknown, 1)
+    ["as", quality, "as", ..] if quality != "well" => (stand_in.leading_doubt, 3)
+    [unit, "old", ..] if is_in(units_of_age, unit.trim_suffix("s")) => (stand_in.unknown, 2)
+    ["rust", color, ..] if is_color(color) => (stand_in.adjective, 1)
+    [prefix, cue, ..] if is_in(prefixes, prefix) and cues.has(cue) => (stand_in.unknown, 2)
+    [cue, suffix, ..] if is_in(suffixes, suffix) and cues.has(cue) => (stand_in.unknown, 2)
+    [cue, part, ..] if is_in(having_a_part, part) and is_color_or_quality(cue) =>
+      (stand_in.unknown, 2)
     [color, "striped", ..] if is_color(color) => ("striped", 2)
-    ["2wd" | "4wd" | "awd", ..] => ("n_wheel_drive", 1)
+    ["2wd" | "4wd" | "awd", ..] => (stand_in.n_wheel_drive, 1)
     else => none
   }
 }

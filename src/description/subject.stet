@@ -1,6 +1,7 @@
 // Decides whether a word such as "red" or "new" is said of the car, or only of some part.
 import ../feature { Feature, Scope }
 import ../wording { is_in }
+import ./stand_in
 import ./vocabulary {
   articles, can_be_adjective, cues, is_color_or_quality, is_known, is_make, is_neutral, is_part,
   is_part_adjective, is_shape, joints, names_a_car, needs_noun, part_leads, parts,
@@ -21,7 +22,10 @@ pub fn features_stated(sentences: [List<Text>]) -> List<Feature> {
       if phrase.any(word => is_in(part_leads, word) or is_in(parts, word)) { is_on_parts = true }
 
       // In "a blue van, two doors, red", the second color may be the doors'.
-      if phrase.has("n_doors") and found.any(named => named.scope == :paint) { is_on_parts = true }
+      if phrase.has(stand_in.n_doors) and found.any(named => named.scope == :paint) {
+        is_on_parts = true
+      }
+
       subject = subject_of(phrase, is_opening, is_on_parts)
       for word in phrase {
         if cues.get(word) is some(named) and applies(named.scope, subject, word) {

@@ -1,6 +1,7 @@
 // The words that a description is read by, and what kind of word each is.
 import ../feature { Feature }
 import ../wording { is_in }
+import ./stand_in
 
 // The words that state a feature.
 pub const cues: Map<Text, Feature> =
@@ -26,11 +27,10 @@ const idle_adjectives = """
   very quite rather really so brand bright dark pale deep metallic matte painted colored coloured
   battered beat beautiful boxy cheap cool cute dear elegant fancy fast gorgeous handsome heavy little
   long lovely low nice pretty reliable rugged shabby sleek slow sporty sturdy stylish sweet tall
-  trusty ugly up used wide
+  trusty ugly up used wide {stand_in.adjective}
   """
 
-// What read_compounds makes of "four-door", "four doors", "four-wheel-drive" and "off-road".
-const builds = "n_door n_doors n_wheel_drive off_road"
+const builds = "{stand_in.n_door} {stand_in.n_doors} {stand_in.n_wheel_drive} {stand_in.off_road}"
 
 pub const parts = """
   seat seats interior inside upholstery dash dashboard carpet mats wheel wheels tire tires tyre
