@@ -131,11 +131,19 @@ pub fn Song.sing(edit self, edit muse: Muse, features: [Feature]) -> Line {
 
   rhyme = @scheme.rhyme_due()
     else muse.open_rhyme(if @course.praise > 0 { features } else { [] }, @forecast())
-  recalls = @next_memory()
-  line = if (recalls?.aside() else @next_retort()) is some(aside) {
-    muse.exclaim(aside, rhyme)
+  due = @aside_at(0)
+  line = if due is some(source) {
+    muse.exclaim(source.aside(), rhyme)
   } else {
     muse.compose(@topic_at(0), rhyme, features)
+  }
+
+  // Each aside is sung once.
+  var recalls: Recollection? = none
+  match due {
+    some(:retort(_)) => @retort = none
+    some(:memory(_)) => recalls = @memories.remove(0)
+    none => {}
   }
 
   @scheme.add(rhyme)
@@ -144,34 +152,35 @@ pub fn Song.sing(edit self, edit muse: Muse, features: [Feature]) -> Line {
   Line { ..line, recalls }
 }
 
-fn Song.next_retort(edit self) -> Aside? {
-  if @lines_left() == 1 { none } else { @retort.take() }
-}
-
-fn Song.next_memory(edit self) -> Recollection? {
-  if @lines_left() == 1 or @retort is not none { return none }
-  if @course.current() != :greeting or @memories.is_empty() { return none }
-
-  if @is_hello_due() { none } else { @memories.remove(0) }
-}
-
-// Memories follow a plain hello, unless there's no room for both.
-fn Song.is_hello_due(self) -> Bool { @scheme.rhymes.is_empty() and @course.greeting > 1 }
-
 // The topics of the lines that will take the rhyme which the next line opens, if the driver does
 // nothing more. For an aside, it's that of the cry.
 fn Song.forecast(self) -> List<Topic> {
   @scheme.chain()
-    .map(ahead => @aside_at(ahead).map(aside => muse.cry_for(aside)) else @topic_at(ahead))
+    .map(ahead => @aside_at(ahead).map(due => muse.cry_for(due.aside())) else @topic_at(ahead))
 }
 
-fn Song.aside_at(self, ahead: Int) -> Aside? {
+// What an aside is about.
+type AsideSource = retort(Aside) | memory(Recollection)
+
+fn AsideSource.aside(self) -> Aside {
+  match self {
+    :retort(answer) => answer
+    :memory(recalled) => recalled.aside()
+  }
+}
+
+// Decides which aside takes a line, if any does, both for singing and for the forecast. None takes
+// the goodbye. A retort comes at once, and memories fill what's left of the greeting, in order.
+fn Song.aside_at(self, ahead: Int) -> AsideSource? {
   if ahead == @lines_left() - 1 { return none }
-  if ahead == 0 and @retort is not none { return @retort }
+  if ahead == 0 and @retort is some(answer) { return :retort(answer) }
   if @course.movement_at(ahead) != :greeting { return none }
   lines_before = if @retort is not none or @is_hello_due() { 1 } else { 0 }
-  @memories.get(ahead - lines_before)?.aside()
+  :memory(try @memories.get(ahead - lines_before))
 }
+
+// Memories follow a plain hello, unless there's no room for both.
+fn Song.is_hello_due(self) -> Bool { @scheme.rhymes.is_empty() and @course.greeting > 1 }
 
 fn Song.topic_at(self, ahead: Int) -> Topic {
   if ahead == @lines_left() - 1 { return :goodbye }
