@@ -50,9 +50,8 @@ pub fn Muse.take_up(edit self, loose_end: LooseEnd) {
 // The word that has most recently carried this rhyme.
 pub fn Muse.last_word(self, rhyme: Rhyme) -> Text? { @last_words.get(rhyme)?.last() }
 
-// Picks a rhyme that hasn't been heard, or not lately. It looks ahead for one in which it has an
-// unsung line about one of the features that are soon to be praised. For a regular, it looks at
-// every line that will take the rhyme, which are on these topics.
+// Picks a rhyme that hasn't been heard, or not lately. The topics are those of the lines that will
+// take it.
 pub fn Muse.open_rhyme(edit self, soon_praised: [Feature], topics: [Topic]) -> Rhyme {
   claim if old @owed is some(rhyme) { result == rhyme }
 
@@ -61,10 +60,22 @@ pub fn Muse.open_rhyme(edit self, soon_praised: [Feature], topics: [Topic]) -> R
   resting = @heard.last_items(rhymes_rested)
   var choices = Rhyme.all.filter(rhyme => not resting.has(rhyme))
   @rng.shuffle(edit choices)
-  if @is_regular { return @roomiest(choices, topics, soon_praised) }
 
+  // A regular would run out of fresh lines without the longer look ahead. That would do for any
+  // car, but it picks other rhymes, and a seed has to give a car with no kept songs the song that
+  // it always has. So the older way stays for those.
+  if @is_regular {
+    @roomiest(choices, topics, soon_praised)
+  } else {
+    @freshest(choices, soon_praised)
+  }
+}
+
+// It prefers a rhyme that this visit hasn't heard, then one with an unsung line that was written
+// for one of these features, and then the one that was heard longest ago.
+fn Muse.freshest(self, choices: [Rhyme], features: [Feature]) -> Rhyme {
   unsung = songbook.lines.filter(
-    line => line.is_tailored() and line.suits(soon_praised) and @times_used(line) == 0
+    line => line.is_tailored() and line.suits(features) and @times_used(line) == 0
   )
   choices.min_by(rhyme => {
     has_unsung = unsung.any(line => line.rhyme == rhyme)
