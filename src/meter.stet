@@ -26,20 +26,25 @@ pub type Meter {
   muse: Muse,
   memories: List<Recollection>,  // of earlier visits, until the first song takes them
 }
+  // --- Money and lines ---
   // Every five cents has bought two lines, which have been sung or are still owed.
   claim (@sung + @song.credit) * 5 == @cents * 2
+  // --- The song's end ---
   // A song that was shortened is the visit's last, so no encore can write off what it still owed.
   claim if @song.is_over() and @song.is_leaving { @has_left }
-  // The song that's under way has a transcript, and so has every line of the visit.
-  claim if not @song.scheme.rhymes.is_empty() { not @transcripts.is_empty() }
-  claim @transcripts.sum(each => each.lines.size) == @sung
-  // Whatever it has yet to sing of earlier visits is true.
-  claim every recalled in @memories { is_true(recalled, @history, @arrival.date) }
-  claim every recalled in @song.memories { is_true(recalled, @history, @arrival.date) }
+  // --- Rhyme ---
   // Until its first line, it keeps the rhyme that the car's last song left hanging, and no other.
   claim if @sung == 0 {
     @song.scheme.rhymes.is_empty() and is_owed(@muse.owed, @history)
   }
+  // --- Memory ---
+  // Whatever it has yet to sing of earlier visits is true.
+  claim every recalled in @memories { is_true(recalled, @history, @arrival.date) }
+  claim every recalled in @song.memories { is_true(recalled, @history, @arrival.date) }
+  // --- Kept songs ---
+  // The song that's under way has a transcript, and so has every line of the visit.
+  claim if not @song.scheme.rhymes.is_empty() { not @transcripts.is_empty() }
+  claim @transcripts.sum(each => each.lines.size) == @sung
 
 // Says whether the car heard a line on this visit, and has heard none since.
 spec fn has_last_song(history: [Visit], at: Int) -> Bool {
@@ -90,38 +95,79 @@ pub fn Meter.new(seed: u64, history: [Visit], arrival: Arrival) -> Meter {
   Meter { song: Song.silence(), history, arrival, muse, memories }
 }
 
+// Its claims are in groups, with a heading for each rule. The claims on Meter have the same
+// headings, and hold between turns.
 pub fn Meter.respond(edit self, command: Command) -> Reply {
   require not @has_left
+
+  // --- Money and lines ---
+  // Both are counted exactly.
   claim @sung == old @sung + result.verses.size
   claim @cents
     == old @cents + if command is :feed(coins) { coins.sum(each => each.cents) } else { 0 }
-  claim if command == :listen(:everything) {
-    @song.is_over() and result.verses.size == old @song.lines_left()
-  }
 
-  // A plan covers all the lines that are still to come, including those in this reply.
-  claim if result.announcement is some(said) {
-    said.plan.size() == result.verses.size + @song.lines_left()
-  }
-
-  // So does the one in brackets, of the lines after this reply. A driver who goes gets a true
-  // count.
-  claim if result.status is some(:singing(lines, _, plan)) {
-    lines == @song.lines_left() and plan.size() == lines
-  }
-
+  // A driver who goes gets a true count.
   claim if @has_left {
     result.status is some(:gone(heard, paid_for, _))
       and heard == @sung
       and paid_for * 5 == @cents * 2
   }
 
-  // These are the lines whose rhymes the scheme has recorded, so its claims are about what's sung.
+  // --- Plans ---
+  // One that's announced covers all the lines to come, including those in this reply.
+  claim if result.announcement is some(said) {
+    said.plan.size() == result.verses.size + @song.lines_left()
+  }
+
+  // The one in brackets covers the lines after this reply.
+  claim if result.status is some(:singing(lines, _, plan)) {
+    lines == @song.lines_left() and plan.size() == lines
+  }
+
+  // Cruel words or a rival never bring more praise or less jealousy.
+  claim if command is :say(:cruel | :faithless) and not old @song.is_over() {
+    result.announcement is some(said)
+      and said.plan.praise <= old @song.course.praise
+      and said.plan.jealousy >= old @song.course.jealousy
+  }
+
+  // --- The song's end ---
+  // Only the player can say that they're leaving, and the meter's stated notice is always enough.
+  claim if @song.is_leaving { old @song.is_leaving or command is :leave(_) }
+  claim if command is :leave(lines) and lines >= scheme.notice {
+    result.verses.size + @song.lines_left() == min(lines, old @song.credit)
+      and (@has_left or @song.is_leaving)
+  }
+
+  // A coin or "stay" takes a notice back, and no command but those and "leave" moves the end.
+  claim if command is :feed(_) | :stay { not @song.is_leaving and not @has_left }
+  claim if command is not :feed(_) | :stay | :leave(_) {
+    result.verses.size + @song.lines_left() == old @song.lines_left()
+      and @song.is_leaving == old @song.is_leaving
+  }
+
+  // Listening to everything reaches it.
+  claim if command == :listen(:everything) {
+    @song.is_over() and result.verses.size == old @song.lines_left()
+  }
+
+  // The visit never ends for a driver who hasn't asked to go.
+  claim if @has_left { old @song.is_leaving or command is :leave(_) | :drive_off }
+
+  // Unless the driver goes without notice, a song that has begun is finished, and says farewell.
+  claim if @has_left and command != :drive_off { @song.is_over() }
+  claim if @song.is_over() and (not old @song.is_over() or command is :feed(_)) {
+    result.verses.last() is some(last) and last.topic == :goodbye
+  }
+
+  // --- Rhyme ---
+  // The claims on Scheme say that its rhymes are terza rima, and that a finished song leaves
+  // none unanswered. Those are the rhymes of the lines that are sung.
   claim every at, verse in result.verses {
     @song.scheme.rhymes.get(result.first_line + at) == verse.rhyme
   }
 
-  // A song that's under way goes on from its earlier lines, and never starts afresh.
+  // A song that's under way goes on from its earlier lines. Only one that's over starts afresh.
   claim if not old @song.is_over() {
     result.verses.is_empty() or result.first_line == old @song.scheme.rhymes.size
   }
@@ -130,14 +176,43 @@ pub fn Meter.respond(edit self, command: Command) -> Reply {
     @song.scheme.rhymes == old @song.scheme.rhymes + result.verses.map(verse => verse.rhyme)
   }
 
+  claim if old @song.is_over() and not result.verses.is_empty() { result.first_line == 0 }
+
+  // A rhyme that was left hanging is answered by the next line that the car hears.
+  claim if old @sung == 0 and result.verses.first() is some(first) {
+    every at, earlier in @history {
+      if has_last_song(@history, at) and earlier.loose_end is some(hanging) {
+        first.rhyme == hanging.rhyme
+      }
+    }
+  }
+
+  // --- Praise ---
+  // It praises only what it has found in the player's latest description of the car.
+  claim @features == if command is :describe(features) { features } else { old @features }
+  claim every verse in result.verses {
+    if verse.praises is some(praised) { @features.has(praised) }
+  }
+
+  // --- Memory ---
+  // What it sings of earlier visits is true of all of them, and not just of some.
+  claim @history == old @history and @arrival == old @arrival
+  claim every verse in result.verses {
+    if verse.recalls is some(recalled) {
+      is_true(recalled, @history, @arrival.date) and recalled.is_told_by(verse.words)
+    }
+  }
+
+  // It remembers the latest remark that it took as kind or cruel.
+  claim @manner == if command is :say(tone) { tone.manner else old @manner } else { old @manner }
+
+  // --- Kept songs ---
   // Each line is kept word for word, at the end of its own song, and no other song is touched.
   claim if result.verses.is_empty() { @transcripts == old @transcripts }
   claim if not result.verses.is_empty() {
     is_kept(result.verses, result.first_line == 0, old @transcripts, @transcripts)
       and @transcripts.last()?.is_finished == @song.is_over()
   }
-
-  claim if old @song.is_over() and not result.verses.is_empty() { result.first_line == 0 }
 
   // What's read comes from this car's album.
   claim if command is :list_songs { result.before == @album().contents() }
@@ -164,64 +239,6 @@ pub fn Meter.respond(edit self, command: Command) -> Reply {
   }
 
   claim every discard in old @discards { @discards.has(discard) }
-
-  // It praises only what it has found in the player's latest description of the car.
-  claim every verse in result.verses {
-    if verse.praises is some(praised) { @features.has(praised) }
-  }
-
-  claim @features == if command is :describe(features) { features } else { old @features }
-
-  // What it sings of earlier visits is true of all of them, and not just of some.
-  claim @history == old @history and @arrival == old @arrival
-  claim every verse in result.verses {
-    if verse.recalls is some(recalled) {
-      is_true(recalled, @history, @arrival.date) and recalled.is_told_by(verse.words)
-    }
-  }
-
-  // A rhyme that was left hanging is answered by the next line that the car hears.
-  claim if old @sung == 0 and result.verses.first() is some(first) {
-    every at, earlier in @history {
-      if has_last_song(@history, at) and earlier.loose_end is some(hanging) {
-        first.rhyme == hanging.rhyme
-      }
-    }
-  }
-
-  // It remembers the latest remark that it took as kind or cruel.
-  claim @manner == if command is :say(tone) { tone.manner else old @manner } else { old @manner }
-
-  // Cruel words or a rival never bring more praise or less jealousy.
-  claim if command is :say(:cruel | :faithless) and not old @song.is_over() {
-    result.announcement is some(said)
-      and said.plan.praise <= old @song.course.praise
-      and said.plan.jealousy >= old @song.course.jealousy
-  }
-
-  // Only the player can say that they're leaving, and the meter's stated notice is always enough.
-  claim if @song.is_leaving { old @song.is_leaving or command is :leave(_) }
-  claim if command is :leave(lines) and lines >= scheme.notice {
-    result.verses.size + @song.lines_left() == min(lines, old @song.credit)
-      and (@has_left or @song.is_leaving)
-  }
-
-  // A coin or "stay" takes a notice back, and no command but those and "leave" moves the song's
-  // end.
-  claim if command is :feed(_) | :stay { not @song.is_leaving and not @has_left }
-  claim if command is not :feed(_) | :stay | :leave(_) {
-    result.verses.size + @song.lines_left() == old @song.lines_left()
-      and @song.is_leaving == old @song.is_leaving
-  }
-
-  // The visit never ends for a driver who hasn't asked to go.
-  claim if @has_left { old @song.is_leaving or command is :leave(_) | :drive_off }
-
-  // Unless the driver goes without notice, a song that has begun is finished, and says farewell.
-  claim if @has_left and command != :drive_off { @song.is_over() }
-  claim if @song.is_over() and (not old @song.is_over() or command is :feed(_)) {
-    result.verses.last() is some(last) and last.topic == :goodbye
-  }
 
   match command {
     :describe(features) => @describe(features)
