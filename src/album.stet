@@ -15,8 +15,8 @@ pub data Album {
 pub const no_such_song: Text = "There's no such song. See \"songs\"."
 
 pub fn of(history: [Visit]) -> Album {
+  // It has each song that wasn't discarded, in order, and no other.
   claim is_album_of(result.pages, history)
-  claim every page in result.pages { not is_discarded(history, page.id) }
   claim result.has_gaps
     == any each in history { each.lines_sung > each.songs.sum(song => song.lines.size) }
   claim every page in result.pages { is_song_of(history, page.id, page.song) }

@@ -16,14 +16,8 @@ spec fn is_same_car(saved: Plate, plate: Plate) -> Bool {
 }
 
 fn Ledger.visits_by(self, plate: Plate) -> List<Visit> {
-  // A car is credited with all of its own visits, and nobody else's.
-  claim every found in result {
-    is_same_car(found.arrival.plate, plate) and @visits.has(found)
-  }
-
-  claim result.size == @visits.count(each => is_same_car(each.arrival.plate, plate))
-
-  // They stay in order, so "last time" is the latest.
+  // A car is credited with all of its own visits, and nobody else's. They stay in order, so "last
+  // time" is the latest.
   claim result == @visits.filter(each => is_same_car(each.arrival.plate, plate))
 
   @visits.filter(each => each.arrival.is_by(plate))
