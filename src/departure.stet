@@ -36,7 +36,7 @@ const words_after_goodbye = "bye darling dear for love meter my now sweet thanks
 // Returns none if the line is about something else.
 pub fn read(words: [Text]) -> Departure? {
   (opening, rest) = try split_opening(words)
-  gist = rest.filter(word => not is_in(words_after_leaving, word))
+  gist = rest.map(word => word[..]).filter(word => not is_in(words_after_leaving, word))
 
   // Much that follows a goodbye is only a fond word, so there a delay has to look like one.
   says_when = if opening == :goodbye { names_a_delay(rest) } else { not gist.is_empty() }
